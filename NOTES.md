@@ -1,0 +1,24 @@
+# Notes
+
+## Open questions about the spec
+- **Is there one puppet for each character?** Taken as yes. So a puppet has to come off one hand
+  before it can start going onto another, and a handover takes time too. A company with doubles
+  could play some shows that are refused here.
+- **May performers change places between scenes?** Taken as yes, since the plan says who stands
+  where in each scene. The spec gives no time for it, so it takes none, even with no break.
+- **Can a hand change gloves while the performer's other hand is on stage?** Taken as yes, since
+  the spec counts the scenes that a *hand* sits out. Both hands may also change at once.
+- **Whose left and right?** The performers', as they face the audience.
+
+## Rules that must always hold
+1. Every character in a scene is on one hand, and no hand wears two puppets.
+2. No hand is given a change that it hasn't time to make, counting the scenes that it sits out.
+3. Nobody crosses their own arms or reaches past a neighbor.
+4. The number of handovers that I'm told is the number in the plan.
+5. A plan is called the best only if no plan that works has fewer handovers.
+6. I'm told that no plan works only if none does, and the scene that's named is the first that
+   can't be reached.
+
+## Other rules
+- The first puppet on each hand is put on before the show, so there's always time for it.
+- A change that takes exactly the time that's available fits.
