@@ -1,0 +1,75 @@
+// A show as the director describes it, and the timeline that follows from that.
+
+// The upper limit only keeps the timeline's arithmetic inside an Int.
+pub type Seconds = Int where 0 <= it <= 1 << 60
+
+pub data Puppet { name: Text, put_on: Seconds, take_off: Seconds }
+
+pub data Scene {
+  title: Text,
+  cast: List<Size>,  // These are positions in the show's puppets, from left to right on stage.
+  length: Seconds,
+  break_after: Seconds = 0,
+}
+
+pub data Show { performers: List<Text>, puppets: List<Puppet>, scenes: List<Scene> }
+
+// One character in one scene. Its times are in seconds from the start of the show.
+pub data Appearance {
+  scene: Size,
+  puppet: Size,
+  put_on_from: Int,   // This is the last moment at which a hand can start to put the puppet on.
+  taken_off_by: Int,  // This is the first moment at which the puppet can be off again.
+}
+
+// All that planning needs to know. The appearances go scene by scene, and from left to right.
+pub data Timeline { performer_count: Size, appearances: List<Appearance> }
+
+pub fn Show.timeline(self) -> Timeline {
+  claim result.performer_count == @performers.size
+  claim every appearance in result.appearances { is_timed_right(self, appearance) }
+  claim every later, second in result.appearances {
+    every earlier in 0..later { result.appearances[earlier].scene <= second.scene }
+  }
+
+  claim every number, scene in @scenes { cast_of(result.appearances, number) == scene.cast }
+
+  var appearances = List<Appearance>(), start = 0
+  for number, scene in @scenes {
+    invariant every each in appearances { each.scene < number }
+    invariant every done in 0..number { cast_of(appearances, done) == @scenes[done].cast }
+
+    for place, puppet in scene.cast {
+      invariant every each in appearances { each.scene <= number }
+      invariant every done in 0..number { cast_of(appearances, done) == @scenes[done].cast }
+      invariant cast_of(appearances, number) == scene.cast[..place]
+
+      appearances.push(Appearance {
+        scene: number,
+        puppet,
+        put_on_from: start - @puppets[puppet].put_on,
+        taken_off_by: start + scene.length + @puppets[puppet].take_off,
+      })
+    }
+
+    start += scene.length + scene.break_after
+  }
+
+  Timeline { performer_count: @performers.size, appearances }
+}
+
+spec fn start_of(scenes: [Scene], number: Int) -> Int {
+  scenes[..number].sum(scene => scene.length + scene.break_after)
+}
+
+spec fn is_timed_right(show: Show, appearance: Appearance) -> Bool {
+  scene = show.scenes.get(appearance.scene) else return false
+  puppet = show.puppets.get(appearance.puppet) else return false
+  start = start_of(show.scenes, appearance.scene)
+  appearance.put_on_from + puppet.put_on == start
+    and appearance.taken_off_by == start + scene.length + puppet.take_off
+}
+
+spec fn cast_of(appearances: [Appearance], scene: Int) -> [Size] {
+  appearances.filter(each => each.scene == scene).map(each => each.puppet)
+}
