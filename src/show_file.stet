@@ -1,0 +1,155 @@
+// Reads the file that describes a show. README.md gives the format.
+import unicode
+import ./show { Puppet, Scene, Seconds, Show }
+
+// The line is none if the mistake is something that the whole file lacks.
+pub data Mistake { line: Int?, message: Text }
+
+type BadLine { message: Text }
+
+type Reader {
+  show: Show = Show { performers: [], puppets: [], scenes: [] },
+  puppet_by_name: Map<Text, Size> = Map(),
+  running_time: Seconds = 0,
+  open_break_line: Int? = none,  // This is the line of a break that no scene has followed yet.
+}
+
+const misplaced_break = "a break has to come between two scenes"
+
+pub fn parse(text: Str) -> Show {
+  var reader = Reader {}
+  for index, line in text.trim_prefix("\u{feff}").lines() {
+    reader.read_line(unicode.trim(line), index + 1) catch bad {
+      fail Mistake { line: index + 1, message: bad.message }
+    }
+  }
+
+  if reader.open_break_line is some(line) { fail Mistake { line, message: misplaced_break } }
+  if reader.show.performers.is_empty() {
+    fail Mistake { line: none, message: "there are no performers" }
+  }
+
+  if reader.show.scenes.is_empty() { fail Mistake { line: none, message: "there are no scenes" } }
+  reader.show
+}
+
+fn Reader.read_line(edit self, line: Str, line_number: Int) {
+  keyword = line.words().first() else return
+  if keyword.starts_with("#") { return }
+  rest = line.trim_prefix(keyword)
+  match keyword.lower_ascii() {
+    "performers" | "performer" => @read_performers(rest)
+    "puppet" => @read_puppet(rest)
+    "scene" => @read_scene(rest)
+    "break" => @read_break(rest, line_number)
+    else => fail BadLine {
+      message: "expected performers, puppet, scene or break, but found \"{keyword}\"",
+    }
+  }
+}
+
+fn Reader.read_performers(edit self, text: Str) {
+  for part in text.split(',') {
+    name = parse_name(part)
+    key = unicode.name_key(name)
+    if @show.performers.any(other => unicode.name_key(other) == key) {
+      fail BadLine { message: "there's already a performer called {name}" }
+    }
+
+    @show.performers.push(name)
+  }
+}
+
+fn Reader.read_puppet(edit self, text: Str) {
+  wrong_shape = BadLine { message: "expected a line like \"puppet Punch: on 5s, off 3s\"" }
+  (written_name, some(times)) = text.cut(':') else fail wrong_shape
+  (first, some(second)) = times.cut(',') else fail wrong_shape
+  put_on = unicode.trim(first).strip_prefix("on") else fail wrong_shape
+  take_off = unicode.trim(second).strip_prefix("off") else fail wrong_shape
+
+  name = parse_name(written_name)
+  key = unicode.name_key(name)
+  if @puppet_by_name.has(key) {
+    fail BadLine { message: "there's already a puppet called {name}" }
+  }
+
+  @puppet_by_name[key] = @show.puppets.size
+  @show.puppets.push(Puppet { name, put_on: parse_time(put_on), take_off: parse_time(take_off) })
+}
+
+fn Reader.read_scene(edit self, text: Str) {
+  wrong_shape = BadLine { message: "expected a line like \"scene The quarrel, 2m: Punch, Judy\"" }
+
+  // Cutting from the right lets a title have colons and commas of its own.
+  (heading, some(names)) = text.cut_last(':') else fail wrong_shape
+  (title, some(length)) = heading.cut_last(',') else fail wrong_shape
+  if unicode.trim(title).is_empty() { fail wrong_shape }
+
+  scene = Scene { title: unicode.trim(title), length: parse_time(length), cast: @parse_cast(names) }
+  @add_running_time(scene.length)
+  @show.scenes.push(scene)
+  @open_break_line = none
+}
+
+fn Reader.parse_cast(self, names: Str) -> List<Size> {
+  var cast = List<Size>()
+  if unicode.trim(names).is_empty() { return cast }
+  for part in names.split(',') {
+    name = parse_name(part)
+    puppet = @puppet_by_name.get(unicode.name_key(name))
+      else fail BadLine { message: "no puppet called {name} is listed above this line" }
+    if cast.has(puppet) { fail BadLine { message: "{name} is in this scene twice" } }
+    cast.push(puppet)
+  }
+
+  cast
+}
+
+fn Reader.read_break(edit self, text: Str, line_number: Int) {
+  length = parse_time(text)
+  if @show.scenes.is_empty() or @open_break_line is not none {
+    fail BadLine { message: misplaced_break }
+  }
+
+  @add_running_time(length)
+  @show.scenes[@show.scenes.size - 1].break_after = length
+  @open_break_line = line_number
+}
+
+fn Reader.add_running_time(edit self, length: Seconds) {
+  @running_time = Seconds.of(@running_time + length)
+    else fail BadLine { message: "the show is too long to count in seconds" }
+}
+
+fn parse_name(text: Str) -> Str {
+  name = unicode.trim(text)
+  if name.is_empty() { fail BadLine { message: "a name is missing" } }
+  if name.has(',') or name.has(':') {
+    fail BadLine { message: "a name can't have a comma or a colon, but found \"{name}\"" }
+  }
+
+  name
+}
+
+table Unit | letter: u8 | seconds: Int {
+  hour     | 'h'        | 3600
+  minute   | 'm'        | 60
+  second   | 's'        | 1
+}
+
+// Reads a time such as "45s", "2m" or "1m 30s".
+fn parse_time(text: Str) -> Seconds {
+  written = unicode.trim(text)
+  not_a_time = BadLine { message: "expected a time like 45s, 2m or 1m30s, but found \"{written}\"" }
+  var rest = written, total: Seconds = 0
+  for unit in Unit.all {
+    (digits, some(after)) = rest.cut(unit.letter) else continue
+    count = digits.trim().parse_digits(10) else fail not_a_time
+    total = Seconds.of(i128(total) + i128(count) * unit.seconds)
+      else fail BadLine { message: "{written} is too long to count in seconds" }
+    rest = after
+  }
+
+  if written.is_empty() or not rest.is_empty() { fail not_a_time }
+  total
+}

@@ -1,0 +1,90 @@
+const sample = """
+  # A comment
+  performers Ann, Ben Ode
+  puppet Punch: on 5s, off 3s
+  puppet Guard #2: on 1m 5s, off 0s
+
+  scene Act 1: Well, hello, 1m30s: guard #2, PUNCH
+  break 10s
+  scene Music, 20s:
+  Scene The end, 1h: Punch
+  """
+
+test "reads every kind of line" {
+  expect parse(sample) == Show {
+    performers: ["Ann", "Ben Ode"],
+    puppets: [
+      Puppet { name: "Punch", put_on: 5, take_off: 3 },
+      Puppet { name: "Guard #2", put_on: 65, take_off: 0 },
+    ],
+    scenes: [
+      Scene { title: "Act 1: Well, hello", cast: [1, 0], length: 90, break_after: 10 },
+      Scene { title: "Music", cast: [], length: 20 },
+      Scene { title: "The end", cast: [0], length: 3600 },
+    ],
+  }
+}
+
+test "reads a file that was saved on Windows" {
+  expect parse("\u{feff}" + sample.replace("\n", "\r\n")) == parse(sample)
+}
+
+// Returns the complaint about some lines that follow two good ones.
+fn complaint(lines: Str) -> Text {
+  _ = parse("performers Ann\npuppet Punch: on 1s, off 1s\n{lines}") catch mistake {
+    return "{mistake.line else 0}: {mistake.message}"
+  }
+
+  "accepted"
+}
+
+test "a mistake is reported with its line" {
+  expect complaint("act 1") == "3: expected performers, puppet, scene or break, but found \"act\""
+  expect complaint("performers ann") == "3: there's already a performer called ann"
+  expect complaint("performers Ben,") == "3: a name is missing"
+  expect complaint("puppet punch: on 1s, off 1s") == "3: there's already a puppet called punch"
+  expect complaint("puppet A, B: on 1s, off 1s")
+    == "3: a name can't have a comma or a colon, but found \"A, B\""
+  expect complaint("scene A, 1s: Judy") == "3: no puppet called Judy is listed above this line"
+  expect complaint("scene A, 1s: Punch, Punch") == "3: Punch is in this scene twice"
+}
+
+test "a line of the wrong shape gets an example" {
+  for line in ["puppet Judy", "puppet Judy: on 1s", "puppet Judy: off 1s, on 1s"] {
+    expect complaint(line) == "3: expected a line like \"puppet Punch: on 5s, off 3s\""
+  }
+
+  for line in ["scene A, 1s", "scene A: Punch", "scene , 1s: Punch"] {
+    expect complaint(line) == "3: expected a line like \"scene The quarrel, 2m: Punch, Judy\""
+  }
+}
+
+test "a break goes between two scenes" {
+  expect complaint("break 1s\nscene A, 1s:") == "3: {misplaced_break}"
+  expect complaint("scene A, 1s:\nbreak 1s\n# The end") == "4: {misplaced_break}"
+  expect complaint("scene A, 1s:\nbreak 1s\nbreak 1s\nscene B, 1s:") == "5: {misplaced_break}"
+}
+
+test "a show needs performers and scenes" {
+  expect parse("") fails Mistake { line: none, message: "there are no performers" }
+  expect parse("performers Ann") fails Mistake { line: none, message: "there are no scenes" }
+}
+
+test "a time is whole numbers with units, largest first" {
+  expect parse_time(each("", "5", "s", "-5s", "1.5s", "5s1m", "1m30", "5sec")) fails BadLine { .. }
+}
+
+test "times that would overflow are refused" {
+  expect complaint("scene A, 9223372036854775807h:")
+    == "3: 9223372036854775807h is too long to count in seconds"
+  expect complaint("scene A, {1 << 60}s:\nscene B, 1s:")
+    == "4: the show is too long to count in seconds"
+}
+
+test "a damaged file is refused, or has a timeline" (position: u16, new_byte: u8?) {
+  var bytes = copy sample.bytes
+  at = Int(position) % bytes.size
+  if new_byte is some(byte) { bytes[at] = byte } else { bytes.truncate(at) }
+  parsed = parse(bytes.utf8_lossy()) catch _ { return }
+  expect parsed.timeline().appearances.size == parsed.scenes.sum(scene => scene.cast.size)
+}
