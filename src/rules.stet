@@ -1,0 +1,163 @@
+// What makes a plan work, and what it costs. A plan is a list with a hand for each of a timeline's
+// appearances, and every rule is about two of those appearances.
+import ./show { Appearance, Timeline }
+
+pub type Side = left | right
+pub data Hand { performer: Size, side: Side }
+
+// A list that's shorter than the timeline is a plan for the beginning of the show.
+pub spec fn works(timeline: Timeline, hands: [Hand]) -> Bool {
+  hands.size <= timeline.appearances.size and every later, hand in hands {
+    hand.performer < timeline.performer_count and every earlier in 0..later {
+      pair_works(timeline.appearances, earlier, hands[earlier], later, hand)
+    }
+  }
+}
+
+pub spec fn pair_works(
+  appearances: [Appearance],
+  earlier: Int,
+  earlier_hand: Hand,
+  later: Int,
+  later_hand: Hand,
+) -> Bool {
+  first = appearances.get(earlier) else return false
+  second = appearances.get(later) else return false
+  if first.scene == second.scene {
+    // A performer's two puppets are next to each other, with the left hand's on the left.
+    earlier_hand.performer != later_hand.performer
+      or (later == earlier + 1 and earlier_hand.side is :left and later_hand.side is :right)
+  } else {
+    // It takes time for a hand to change its puppet, or for a puppet to change its hand.
+    first.taken_off_by <= second.put_on_from
+      or (first.puppet == second.puppet) == (earlier_hand == later_hand)
+  }
+}
+
+// Whether `later` is the next time that the character at `earlier` is on stage.
+pub spec fn is_next_appearance(appearances: [Appearance], earlier: Int, later: Int) -> Bool {
+  0 <= earlier < later < appearances.size
+    and appearances[earlier].puppet == appearances[later].puppet
+    and every between in earlier + 1..later {
+      appearances[between].puppet != appearances[later].puppet
+    }
+}
+
+// Counts the handovers that have both their ends in start..end.
+pub spec fn handovers_in(appearances: [Appearance], hands: [Hand], start: Int, end: Int) -> Int {
+  range_list(start, end).count(later => is_handed_over(appearances, hands, start, later))
+}
+
+pub spec fn is_handed_over(
+  appearances: [Appearance],
+  hands: [Hand],
+  start: Int,
+  later: Int,
+) -> Bool {
+  later < hands.size and any earlier in start..later {
+    is_next_appearance(appearances, earlier, later)
+      and hands[earlier].performer != hands[later].performer
+  }
+}
+
+// What the rules ask of the hands for two appearances.
+pub type Constraint = free | other_performer | left_then_right | same_hand | other_hand
+
+pub fn constraint(appearances: [Appearance], earlier: Size, later: Size) -> Constraint {
+  first = appearances[earlier]
+  second = appearances[later]
+  if first.scene == second.scene {
+    if later == earlier + 1 { :left_then_right } else { :other_performer }
+  } else if first.taken_off_by <= second.put_on_from {
+    :free
+  } else if first.puppet == second.puppet {
+    :same_hand
+  } else {
+    :other_hand
+  }
+}
+
+pub fn Constraint.allows(self, first: Hand, second: Hand) -> Bool {
+  match self {
+    :free => true
+    :other_performer => first.performer != second.performer
+    :left_then_right =>
+      first.performer != second.performer or (first.side is :left and second.side is :right)
+    :same_hand => first == second
+    :other_hand => first != second
+  }
+}
+
+pub fn is_workable(timeline: Timeline, hands: [Hand]) -> Bool {
+  claim result == works(timeline, hands)
+
+  if hands.size > timeline.appearances.size { return false }
+  for later, hand in hands {
+    if hand.performer >= timeline.performer_count { return false }
+    for earlier in 0..later {
+      if not constraint(timeline.appearances, earlier, later).allows(hands[earlier], hand) {
+        return false
+      }
+    }
+  }
+
+  true
+}
+
+pub fn previous_appearance(appearances: [Appearance], later: Size) -> Size? {
+  claim if result is some(earlier) { is_next_appearance(appearances, earlier, later) }
+  claim every earlier in 0..later {
+    if is_next_appearance(appearances, earlier, later) { result == earlier }
+  }
+
+  puppet = appearances[later].puppet
+  appearances[..later].find_last_where(each => each.puppet == puppet)
+}
+
+pub fn count_handovers(appearances: [Appearance], hands: [Hand]) -> Int {
+  claim result == handovers_in(appearances, hands, 0, hands.size)
+
+  var count = 0
+  for later, hand in hands {
+    earlier = previous_appearance(appearances, later) else continue
+    if hands[earlier].performer != hand.performer { count += 1 }
+  }
+
+  count
+}
+
+// The rest of this file says what can't go wrong in the booth, if a plan works.
+
+// A puppet ties up its hand from when it starts to go on until it's off.
+spec fn is_in_use(appearance: Appearance, second: Int) -> Bool {
+  appearance.put_on_from <= second < appearance.taken_off_by
+}
+
+pub proof fn nothing_is_needed_twice_at_once(
+  timeline: Timeline,
+  hands: [Hand],
+  a: Size,
+  b: Size,
+  second: Int,
+) {
+  require works(timeline, hands), a < hands.size, b < hands.size
+  require is_in_use(timeline.appearances[a], second), is_in_use(timeline.appearances[b], second)
+
+  // No hand is busy with two puppets, and no puppet is wanted on two hands.
+  claim if hands[a] == hands[b] {
+    timeline.appearances[a].puppet == timeline.appearances[b].puppet
+  }
+
+  claim if timeline.appearances[a].puppet == timeline.appearances[b].puppet {
+    hands[a] == hands[b] or timeline.appearances[a].scene == timeline.appearances[b].scene
+  }
+}
+
+pub proof fn no_arms_cross(timeline: Timeline, hands: [Hand], a: Size, b: Size) {
+  require works(timeline, hands), a < hands.size, b < hands.size, a != b
+  require timeline.appearances[a].scene == timeline.appearances[b].scene
+  require hands[a].performer == hands[b].performer
+
+  claim hands[a].side != hands[b].side
+  claim if hands[a].side is :left { b == a + 1 }
+}
