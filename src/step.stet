@@ -1,0 +1,164 @@
+// One step of the search, which gives the next appearance a hand in every way that's allowed.
+//
+// The rest of the show depends on only a few of the appearances so far, which are called open: each
+// character's latest if it comes back, and any that may still tie up a hand. Drafts that agree on
+// those, apart from which performer is which, have the same futures, so only the cheapest is kept.
+import ./rules { Constraint, Hand, Side }
+import ./show { Appearance, Timeline }
+
+// How an appearance bears on later ones. Each field is the last appearance that it affects in that
+// way, or its own position if there's none.
+pub data Reach {
+  handover: Size,   // That one may take the character over from this one.
+  performer: Size,  // That one's choice of hands depends on who wore this one.
+  side: Size,       // It also depends on which of their hands it was.
+}
+
+pub fn reach_of(appearances: [Appearance], earlier: Size) -> Reach {
+  var reach = Reach { handover: earlier, performer: earlier, side: earlier }
+  for later in earlier + 1..appearances.size {
+    if reach.handover == earlier and appearances[later].puppet == appearances[earlier].puppet {
+      reach.handover = later
+    }
+
+    constraint = rules.constraint(appearances, earlier, later)
+    if constraint is not :free { reach.performer = later }
+    if constraint is not :free | :other_performer { reach.side = later }
+  }
+
+  reach
+}
+
+// The hands that a draft has chosen, with the latest outermost. Drafts share their beginnings.
+pub type Trail = empty | then(Frozen<Trail>, Hand)
+
+// A plan for the appearances so far.
+pub data Draft {
+  open_hands: List<Hand> = [],
+  handovers: Int = 0,
+  trail: Frozen<Trail> = Frozen.of(:empty),
+}
+
+pub fn Draft.hands(self) -> List<Hand> {
+  var hands = List<Hand>(), trail = @trail
+  while trail is :then(before, hand) {
+    hands.push(hand)
+    trail = before
+  }
+
+  hands.reverse()
+  hands
+}
+
+// What all the drafts need to know about the next appearance. A slot is a position in the list of
+// open appearances, and the slot after the last stands for the next appearance itself.
+pub data Step {
+  performer_count: Size,
+  constraints: List<Constraint>,  // There's one for each open appearance.
+  previous_slot: Size?,  // This holds the character's previous appearance, if a handover counts.
+  kept: List<KeptSlot>,  // These stay open.
+}
+
+pub data KeptSlot { slot: Size, appearance: Size, side_matters: Bool }
+
+pub fn Step.new(
+  timeline: Timeline,
+  reaches: [Reach],
+  open: [Size],
+  next: Size,
+  counts_handovers: Bool,
+) -> Step {
+  var kept = List<KeptSlot>()
+  for slot in 0..open.size + 1 {
+    appearance = if slot < open.size { open[slot] } else { next }
+    reach = reaches[appearance]
+    if reach.performer > next or (counts_handovers and reach.handover > next) {
+      kept.push(KeptSlot { slot, appearance, side_matters: reach.side > next })
+    }
+  }
+
+  previous = if counts_handovers {
+    rules.previous_appearance(timeline.appearances, next)
+  } else {
+    none
+  }
+
+  Step {
+    performer_count: timeline.performer_count,
+    constraints: open.map(earlier => rules.constraint(timeline.appearances, earlier, next)),
+    previous_slot: open.find_where(earlier => previous == earlier),
+    kept,
+  }
+}
+
+fn kept_hand(open_hands: [Hand], hand: Hand, slot: Size) -> Hand {
+  if slot == open_hands.size { hand } else { open_hands[slot] }
+}
+
+// A way to extend a draft. Most are beaten or dropped, so they aren't built until they're chosen.
+pub data Move { draft: Size, hand: Hand, handovers: Int }
+
+// Returns the cheapest move to each state that can be reached with fewer handovers than `limit`.
+pub fn Step.moves(self, drafts: [Draft], limit: Int) -> List<Move> {
+  var cheapest = Map<List<u32>, Move>()
+  var hands = List<Hand>(), key = List<u32>()
+  for index, draft in drafts {
+    for performer in 0..@performers_to_try(draft.open_hands) {
+      for side in Side.all {
+        hand = Hand { performer, side }
+        handovers = draft.handovers + @cost(draft.open_hands, hand)
+        if handovers >= limit or not @allows(draft.open_hands, hand) { continue }
+
+        @write_open_hands(draft.open_hands, hand, edit hands)
+        @write_key(hands, edit key)
+        move = Move { draft: index, hand, handovers }
+        edit best = cheapest.get_or_insert(key, move)
+        if handovers < best.handovers { best = move }
+      }
+    }
+  }
+
+  cheapest.values()
+}
+
+pub fn Step.apply(self, drafts: [Draft], move: Move) -> Draft {
+  draft = drafts[move.draft]
+  var open_hands = List<Hand>()
+  @write_open_hands(draft.open_hands, move.hand, edit open_hands)
+  Draft { open_hands, handovers: move.handovers, trail: Frozen.of(:then(draft.trail, move.hand)) }
+}
+
+// Performers who hold nothing open are interchangeable, so it's enough to try one of them.
+fn Step.performers_to_try(self, open_hands: [Hand]) -> Size {
+  var first_unused = 0
+  for hand in open_hands { first_unused = max(first_unused, hand.performer + 1) }
+  min(first_unused + 1, @performer_count)
+}
+
+fn Step.allows(self, open_hands: [Hand], hand: Hand) -> Bool {
+  for slot, constraint in reverse @constraints {
+    if not constraint.allows(open_hands[slot], hand) { return false }
+  }
+
+  true
+}
+
+fn Step.cost(self, open_hands: [Hand], hand: Hand) -> Int {
+  if @previous_slot is some(slot) and open_hands[slot].performer != hand.performer { 1 } else { 0 }
+}
+
+fn Step.write_open_hands(self, before: [Hand], hand: Hand, edit after: List<Hand>) {
+  after.clear()
+  after.reserve(@kept.size)
+  for kept in @kept { after.push(kept_hand(before, hand, kept.slot)) }
+}
+
+// The key names each performer by the first slot that they hold, so it doesn't say who is who.
+fn Step.write_key(self, hands: [Hand], edit key: List<u32>) {
+  key.clear()
+  for slot, hand in hands {
+    first = hands[..slot].find_where(other => other.performer == hand.performer) else slot
+    is_right = @kept[slot].side_matters and hand.side is :right
+    key.push(u32(2 * first + if is_right { 1 } else { 0 }))
+  }
+}
