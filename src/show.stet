@@ -58,6 +58,11 @@ pub fn Show.timeline(self) -> Timeline {
   Timeline { performer_count: @performers.size, appearances }
 }
 
+// Returns where the appearances in this scene and the later ones begin.
+pub fn Timeline.first_appearance(self, scene: Int) -> Size {
+  @appearances.find_where(each => each.scene >= scene) else @appearances.size
+}
+
 spec fn start_of(scenes: [Scene], number: Int) -> Int {
   scenes[..number].sum(scene => scene.length + scene.break_after)
 }

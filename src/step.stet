@@ -14,7 +14,11 @@ pub data Reach {
   side: Size,       // It also depends on which of their hands it was.
 }
 
-pub fn reach_of(appearances: [Appearance], earlier: Size) -> Reach {
+pub fn reaches_of(appearances: [Appearance]) -> List<Reach> {
+  List.filled_by(appearances.size, earlier => reach_of(appearances, earlier))
+}
+
+fn reach_of(appearances: [Appearance], earlier: Size) -> Reach {
   var reach = Reach { handover: earlier, performer: earlier, side: earlier }
   for later in earlier + 1..appearances.size {
     if reach.handover == earlier and appearances[later].puppet == appearances[earlier].puppet {

@@ -9,7 +9,7 @@ fn drafts_after(count: Size, scenes: Str) -> List<Draft> {
     {scenes}
     """)
     .timeline()
-  reaches = List.filled_by(timeline.appearances.size, at => reach_of(timeline.appearances, at))
+  reaches = reaches_of(timeline.appearances)
 
   var drafts: List<Draft> = [Draft {}], open = List<Size>()
   for next in 0..count {

@@ -5,6 +5,10 @@ import ./rules { Hand }
 import ./show { Timeline }
 import ./step { Draft, Move, Reach, Step }
 
+// A search tries these in turn. It goes no wider, so that it ends with what it has found and
+// doesn't run out of memory.
+pub const widths: List<Size> = List.filled_by(11, power => 1 << (2 * power))
+
 pub data Sweep {
   start: Size,
   end: Size,

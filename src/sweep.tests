@@ -10,7 +10,7 @@ fn sweep_all(scenes: Str, width: Size, ceiling: Int?, stop: Bool = false) -> Fin
   puppets = ["A", "B", "C", "D"].map(name => "puppet {name}: on 5s, off 5s").join("\n")
   timeline = show_file.parse("performers Ann, Ben\n{puppets}\n{scenes}").timeline()
   end = timeline.appearances.size
-  reaches = List.filled_by(end, at => step.reach_of(timeline.appearances, at))
+  reaches = step.reaches_of(timeline.appearances)
   floors = List.filled(end + 1, 0)
   aim: Aim = if ceiling is some(count) { :fewer_handovers(count, floors) } else { :any_plan }
   Sweep { start: 0, end, width, aim }.run(timeline, reaches, () => stop)

@@ -1,0 +1,51 @@
+import ./model
+import ./show_file
+
+fn outcome_of(scenes: Str, stop: Bool = false) -> Outcome {
+  puppets = ["A", "B", "C"].map(name => "puppet {name}: on 5s, off 5s").join("\n")
+  find(show_file.parse("performers Ann\n{puppets}\n{scenes}").timeline(), () => stop)
+}
+
+test "a scene with more puppets than hands is a dead end by itself" {
+  expect outcome_of("scene 0, 1m:\nscene 1, 1m: A\nscene 2, 1m: A, B, C\nscene 3, 1m: C, B, A")
+    is :impossible(DeadEnd { scene: 2, from_scene: 2, .. })
+  expect outcome_of("scene 0, 1m: A, B, C") is :impossible(DeadEnd { scene: 0, from_scene: 0, .. })
+}
+
+test "a dead end can have its cause many scenes back" {
+  // A starts on the left hand, and never leaves the stage until it's wanted on the right.
+  alone = "scene Alone, 1m: A\n".repeat(30)
+  expect outcome_of("scene 0, 1m: A, B\n{alone}scene 31, 1m: C, A")
+    is :impossible(DeadEnd { scene: 31, from_scene: 0, .. })
+}
+
+test "the first hand that comes to mind may be the wrong one" {
+  expect outcome_of("scene 0, 1m: A\nscene 1, 1m: B, A") is :found(hands)
+    and hands[0].side is :right
+}
+
+test "a show with nobody on stage has a plan" { expect outcome_of("scene 0, 1m:") == :found([]) }
+
+test "a search that's stopped decides nothing" {
+  expect outcome_of("scene 0, 1m: A, B, C", stop: true) is :undecided
+}
+
+test "agrees with the model on whether there's a plan, and where it ends" {
+  var dead_ends = 0
+  for seed in 0..400 {
+    made = model.random_show(u64(seed), performers: 1 + seed % 2, puppets: 4, scenes: 6)
+    outcome = find(made.timeline(), () => false)
+    match model.answer(made) {
+      :fewest_handovers(_) => expect outcome is :found(_)
+      :first_unreachable(scene) => {
+        :impossible(dead_end) = outcome else panic("seed {seed} has no plan")
+        expect dead_end.scene == scene
+        stretch = show.Show { ..made, scenes: copy made.scenes[dead_end.from_scene..scene + 1] }
+        expect model.answer(stretch) is :first_unreachable(_)
+        dead_ends += 1
+      }
+    }
+  }
+
+  expect 100 < dead_ends < 350  // The shows have to be a fair mix.
+}

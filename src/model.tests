@@ -1,0 +1,115 @@
+// A slow, obvious planner for small shows, written from the spec's words. It stands the performers
+// in every order, deals the cast along their hands in every way, and acts out the changes with a
+// clock. It calls none of the program's code.
+import random
+import ./show { Puppet, Scene, Show }
+
+// Hand 2p is performer p's left, and hand 2p + 1 is their right.
+data Worn { hand: Int, puppet: Int, until: Int }
+
+data Booth { by_hand: List<Worn?>, by_puppet: List<Worn?> }
+
+pub type Answer = fewest_handovers(Int) | first_unreachable(Int)
+
+pub fn answer(show: Show) -> Answer {
+  var booths = Map.of_pairs([(empty_booth(show), 0)]), now = 0
+  for number, scene in show.scenes {
+    var next = Map<Booth, Int>()
+    ways = stagings(show.performers.size, scene.cast.size)
+    for booth, so_far in booths {
+      for hands in ways {
+        (after, handovers) = play(show, booth, scene, hands, now) else continue
+        edit fewest = next.get_or_insert(after, so_far + handovers)
+        fewest = min(fewest, so_far + handovers)
+      }
+    }
+
+    if next.is_empty() { return :first_unreachable(number) }
+    booths = next
+    now += scene.length + scene.break_after
+  }
+
+  :fewest_handovers(booths.values().min() else panic("there's always a booth"))
+}
+
+fn empty_booth(show: Show) -> Booth {
+  Booth {
+    by_hand: List.filled(2 * show.performers.size, none),
+    by_puppet: List.filled(show.puppets.size, none),
+  }
+}
+
+// Returns the booth after a scene and the handovers that it took, or none if a hand is late.
+fn play(show: Show, booth: Booth, scene: Scene, hands: [Int], start: Int) -> (Booth, Int)? {
+  var after = copy booth, handovers = 0
+  for place, puppet in scene.cast {
+    hand = hands[place]
+    stays_on = booth.by_hand[hand] == booth.by_puppet[puppet]
+    for last in [booth.by_hand[hand], booth.by_puppet[puppet]] {
+      if not stays_on and last is some(worn) {
+        bare_at = worn.until + show.puppets[worn.puppet].take_off
+        if bare_at + show.puppets[puppet].put_on > start { return none }
+      }
+    }
+
+    if booth.by_puppet[puppet] is some(worn) and worn.hand / 2 != hand / 2 { handovers += 1 }
+    after.by_hand[hand] = Worn { hand, puppet, until: start + scene.length }
+    after.by_puppet[puppet] = after.by_hand[hand]
+  }
+
+  (after, handovers)
+}
+
+// Lists the hands that can hold up so many puppets, from left to right.
+fn stagings(performers: Int, puppets: Int) -> Set<List<Int>> {
+  var found = Set<List<Int>>()
+  for order in orders(performers) {
+    for raised in 0..1 << (2 * performers) {
+      var hands = List<Int>()
+      for at in 0..2 * performers {
+        if (raised >> at) & 1 == 1 { hands.push(2 * order[at / 2] + at % 2) }
+      }
+
+      if hands.size == puppets { found.add(hands) }
+    }
+  }
+
+  found
+}
+
+fn orders(count: Int) -> List<List<Int>> {
+  if count == 0 { return [[]] }
+  var all = List<List<Int>>()
+  for shorter in orders(count - 1) {
+    for at in 0..count {
+      var order = copy shorter
+      order.insert(at, count - 1)
+      all.push(order)
+    }
+  }
+
+  all
+}
+
+// Makes a show whose times are so short that changes often just fit, or span several scenes.
+pub fn random_show(seed: u64, performers: Size, puppets: Size, scenes: Size) -> Show {
+  var rng = random.new(seed)
+  longest_break = 1 + rng.below(14)
+  Show {
+    performers: List.filled_by(performers, number => "P{number}"),
+    puppets: List.filled_by(puppets, number => {
+      Puppet { name: "C{number}", put_on: rng.below(5), take_off: rng.below(4) }
+    }),
+    scenes: List.filled_by(scenes, number => {
+      var cast = List.filled_by(puppets, puppet => Size(puppet))
+      rng.shuffle(edit cast)
+      cast.truncate(max(rng.below(2 * performers + 1), rng.below(2 * performers + 1)))
+      Scene {
+        title: "S{number}",
+        cast,
+        length: rng.below(4),
+        break_after: rng.below(longest_break),
+      }
+    }),
+  }
+}
