@@ -1,0 +1,49 @@
+import ./first_plan
+import ./model
+
+// Returns the fewest handovers, or none if there's no plan.
+fn check_against_model(made: show.Show) -> Int? {
+  :fewest_handovers(fewest) = model.answer(made) else return none
+  timeline = made.timeline()
+  :found(first) = first_plan.find(timeline, () => false) else panic("the model has a plan")
+  plan = improve(timeline, first, () => false)
+  expect (plan.handovers, plan.floor) == (fewest, fewest)
+
+  // Wherever the search is stopped, the true answer lies between what it says.
+  for allowed in 0..200 by 13 {
+    var steps = 0
+    stopped = improve(timeline, copy first, () => {
+      steps += 1
+      steps > allowed
+    })
+
+    expect stopped.floor <= fewest <= stopped.handovers
+    expect not stopped.is_best() or stopped.handovers == fewest
+  }
+
+  fewest
+}
+
+test "agrees with the model, for two performers" {
+  var hard_shows = 0
+  for seed in 0..400 {
+    made = model.random_show(u64(seed), performers: 2, puppets: 5, scenes: 7)
+    if (check_against_model(made) else 0) >= 2 { hard_shows += 1 }
+  }
+
+  expect hard_shows > 30
+}
+
+test "agrees with the model, for three performers" {
+  var hard_shows = 0
+  for seed in 0..60 {
+    made = model.random_show(u64(seed), performers: 3, puppets: 6, scenes: 3)
+    if (check_against_model(made) else 0) >= 2 { hard_shows += 1 }
+  }
+
+  expect hard_shows > 3
+}
+
+test "agrees with the model on any small show" (seed: u64) {
+  _ = check_against_model(model.random_show(seed, performers: 2, puppets: 4, scenes: 4))
+}
