@@ -1,21 +1,44 @@
-// hands FILE
+// hands [--time-limit TIME] FILE
 //
 // The command itself. This is the only module that reads or writes anything.
 import cli
 import io
 import system
+import ./best_plan
+import ./first_plan
+import ./report
+import ./show { Show }
 import ./show_file
 
+const exit_no_plan: u8 = 1
 const exit_bad_input: u8 = 2
+const exit_undecided: u8 = 3
+const exit_output_lost: u8 = 4
 
 // Plans who wears which puppet in each scene of a show, with as few handovers as possible.
-data Options { file: cli.File }
+data Options {
+  file: cli.File,
+  time_limit: TimeLimit = 30s,  // stop searching after about this long
+}
 
-Options is cli.Cli { file as "FILE" }
+type TimeLimit = Duration where it > 0s, "has to be more than 0s"
+
+Options is cli.Cli { file as "FILE", time_limit as "--time-limit TIME" }
 
 fn report_mistake(file: cli.File, mistake: show_file.Mistake) -> u8 {
   place = if mistake.line is some(line) { "{file}:{line}" } else { "{file}" }
   io.report(exit_bad_input, "hands: {system.unquoted_line("{place}: {mistake.message}")}")
+}
+
+// Returns what to print, and the exit code.
+fn answer(show: Show, should_stop: fn() -> Bool) -> (Text, u8) {
+  timeline = show.timeline()
+  match first_plan.find(timeline, should_stop) {
+    :found(hands) => (report.plan_text(show, best_plan.improve(timeline, hands, should_stop)), 0)
+    :impossible(dead_end) => (report.dead_end_text(show, dead_end), exit_no_plan)
+    :undecided =>
+      ("The search stopped before it could tell whether any plan works.\n", exit_undecided)
+  }
 }
 
 fn main() -> u8 {
@@ -26,6 +49,8 @@ fn main() -> u8 {
 
   show = show_file.parse(text) catch mistake { return report_mistake(options.file, mistake) }
 
-  Console.print("The show has {show.scenes.size.with_noun("scene", "scenes")}.")
-  0
+  started = Clock.monotonic()
+  (output, exit_code) = answer(show, () => Clock.monotonic() - started >= options.time_limit)
+  io.write_stdout(output) catch e { return io.report(exit_output_lost, "hands: {e}") }
+  exit_code
 }

@@ -32,6 +32,19 @@ pub fn answer(show: Show) -> Answer {
   :fewest_handovers(booths.values().min() else panic("there's always a booth"))
 }
 
+// Acts out a plan, given as each scene's hands. Returns its handovers, or none if a hand is late.
+pub fn rehearse(show: Show, plan: [List<Int>]) -> Int? {
+  var booth = empty_booth(show), now = 0, total = 0
+  for number, scene in show.scenes {
+    (after, handovers) = try play(show, booth, scene, plan[number], now)
+    booth = after
+    total += handovers
+    now += scene.length + scene.break_after
+  }
+
+  total
+}
+
 fn empty_booth(show: Show) -> Booth {
   Booth {
     by_hand: List.filled(2 * show.performers.size, none),
