@@ -1,7 +1,7 @@
 // Improves a plan until it's shown to be the best, or the search has to stop.
 import ./rules { Hand, works }
 import ./show { Timeline }
-import ./step
+import ./step { Reach }
 import ./sweep { Sweep }
 
 pub data Plan {
@@ -15,17 +15,56 @@ pub fn Plan.is_best(self) -> Bool { @handovers <= @floor }
 pub fn improve(timeline: Timeline, take first: List<Hand>, should_stop: fn() -> Bool) -> Plan {
   end = timeline.appearances.size
   reaches = step.reaches_of(timeline.appearances)
-  floors = List.filled(end + 1, 0)
   var plan = checked_plan(timeline, first, 0)
+  var endings = Endings { floors: List.filled(end + 1, 0), solved_from: end }
   for width in sweep.widths {
     if plan.is_best() { break }
-    whole_show = Sweep { start: 0, end, width, aim: :fewer_handovers(plan.handovers, floors) }
+    whole_show = Sweep {
+      start: 0,
+      end,
+      width,
+      aim: :fewer_handovers(plan.handovers, endings.floors),
+    }
+
     found = whole_show.run(timeline, reaches, should_stop) else break
     plan.floor = max(plan.floor, found.floor)
     if found.handovers < plan.handovers { plan = checked_plan(timeline, found.hands, plan.floor) }
+    if plan.is_best() { break }
+
+    endings.solve_more(timeline, reaches, width, plan.handovers, should_stop)
+    plan.floor = max(plan.floor, endings.floors[0])
   }
 
   plan
+}
+
+// What's known about the show's endings, each taken as a show of its own. A sweep uses their floors
+// to give up on a draft long before it reaches the scenes that would spoil it. This is known as
+// Russian doll search.
+type Endings {
+  floors: List<Int>,  // The ending from each appearance on needs at least this many handovers.
+  solved_from: Size,  // The floors are exact for the scenes that start here or later.
+}
+
+// Solves longer and longer endings, until one needs a wider sweep.
+fn Endings.solve_more(
+  edit self,
+  timeline: Timeline,
+  reaches: [Reach],
+  width: Size,
+  ceiling: Int,
+  should_stop: fn() -> Bool,
+) {
+  end = timeline.appearances.size
+  while @solved_from > 0 {
+    start = timeline.first_appearance(timeline.appearances[@solved_from - 1].scene)
+    if start == 0 { return }  // That's the whole show, which the caller sweeps.
+    ending = Sweep { start, end, width, aim: :fewer_handovers(ceiling, @floors) }
+    found = ending.run(timeline, reaches, should_stop) else return
+    for at in 0..start + 1 { @floors[at] = max(@floors[at], found.floor) }
+    if @floors[start] < found.handovers { return }
+    @solved_from = start
+  }
 }
 
 fn checked_plan(timeline: Timeline, take hands: List<Hand>, floor: Int) -> Plan {

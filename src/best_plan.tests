@@ -47,3 +47,19 @@ test "agrees with the model, for three performers" {
 test "agrees with the model on any small show" (seed: u64) {
   _ = check_against_model(model.random_show(seed, performers: 2, puppets: 4, scenes: 4))
 }
+
+test "each ending's floor is what the model finds for those scenes alone" {
+  for seed in 0..150 {
+    made = model.random_show(u64(seed), performers: 2, puppets: 5, scenes: 6)
+    if model.answer(made) is :first_unreachable(_) { continue }
+    timeline = made.timeline()
+    end = timeline.appearances.size
+    var endings = Endings { floors: List.filled(end + 1, 0), solved_from: end }
+    endings.solve_more(timeline, step.reaches_of(timeline.appearances), 1000, 99, () => false)
+    for scene in 1..6 {
+      start = timeline.first_appearance(scene)
+      ending = show.Show { ..made, scenes: copy made.scenes[scene..] }
+      expect start == 0 or model.answer(ending) == :fewest_handovers(endings.floors[start])
+    }
+  }
+}
