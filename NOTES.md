@@ -22,3 +22,7 @@
 ## Other rules
 - The first puppet on each hand is put on before the show, so there's always time for it.
 - A change that takes exactly the time that's available fits.
+- A puppet that moves to the same performer's other hand isn't a handover, but it takes the same
+  time. Such moves are left out where that's easy, with no promise that they're the fewest.
+- A performer with nothing on stage keeps their place in the line, even between two who are working.
+  Nothing is done to keep changes of place few.

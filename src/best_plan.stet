@@ -3,6 +3,7 @@ import ./rules { Hand, works }
 import ./show { Timeline }
 import ./step { Reach }
 import ./sweep { Sweep }
+import ./tidy
 
 pub data Plan {
   hands: List<Hand>,
@@ -35,7 +36,8 @@ pub fn improve(timeline: Timeline, take first: List<Hand>, should_stop: fn() -> 
     plan.floor = max(plan.floor, endings.floors[0])
   }
 
-  plan
+  tidy.keep_puppets_on_one_hand(timeline.appearances, edit plan.hands)
+  checked_plan(timeline, plan.hands, plan.floor)
 }
 
 // What's known about the show's endings, each taken as a show of its own. A sweep uses their floors
