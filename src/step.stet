@@ -3,6 +3,8 @@
 // The rest of the show depends on only a few of the appearances so far, which are called open: each
 // character's latest if it comes back, and any that may still tie up a hand. Drafts that agree on
 // those, apart from which performer is which, have the same futures, so only the cheapest is kept.
+part proofs/merging
+
 import ./rules { Constraint, Hand, Side }
 import ./show { Appearance, Timeline }
 
@@ -95,37 +97,91 @@ pub fn Step.new(
   }
 }
 
-fn kept_hand(open_hands: [Hand], hand: Hand, slot: Size) -> Hand {
-  if slot == open_hands.size { hand } else { open_hands[slot] }
-}
-
 // A way to extend a draft. Most are beaten or dropped, so they aren't built until they're chosen.
 pub data Move { draft: Size, hand: Hand, handovers: Int }
 
 // Returns the cheapest move to each state that can be reached with fewer handovers than `limit`.
 pub fn Step.moves(self, drafts: [Draft], limit: Int) -> List<Move> {
-  var cheapest = Map<List<u32>, Move>()
-  var hands = List<Hand>(), key = List<u32>()
-  for index, draft in drafts {
-    for performer in 0..@performers_to_try(draft.open_hands) {
-      for side in Side.all {
-        hand = Hand { performer, side }
-        handovers = draft.handovers + @cost(draft.open_hands, hand)
-        if handovers >= limit or not @allows(draft.open_hands, hand) { continue }
+  claim every move in result {
+    move.draft < drafts.size and move.hand.performer < @performer_count
+  }
 
-        @write_open_hands(draft.open_hands, hand, edit hands)
-        @write_key(hands, edit key)
-        move = Move { draft: index, hand, handovers }
-        edit best = cheapest.get_or_insert(key, move)
-        if handovers < best.handovers { best = move }
+  // Merging loses nothing: whatever could be tried, some move reaches that state as cheaply.
+  claim every draft in drafts {
+    every hand: Hand {
+      if @is_worth_trying(draft, hand, limit) {
+        any move in result { @stands_in_for(drafts, move, draft, hand) }
       }
     }
   }
 
-  cheapest.values()
+  var merger = Merger {}
+  for index in 0..drafts.size {
+    invariant @is_filed_right(drafts, merger.cheapest)
+    invariant every done in 0..index { @has_tried(merger.cheapest, drafts[done], limit) }
+
+    @try_hands(drafts, index, limit, edit merger)
+  }
+
+  merger.cheapest.values()
+}
+
+type Merger {
+  cheapest: Map<List<u32>, Move> = Map(),
+
+  // These two are only kept to save allocating them for each move.
+  hands: List<Hand> = [],
+  key: List<u32> = [],
+}
+
+fn Step.try_hands(self, drafts: [Draft], index: Size, limit: Int, edit merger: Merger) {
+  proved require @is_filed_right(drafts, merger.cheapest)
+  claim @is_filed_right(drafts, merger.cheapest)
+  claim is_no_worse(merger.cheapest, old merger.cheapest)
+  claim @has_tried(merger.cheapest, drafts[index], limit)
+
+  for performer in 0..@performers_to_try(drafts[index].open_hands) {
+    invariant @is_filed_right(drafts, merger.cheapest)
+    invariant is_no_worse(merger.cheapest, old merger.cheapest)
+    invariant every hand: Hand {
+      if hand.performer < performer { @has_tried_hand(merger.cheapest, drafts[index], hand, limit) }
+    }
+
+    @try_hand(drafts, index, Hand { performer, side: :left }, limit, edit merger)
+    @try_hand(drafts, index, Hand { performer, side: :right }, limit, edit merger)
+  }
+}
+
+fn Step.try_hand(self, drafts: [Draft], index: Size, hand: Hand, limit: Int, edit merger: Merger) {
+  proved require @is_filed_right(drafts, merger.cheapest), hand.performer < @performer_count
+  claim @is_filed_right(drafts, merger.cheapest)
+  claim is_no_worse(merger.cheapest, old merger.cheapest)
+  claim @has_tried_hand(merger.cheapest, drafts[index], hand, limit)
+
+  draft = drafts[index]
+  handovers = draft.handovers + @cost(draft.open_hands, hand)
+  if handovers >= limit or not @allows(draft.open_hands, hand) { return }
+
+  @write_open_hands(draft.open_hands, hand, edit merger.hands)
+  @write_key(merger.hands, edit merger.key)
+  keep_cheaper(edit merger.cheapest, merger.key, Move { draft: index, hand, handovers })
+}
+
+fn keep_cheaper(edit cheapest: Map<List<u32>, Move>, key: List<u32>, move: Move) {
+  claim is_no_worse(cheapest, old cheapest)
+  claim cheapest.get(key) is some(kept) and kept.handovers <= move.handovers
+  claim every other, kept in cheapest {
+    (old cheapest).get(other) == kept or (other == key and kept == move)
+  }
+
+  edit best = cheapest.get_or_insert(key, move)
+  if move.handovers < best.handovers { best = move }
 }
 
 pub fn Step.apply(self, drafts: [Draft], move: Move) -> Draft {
+  claim result.open_hands == @hands_after(drafts[move.draft].open_hands, move.hand)
+  claim result.handovers == move.handovers
+
   draft = drafts[move.draft]
   var open_hands = List<Hand>()
   @write_open_hands(draft.open_hands, move.hand, edit open_hands)
@@ -134,12 +190,21 @@ pub fn Step.apply(self, drafts: [Draft], move: Move) -> Draft {
 
 // Performers who hold nothing open are interchangeable, so it's enough to try one of them.
 fn Step.performers_to_try(self, open_hands: [Hand]) -> Size {
-  var first_unused = 0
-  for hand in open_hands { first_unused = max(first_unused, hand.performer + 1) }
-  min(first_unused + 1, @performer_count)
+  claim result == min(first_unused(open_hands) + 1, @performer_count)
+
+  var unused = 0
+  for at, hand in open_hands {
+    invariant unused == first_unused(open_hands[..at])
+
+    unused = max(unused, hand.performer + 1)
+  }
+
+  min(unused + 1, @performer_count)
 }
 
 fn Step.allows(self, open_hands: [Hand], hand: Hand) -> Bool {
+  claim result == @is_allowed(open_hands, hand)
+
   for slot, constraint in reverse @constraints {
     if not constraint.allows(open_hands[slot], hand) { return false }
   }
@@ -148,19 +213,33 @@ fn Step.allows(self, open_hands: [Hand], hand: Hand) -> Bool {
 }
 
 fn Step.cost(self, open_hands: [Hand], hand: Hand) -> Int {
+  claim result == @cost_of(open_hands, hand)
+
   if @previous_slot is some(slot) and open_hands[slot].performer != hand.performer { 1 } else { 0 }
 }
 
 fn Step.write_open_hands(self, before: [Hand], hand: Hand, edit after: List<Hand>) {
+  claim after == @hands_after(before, hand)
+
   after.clear()
   after.reserve(@kept.size)
-  for kept in @kept { after.push(kept_hand(before, hand, kept.slot)) }
+  for kept in @kept {
+    after.push(if kept.slot < before.size { before[kept.slot] } else { hand })
+  }
 }
 
 // The key names each performer by the first slot that they hold, so it doesn't say who is who.
 fn Step.write_key(self, hands: [Hand], edit key: List<u32>) {
+  claim @describes(key, hands)
+
   key.clear()
   for slot, hand in hands {
+    invariant key.size == slot and slot <= @kept.size
+    invariant every done in 0..slot { is_first_slot(hands, key[done] / 2, hands[done].performer) }
+    invariant every done in 0..slot {
+      (key[done] % 2 == 1) == (@kept[done].side_matters and hands[done].side is :right)
+    }
+
     first = hands[..slot].find_where(other => other.performer == hand.performer) else slot
     is_right = @kept[slot].side_matters and hand.side is :right
     key.push(u32(2 * first + if is_right { 1 } else { 0 }))
