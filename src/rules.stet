@@ -64,6 +64,8 @@ pub spec fn is_handed_over(
 pub type Constraint = free | other_performer | left_then_right | same_hand | other_hand
 
 pub fn constraint(appearances: [Appearance], earlier: Size, later: Size) -> Constraint {
+  claim result.says_when_pair_works(appearances, earlier, later)
+
   first = appearances[earlier]
   second = appearances[later]
   if first.scene == second.scene {
@@ -85,6 +87,19 @@ pub fn Constraint.allows(self, first: Hand, second: Hand) -> Bool {
       first.performer != second.performer or (first.side is :left and second.side is :right)
     :same_hand => first == second
     :other_hand => first != second
+  }
+}
+
+pub spec fn Constraint.says_when_pair_works(
+  self,
+  appearances: [Appearance],
+  earlier: Int,
+  later: Int,
+) -> Bool {
+  every first: Hand {
+    every second: Hand {
+      @allows(first, second) == pair_works(appearances, earlier, first, later, second)
+    }
   }
 }
 

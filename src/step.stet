@@ -3,7 +3,7 @@
 // The rest of the show depends on only a few of the appearances so far, which are called open: each
 // character's latest if it comes back, and any that may still tie up a hand. Drafts that agree on
 // those, apart from which performer is which, have the same futures, so only the cheapest is kept.
-part proofs/merging
+part proofs/merging, proofs/mirroring
 
 import ./rules { Constraint, Hand, Side }
 import ./show { Appearance, Timeline }
@@ -17,12 +17,20 @@ pub data Reach {
 }
 
 pub fn reaches_of(appearances: [Appearance]) -> List<Reach> {
+  claim are_reaches_of(result, appearances)
+
   List.filled_by(appearances.size, earlier => reach_of(appearances, earlier))
 }
 
 fn reach_of(appearances: [Appearance], earlier: Size) -> Reach {
+  claim is_side_forgotten_after(appearances, earlier, result.side)
+
   var reach = Reach { handover: earlier, performer: earlier, side: earlier }
   for later in earlier + 1..appearances.size {
+    invariant every done in earlier + 1..later {
+      done <= reach.side or ignores_sides(appearances, earlier, done)
+    }
+
     if reach.handover == earlier and appearances[later].puppet == appearances[earlier].puppet {
       reach.handover = later
     }
@@ -74,6 +82,9 @@ pub fn Step.new(
   next: Size,
   counts_handovers: Bool,
 ) -> Step {
+  claim result.is_for(timeline, reaches, open, next)
+  claim counts_handovers or result.previous_slot is none
+
   var kept = List<KeptSlot>()
   for slot in 0..open.size + 1 {
     appearance = if slot < open.size { open[slot] } else { next }
@@ -106,14 +117,7 @@ pub fn Step.moves(self, drafts: [Draft], limit: Int) -> List<Move> {
     move.draft < drafts.size and move.hand.performer < @performer_count
   }
 
-  // Merging loses nothing: whatever could be tried, some move reaches that state as cheaply.
-  claim every draft in drafts {
-    every hand: Hand {
-      if @is_worth_trying(draft, hand, limit) {
-        any move in result { @stands_in_for(drafts, move, draft, hand) }
-      }
-    }
-  }
+  claim @misses_nothing(drafts, limit, result)
 
   var merger = Merger {}
   for index in 0..drafts.size {

@@ -58,6 +58,16 @@ spec fn Step.stands_in_for(self, drafts: [Draft], move: Move, draft: Draft, hand
     )
 }
 
+// Whatever could be tried, one of the moves reaches that state as cheaply.
+pub spec fn Step.misses_nothing(self, drafts: [Draft], limit: Int, moves: [Move]) -> Bool {
+  every draft in drafts {
+    every hand: Hand {
+      not @is_worth_trying(draft, hand, limit)
+        or any move in moves { @stands_in_for(drafts, move, draft, hand) }
+    }
+  }
+}
+
 spec fn is_first_slot(hands: [Hand], slot: Int, performer: Int) -> Bool {
   0 <= slot < hands.size
     and hands[slot].performer == performer
