@@ -1,5 +1,5 @@
 // Improves a plan until it's shown to be the best, or the search has to stop.
-import ./rules { Hand, works }
+import ./rules { Hand, handovers_in, is_floor, works }
 import ./show { Timeline }
 import ./step { Reach }
 import ./sweep { Sweep }
@@ -13,12 +13,31 @@ pub data Plan {
 
 pub fn Plan.is_best(self) -> Bool { @handovers <= @floor }
 
+spec fn Plan.is_whole_and_counted(self, timeline: Timeline) -> Bool {
+  @hands.size == timeline.appearances.size
+    and works(timeline, @hands)
+    and @handovers == handovers_in(timeline.appearances, @hands, 0, @hands.size)
+}
+
 pub fn improve(timeline: Timeline, take first: List<Hand>, should_stop: fn() -> Bool) -> Plan {
+  claim result.is_whole_and_counted(timeline)
+  claim is_floor(timeline, 0, timeline.appearances.size, result.floor)
+
+  // A plan that's called the best can't be beaten.
+  claim every rival: List<Hand> {
+    if result.is_best() and works(timeline, rival) and rival.size == timeline.appearances.size {
+      result.handovers <= handovers_in(timeline.appearances, rival, 0, rival.size)
+    }
+  }
+
   end = timeline.appearances.size
   reaches = step.reaches_of(timeline.appearances)
   var plan = checked_plan(timeline, first, 0)
   var endings = Endings { floors: List.filled(end + 1, 0), solved_from: end }
   for width in sweep.widths {
+    invariant is_floor(timeline, 0, end, plan.floor)
+      and sweep.are_floors(timeline, end, endings.floors)
+
     if plan.is_best() { break }
     whole_show = Sweep {
       start: 0,
@@ -57,19 +76,33 @@ fn Endings.solve_more(
   ceiling: Int,
   should_stop: fn() -> Bool,
 ) {
+  proved require step.are_reaches_of(reaches, timeline.appearances)
+  proved require sweep.are_floors(timeline, timeline.appearances.size, @floors)
+  claim sweep.are_floors(timeline, timeline.appearances.size, @floors)
+
   end = timeline.appearances.size
   while @solved_from > 0 {
+    invariant sweep.are_floors(timeline, end, @floors)
+
     start = timeline.first_appearance(timeline.appearances[@solved_from - 1].scene)
     if start == 0 { return }  // That's the whole show, which the caller sweeps.
     ending = Sweep { start, end, width, aim: :fewer_handovers(ceiling, @floors) }
     found = ending.run(timeline, reaches, should_stop) else return
-    for at in 0..start + 1 { @floors[at] = max(@floors[at], found.floor) }
+    for at in 0..start + 1 {
+      invariant sweep.are_floors(timeline, end, @floors)
+
+      proof rules.longer_needs_no_fewer(timeline, at, start, end, found.floor)
+      @floors[at] = max(@floors[at], found.floor)
+    }
+
     if @floors[start] < found.handovers { return }
     @solved_from = start
   }
 }
 
 fn checked_plan(timeline: Timeline, take hands: List<Hand>, floor: Int) -> Plan {
+  claim result.is_whole_and_counted(timeline) and result.floor == floor
+
   if hands.size != timeline.appearances.size or not rules.is_workable(timeline, hands) {
     panic("the search broke a rule")
   }

@@ -14,6 +14,17 @@ pub data DeadEnd {
 }
 
 pub fn find(timeline: Timeline, should_stop: fn() -> Bool) -> Outcome {
+  claim if result is :found(hands) {
+    hands.size == timeline.appearances.size and works(timeline, hands)
+  }
+
+  // No plan gets through the scene that's named, and some plan gets as far as it.
+  claim if result is :impossible(dead_end) {
+    stops_every_plan(timeline, dead_end.scene)
+      and works(timeline, dead_end.lead_up)
+      and timeline.appearances.get(dead_end.lead_up.size)?.scene == dead_end.scene
+  }
+
   appearances = timeline.appearances
   reaches = step.reaches_of(appearances)
   for width in sweep.widths {
@@ -31,6 +42,14 @@ pub fn find(timeline: Timeline, should_stop: fn() -> Bool) -> Outcome {
   :undecided
 }
 
+// Whether every plan that works leaves out an appearance in this scene or an earlier one.
+spec fn stops_every_plan(timeline: Timeline, scene: Int) -> Bool {
+  every rival: List<Hand> {
+    not works(timeline, rival)
+      or (timeline.appearances.get(rival.size) is some(left_out) and left_out.scene <= scene)
+  }
+}
+
 // Looks for a run of scenes that ends with this one and has no plan, and returns its first scene.
 // Short runs go first, since they're quicker to rule out and tell the director more.
 fn start_of_trouble(
@@ -40,6 +59,9 @@ fn start_of_trouble(
   width: Size,
   should_stop: fn() -> Bool,
 ) -> Size? {
+  proved require step.are_reaches_of(reaches, timeline.appearances)
+  claim result is none or stops_every_plan(timeline, scene)
+
   end = timeline.first_appearance(scene + 1)
   var from_scene = scene
   loop {

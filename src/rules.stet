@@ -60,6 +60,39 @@ pub spec fn is_handed_over(
   }
 }
 
+// Whether every plan that gets as far as `end` has at least so many handovers in start..end.
+pub spec fn is_floor(timeline: Timeline, start: Int, end: Int, floor: Int) -> Bool {
+  every rival: List<Hand> {
+    not (works(timeline, rival) and rival.size >= end)
+      or floor <= handovers_in(timeline.appearances, rival, start, end)
+  }
+}
+
+// Cutting a stretch in two can only lose the handovers that cross the cut.
+pub proof fn split_handovers(
+  appearances: [Appearance],
+  hands: [Hand],
+  start: Int,
+  cut: Int,
+  end: Int,
+) {
+  require start <= cut <= end
+  claim handovers_in(appearances, hands, start, cut) + handovers_in(appearances, hands, cut, end)
+    <= handovers_in(appearances, hands, start, end)
+}
+
+pub proof fn longer_needs_no_fewer(timeline: Timeline, start: Int, cut: Int, end: Int, floor: Int) {
+  require start <= cut <= end, is_floor(timeline, cut, end, floor)
+  claim is_floor(timeline, start, end, floor)
+
+  prove every rival: List<Hand> {
+    handovers_in(timeline.appearances, rival, cut, end)
+      <= handovers_in(timeline.appearances, rival, start, end)
+  } by {
+    split_handovers(timeline.appearances, rival, start, cut, end)
+  }
+}
+
 // What the rules ask of the hands for two appearances.
 pub type Constraint = free | other_performer | left_then_right | same_hand | other_hand
 

@@ -1,7 +1,9 @@
 // One pass of the search over a stretch of the show. If there are too many drafts it keeps the
 // cheapest, and remembers how good the others might have become. So even a narrow pass says
 // something true about every plan.
-import ./rules { Hand }
+part proofs/floors
+
+import ./rules { Hand, is_floor, works }
 import ./show { Timeline }
 import ./step { Draft, Move, Reach, Step }
 
@@ -49,33 +51,91 @@ pub fn Sweep.run(
   reaches: [Reach],
   should_stop: fn() -> Bool,
 ) -> Findings? {
-  require @width > 0
-
-  ceiling = @aim.ceiling()
-  var drafts: List<Draft> = [Draft {}], open = List<Size>(), floor = ceiling
-  for next in @start..@end {
-    if should_stop() { return none }
-    step = Step(timeline, reaches, open, next, @aim is not :any_plan)
-    still_to_come = @aim.floor_from(next + 1)
-    var moves = step.moves(drafts, ceiling - still_to_come)
-    if moves.is_empty() {
-      return Findings { hands: drafts[0].hands(), handovers: ceiling, floor }
-    }
-
-    if keep_cheapest(edit moves, @width) is some(dropped) {
-      floor = min(floor, dropped + still_to_come)
-    }
-
-    drafts = moves.map(move => step.apply(drafts, move))
-    open = step.kept.map(kept => kept.appearance)
+  require @width > 0, @start <= @end
+  proved require step.are_reaches_of(reaches, timeline.appearances), @has_true_floors(timeline)
+  claim if result is some(found) and @aim is :fewer_handovers(_, _) {
+    is_floor(timeline, @start, @end, found.floor)
   }
 
-  best = drafts.min_by(draft => draft.handovers) else panic("a step always leaves a draft")
-  Findings { hands: best.hands(), handovers: best.handovers, floor: min(floor, best.handovers) }
+  claim if result is some(found) and @aim is :any_plan and found.floor > 0 {
+    every rival: List<Hand> {
+      if works(timeline, rival) { rival.size < @end }
+    }
+  }
+
+  var front = Front { open: [], drafts: [Draft {}], floor: @aim.ceiling() }
+  for next in @start..@end {
+    invariant @is_sound(timeline, reaches, front, next)
+
+    if should_stop() { return none }
+    after = @advance(timeline, reaches, front, next)
+    if after.drafts.is_empty() {
+      return Findings {
+        hands: front.drafts[0].hands(),
+        handovers: @aim.ceiling(),
+        floor: after.floor,
+      }
+    }
+
+    front = after
+  }
+
+  best = front.drafts.min_by(draft => draft.handovers) else panic("an empty front ends the sweep")
+  Findings {
+    hands: best.hands(),
+    handovers: best.handovers,
+    floor: min(front.floor, best.handovers),
+  }
+}
+
+// The drafts at one point of a sweep. No draft that was dropped could have ended below the floor.
+data Front { open: List<Size>, drafts: List<Draft>, floor: Int }
+
+fn Sweep.advance(self, timeline: Timeline, reaches: [Reach], front: Front, next: Size) -> Front {
+  proved require step.are_reaches_of(reaches, timeline.appearances), @has_true_floors(timeline)
+  proved require @start <= next < @end, @is_sound(timeline, reaches, front, next)
+  claim @is_sound(timeline, reaches, result, next + 1)
+
+  next_step = Step(timeline, reaches, front.open, next, @aim is not :any_plan)
+  still_to_come = @aim.floor_from(next + 1)
+  limit = @aim.ceiling() - still_to_come
+  var moves = next_step.moves(front.drafts, limit), floor = front.floor
+  spec all_moves = moves
+  if keep_cheapest(edit moves, @width) is some(dropped) {
+    floor = min(floor, dropped + still_to_come)
+  }
+
+  after = Front {
+    open: next_step.kept.map(kept => kept.appearance),
+    drafts: moves.map(move => next_step.apply(front.drafts, move)),
+    floor,
+  }
+
+  prove @is_well_formed(timeline, after, next + 1)
+  prove every move in all_moves {
+    is_kept_or_floored(next_step, front, after, move, still_to_come)
+  }
+
+  prove every rival: List<Hand> {
+    if works(timeline, rival) and rival.size >= @end {
+      @accounts_for(timeline, reaches, after, next + 1, rival)
+    }
+  } by {
+    rival_stays_accounted_for(
+      self, timeline, reaches, front, next, next_step, all_moves, after, rival,
+    )
+  }
+
+  after
 }
 
 // Returns the fewest handovers of any move that it drops.
 fn keep_cheapest(edit moves: List<Move>, width: Size) -> Int? {
+  claim every move in moves { (old moves).has(move) }
+  claim every move in old moves {
+    moves.has(move) or (result is some(dropped) and dropped <= move.handovers)
+  }
+
   if moves.size <= width { return none }
   moves.sort_by_int(move => move.handovers)
   dropped = moves[width].handovers
