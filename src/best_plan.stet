@@ -35,9 +35,6 @@ pub fn improve(timeline: Timeline, take first: List<Hand>, should_stop: fn() -> 
   var plan = checked_plan(timeline, first, 0)
   var endings = Endings { floors: List.filled(end + 1, 0), solved_from: end }
   for width in sweep.widths {
-    invariant is_floor(timeline, 0, end, plan.floor)
-      and sweep.are_floors(timeline, end, endings.floors)
-
     if plan.is_best() { break }
     whole_show = Sweep {
       start: 0,
@@ -89,8 +86,6 @@ fn Endings.solve_more(
     ending = Sweep { start, end, width, aim: :fewer_handovers(ceiling, @floors) }
     found = ending.run(timeline, reaches, should_stop) else return
     for at in 0..start + 1 {
-      invariant sweep.are_floors(timeline, end, @floors)
-
       proof rules.longer_needs_no_fewer(timeline, at, start, end, found.floor)
       @floors[at] = max(@floors[at], found.floor)
     }

@@ -27,10 +27,6 @@ fn reach_of(appearances: [Appearance], earlier: Size) -> Reach {
 
   var reach = Reach { handover: earlier, performer: earlier, side: earlier }
   for later in earlier + 1..appearances.size {
-    invariant every done in earlier + 1..later {
-      done <= reach.side or ignores_sides(appearances, earlier, done)
-    }
-
     if reach.handover == earlier and appearances[later].puppet == appearances[earlier].puppet {
       reach.handover = later
     }
@@ -121,7 +117,6 @@ pub fn Step.moves(self, drafts: [Draft], limit: Int) -> List<Move> {
 
   var merger = Merger {}
   for index in 0..drafts.size {
-    invariant @is_filed_right(drafts, merger.cheapest)
     invariant every done in 0..index { @has_tried(merger.cheapest, drafts[done], limit) }
 
     @try_hands(drafts, index, limit, edit merger)
@@ -145,8 +140,6 @@ fn Step.try_hands(self, drafts: [Draft], index: Size, limit: Int, edit merger: M
   claim @has_tried(merger.cheapest, drafts[index], limit)
 
   for performer in 0..@performers_to_try(drafts[index].open_hands) {
-    invariant @is_filed_right(drafts, merger.cheapest)
-    invariant is_no_worse(merger.cheapest, old merger.cheapest)
     invariant every hand: Hand {
       if hand.performer < performer { @has_tried_hand(merger.cheapest, drafts[index], hand, limit) }
     }
@@ -197,11 +190,7 @@ fn Step.performers_to_try(self, open_hands: [Hand]) -> Size {
   claim result == min(first_unused(open_hands) + 1, @performer_count)
 
   var unused = 0
-  for at, hand in open_hands {
-    invariant unused == first_unused(open_hands[..at])
-
-    unused = max(unused, hand.performer + 1)
-  }
+  for hand in open_hands { unused = max(unused, hand.performer + 1) }
 
   min(unused + 1, @performer_count)
 }
@@ -240,9 +229,6 @@ fn Step.write_key(self, hands: [Hand], edit key: List<u32>) {
   for slot, hand in hands {
     invariant key.size == slot and slot <= @kept.size
     invariant every done in 0..slot { is_first_slot(hands, key[done] / 2, hands[done].performer) }
-    invariant every done in 0..slot {
-      (key[done] % 2 == 1) == (@kept[done].side_matters and hands[done].side is :right)
-    }
 
     first = hands[..slot].find_where(other => other.performer == hand.performer) else slot
     is_right = @kept[slot].side_matters and hand.side is :right

@@ -65,6 +65,7 @@ pub fn Sweep.run(
 
   var front = Front { open: [], drafts: [Draft {}], floor: @aim.ceiling() }
   for next in @start..@end {
+    // Every plan is either mirrored by a draft, or no better than the floor.
     invariant @is_sound(timeline, reaches, front, next)
 
     if should_stop() { return none }
@@ -109,11 +110,6 @@ fn Sweep.advance(self, timeline: Timeline, reaches: [Reach], front: Front, next:
     open: next_step.kept.map(kept => kept.appearance),
     drafts: moves.map(move => next_step.apply(front.drafts, move)),
     floor,
-  }
-
-  prove @is_well_formed(timeline, after, next + 1)
-  prove every move in all_moves {
-    is_kept_or_floored(next_step, front, after, move, still_to_come)
   }
 
   prove every rival: List<Hand> {

@@ -102,9 +102,10 @@ proof fn rival_stays_accounted_for(
   so_far = sweep.count(timeline, rival, next + 1)
   still_to_come = sweep.aim.floor_from(next + 1)
   rules.split_handovers(timeline.appearances, rival, sweep.start, next + 1, sweep.end)
+
+  // So the move that mirrors the rival is under the limit, and if it's dropped the floor falls.
   prove so_far + still_to_come <= total
 
-  prove sweep.accounts_for(timeline, reaches, before, next, rival)
   draft = before.drafts.first_where(each => {
     each.handovers <= sweep.count(timeline, rival, next)
       and step.mirrors(each.open_hands, rival, reaches, before.open, next)

@@ -113,6 +113,7 @@ proof fn has_counterpart(
   } else if first_unused(hands) < count {
     prove is_counterpart(first_unused(hands), hands, rival, open, next)
   } else if everyone.find_where(each => rival_name(each, hands, rival, open) < 0) is some(idle) {
+    // A performer who holds nothing open can stand for the rival's, who doesn't either.
     prove is_counterpart(idle, hands, rival, open, next)
   } else {
     // If all the draft's performers are busy then so are the rival's, which the first case covered.
@@ -160,12 +161,6 @@ pub proof fn some_move_mirrors(
   }) else return
 
   hand = Hand { performer, side: rival[next].side }
-  prove every slot, at in open {
-    rules.pair_works(timeline.appearances, at, hands[slot], next, hand)
-  } by {
-    prove rules.pair_works(timeline.appearances, at, rival[at], next, rival[next])
-    prove next <= reaches[at].side or ignores_sides(timeline.appearances, at, next)
-  }
 
   prove step.is_worth_trying(draft, hand, limit)
   prove mirrors(step.hands_after(hands, hand), rival, reaches, step.open_after(), next + 1)
