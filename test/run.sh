@@ -17,3 +17,49 @@ expect() {
 
 expect 0 usage --help
 expect 2 'no such file or folder' missing
+expect 0 '2 handovers. This plan is proved the best' "$(dirname "$0")/../examples/punch.show"
+
+# Writes a show with so many performers, characters and scenes. Its casts are shuffled, which makes
+# it harder than a real one.
+write_show() {
+  seed=1
+  for n in $(seq "$1"); do echo "performers P$n"; done
+  for n in $(seq "$2"); do echo "puppet C$n: on $((3 + n % 7))s, off $((2 + n % 3))s"; done
+  previous=0
+  for scene in $(seq "$3"); do
+    draw $((2 * $1 - 2))
+    size=$((drawn + 1))
+    cast=,
+    count=0
+    while [ $count -lt $size ]; do
+      draw "$2"
+      case $cast in *,C$drawn,*) continue ;; esac
+      cast=${cast}C$drawn,
+      count=$((count + 1))
+    done
+    if [ "$scene" -gt 1 ]; then echo "break $((size + previous <= 2 * $1 ? 10 : 30))s"; fi
+    cast=${cast#,}
+    echo "scene S$scene, 2m: ${cast%,}"
+    previous=$size
+  done
+}
+
+# Sets $drawn to a number from 1 to $1, the same on every machine.
+draw() {
+  seed=$((seed * 48271 % 2147483647))
+  drawn=$((1 + seed % $1))
+}
+
+write_show 4 12 20 > evening.show
+expect 0 'This plan is proved the best' --time-limit 5m evening.show
+
+write_show 6 30 60 > epic.show
+expect 0 'there may be a plan with as few as' --time-limit 2s epic.show
+
+# A dead end is found even after scenes whose best plan is out of reach.
+cat >> epic.show <<END
+break 1m
+scene Battle, 1m: C1, C2, C3, C4, C5, C6, C7, C8, C9, C10, C11, C12
+scene Peace, 1m: C13
+END
+expect 1 "The first scene that can't be reached is scene 62: Peace" --time-limit 5m epic.show
