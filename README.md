@@ -62,8 +62,8 @@ If no plan works, the command names the first scene that can't be reached, and s
 The search stops after about 30 seconds, or the `--time-limit` that you give, or when a million
 partial plans at a time weren't enough. It then prints the plan that it has, doesn't call it the
 best, and says how few handovers might still be possible. With shuffled casts, 4 performers, 12
-characters and 20 scenes are settled in seconds, while 16 characters and 30 scenes usually aren't
-settled in 30 seconds.
+characters and 20 scenes took from 1 to 15 seconds to settle. With 16 characters and 30 scenes it
+found plans but ran out of time to prove them the best, and used up to 1 GB of memory.
 
 | Exit code | Meaning |
 |-|-|

@@ -64,6 +64,8 @@ type Endings {
   solved_from: Size,  // The floors are exact for the scenes that start here or later.
 }
 
+const scout_ratio = 32
+
 // Solves longer and longer endings, until one needs a wider sweep.
 fn Endings.solve_more(
   edit self,
@@ -83,8 +85,18 @@ fn Endings.solve_more(
 
     start = timeline.first_appearance(timeline.appearances[@solved_from - 1].scene)
     if start == 0 { return }  // That's the whole show, which the caller sweeps.
-    ending = Sweep { start, end, width, aim: :fewer_handovers(ceiling, @floors) }
-    found = ending.run(timeline, reaches, should_stop) else return
+    widest = Sweep { start, end, width, aim: :fewer_handovers(ceiling, @floors) }
+
+    // A narrow sweep usually finds the ending's best plan, which leaves the wide one less to try.
+    scout = Sweep { ..widest, width: width.ceil_div(scout_ratio) }
+    rough = scout.run(timeline, reaches, should_stop) else return
+    ending = Sweep { ..widest, aim: :fewer_handovers(rough.handovers, @floors) }
+    found = if rough.handovers <= max(rough.floor, @floors[start]) {
+      rough
+    } else {
+      ending.run(timeline, reaches, should_stop) else return
+    }
+
     for at in 0..start + 1 {
       proof rules.longer_needs_no_fewer(timeline, at, start, end, found.floor)
       @floors[at] = max(@floors[at], found.floor)
