@@ -1,6 +1,7 @@
 // These tests run the real main on a simulated machine.
 import server/scenarios { CommandResult, run_command, write_file }
 import ./model
+import ./printout
 
 fn with_tool(steps: fn()) { scenarios.run(main, autostart: false, steps) }
 
@@ -88,40 +89,17 @@ test "a search that's stopped never calls its plan the best" {
   ]
 }
 
-// Reads one scene of a printed plan as the performers would, and returns the model's hands for it.
-fn hands_in(printed: Str, show: Show, number: Size) -> List<Int> {
-  var hands = List<Int>(), standing = List<Text>(), raised = List<Text>()
-  for line in printed.lines() {
-    cells = line.split_text("  ").map(cell => cell.trim()).filter(cell => not cell.is_empty())
-    [place, name, left, right] = cells else continue
-    performer = show.performers.find_where(each => each == name) else continue
-    standing.push(name)
-    expect place == "{standing.size}"
-    for side, cell in [left, right] {
-      if cell.starts_with("-") { continue }
-      hands.push(2 * performer + side)
-      raised.push(cell)
-    }
-  }
-
-  expect standing.sorted() == show.performers
-  expect raised == show.scenes[number].cast.map(puppet => show.puppets[puppet].name)
-  hands
-}
-
-test "the model can act out what's printed, with the handovers that it lists" {
-  var plans = 0
+test "the model can act out what's printed, and each handover and hint follows from the tables" {
+  var plans = 0, handovers = 0, distant_hints = 0
   for seed in 0..600 {
     show = model.random_show(u64(seed), performers: 1 + seed % 3, puppets: 6, scenes: 8)
     (output, exit_code) = answer(show, () => false)
     if exit_code == exit_no_plan { continue }
-    parts = output.split_text("\n\n").list()
-    plan = List.filled_by(show.scenes.size, number => hands_in(parts[number], show, number))
-    handovers = model.rehearse(show, plan) else panic("a hand is late for seed {seed}")
-    expect parts[show.scenes.size].starts_with("{handovers} handover")
-    expect output.count("Handover:") == handovers
+    reading = printout.check(show, output)
     plans += 1
+    handovers += reading.handovers
+    distant_hints += reading.distant_hints
   }
 
-  expect plans > 50
+  expect plans > 50 and handovers > 100 and distant_hints > 100
 }

@@ -1,0 +1,40 @@
+import ./show_file
+
+test "says who gives a character to whom, and what a resting hand needs next" {
+  show = show_file.parse("""
+    performers Ann, Ben
+    puppet Punch: on 5s, off 5s
+    puppet Judy: on 5s, off 5s
+    puppet Crocodile: on 90s, off 5s
+    scene Home, 1m: Punch, Judy
+    scene Music, 2m:
+    scene Bite, 1m: Judy, Crocodile
+    """)
+  hands = [
+    Hand { performer: 0, side: :left },
+    Hand { performer: 0, side: :right },
+    Hand { performer: 1, side: :right },
+    Hand { performer: 0, side: :left },
+  ]
+
+  expect plan_text(show, Plan { hands, handovers: 1, floor: 0 }) == """
+    Scene 1: Home
+      Place  Performer  Left hand  Right hand
+      1      Ann        Punch      Judy
+      2      Ben        -          - (Judy in 3)
+
+    Scene 2: Music
+      Place  Performer  Left hand           Right hand
+      1      Ann        - (Crocodile in 3)  -
+      2      Ben        -                   - (Judy in 3)
+
+    Scene 3: Bite
+      Handover: Judy passes from Ann to Ben.
+      Place  Performer  Left hand  Right hand
+      1      Ben        -          Judy
+      2      Ann        Crocodile  -
+
+    1 handover. The search stopped early, so there may be a plan with as few as 0.
+
+    """
+}
