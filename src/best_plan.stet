@@ -13,7 +13,7 @@ pub data Plan {
 
 pub fn Plan.is_best(self) -> Bool { @handovers <= @floor }
 
-spec fn Plan.is_whole_and_counted(self, timeline: Timeline) -> Bool {
+pub spec fn Plan.is_whole_and_counted(self, timeline: Timeline) -> Bool {
   @hands.size == timeline.appearances.size
     and works(timeline, @hands)
     and @handovers == handovers_in(timeline.appearances, @hands, 0, @hands.size)

@@ -1,20 +1,38 @@
 // Works out where the performers stand in each scene, from the hands that a plan gives them.
-import ./rules { Hand }
-import ./show { Show }
+part proofs/standing
+
+import ./rules { Hand, Side, works }
+import ./show { Appearance, Show, Timeline, appearances_before, scene_is_a_run }
 
 // A performer, and the puppets that their hands have on stage.
 pub data Place { performer: Size, left: Size? = none, right: Size? = none }
 
-// Returns each scene's places from left to right. The hands have to be a whole plan that works.
-pub fn lineups(show: Show, hands: [Hand]) -> List<List<Place>> {
+// Returns each scene's places from left to right.
+pub fn lineups(show: Show, timeline: Timeline, hands: [Hand]) -> List<List<Place>> {
+  proved require timeline.is_of(show)
+  proved require hands.size == timeline.appearances.size, works(timeline, hands)
+  claim never panics
   claim result.size == show.scenes.size
   claim every number, places in result { raised_puppets(places) == show.scenes[number].cast }
+  claim every places in result { has_everyone_once(places, show.performers.size) }
+  claim every number, places in result { follows_plan(places, timeline.appearances, hands, number) }
+
+  // Someone with nothing on stage keeps their place.
+  claim every number in 1..result.size { idle_stay_put(result[number - 1], result[number]) }
 
   var all = List<List<Place>>(), done = 0
-  var places = List.filled_by(show.performers.size, performer => Place { performer })
-  for scene in show.scenes {
+  var places = List.filled_by(timeline.performer_count, performer => Place { performer })
+  for number, scene in show.scenes {
+    invariant all.size == number and done == appearances_before(show.scenes, number)
+    invariant has_everyone_once(places, show.performers.size)
+    invariant number == 0 or all[number - 1] == places
+    invariant every past, each in all { raised_puppets(each) == show.scenes[past].cast }
+    invariant every each in all { has_everyone_once(each, show.performers.size) }
+    invariant every past, each in all { follows_plan(each, timeline.appearances, hands, past) }
+    invariant every past in 1..all.size { idle_stay_put(all[past - 1], all[past]) }
+
+    proof scene_is_a_run(show, timeline, number, done)
     places = line_up(places, working_places(scene.cast, hands[done..done + scene.cast.size]))
-    if raised_puppets(places) != scene.cast { panic("the hands are out of order") }
     all.push(copy places)
     done += scene.cast.size
   }
@@ -22,20 +40,65 @@ pub fn lineups(show: Show, hands: [Hand]) -> List<List<Place>> {
   all
 }
 
-// Returns what the audience sees above the booth, if nobody crosses an arm.
-fn raised_puppets(places: [Place]) -> List<Size> {
-  var puppets = List<Size>()
-  for place in places {
-    if place.left is some(puppet) { puppets.push(puppet) }
-    if place.right is some(puppet) { puppets.push(puppet) }
-  }
+pub spec fn Place.on(self, side: Side) -> Size? {
+  if side is :left { @left } else { @right }
+}
 
-  puppets
+// Returns what the audience sees above the booth, if nobody crosses an arm.
+pub spec fn raised_puppets(places: [Place]) -> [Size] {
+  places.flat_map(place => if_raised(place.left) + if_raised(place.right))
+}
+
+spec fn if_raised(puppet: Size?) -> [Size] {
+  if puppet is some(it) { [it] } else { [] }
+}
+
+pub spec fn has_everyone_once(places: [Place], performer_count: Int) -> Bool {
+  places.size == performer_count and every performer in 0..performer_count {
+    places.count(place => place.performer == performer) == 1
+  }
+}
+
+// Whether the hands have up just what the plan gives them in this scene.
+pub spec fn follows_plan(
+  places: [Place],
+  appearances: [Appearance],
+  hands: [Hand],
+  scene: Int,
+) -> Bool {
+  hands.size == appearances.size and every place in places {
+    every side: Side {
+      every puppet: Size {
+        (place.on(side) == puppet) == any at, appearance in appearances {
+          appearance.scene == scene
+            and appearance.puppet == puppet
+            and hands[at] == Hand { performer: place.performer, side }
+        }
+      }
+    }
+  }
+}
+
+spec fn idle_stay_put(before: [Place], after: [Place]) -> Bool {
+  before.size == after.size and every at, place in after {
+    place.left is not none or place.right is not none or place.performer == before[at].performer
+  }
 }
 
 fn working_places(cast: [Size], hands: [Hand]) -> List<Place> {
+  proved require cast.size == hands.size, are_side_by_side(hands)
+  claim raised_puppets(result) == cast
+  claim are_distinct(result)
+  claim hold_just(result, cast, hands, hands.size)
+
   var places = List<Place>()
   for at, hand in hands {
+    invariant raised_puppets(places) == cast[..at]
+    invariant are_distinct(places)
+    invariant hold_just(places, cast, hands, at)
+    invariant at == 0
+      or (places.size > 0 and places[places.size - 1].performer == hands[at - 1].performer)
+
     if places.last()?.performer != hand.performer {
       places.push(Place { performer: hand.performer })
     }
@@ -52,8 +115,37 @@ fn working_places(cast: [Size], hands: [Hand]) -> List<Place> {
 
 // Those who sit the scene out stay where they were, and the others fill the remaining places.
 fn line_up(before: [Place], working: [Place]) -> List<Place> {
+  proved require has_everyone_once(before, before.size), are_distinct(working)
+  proved require every place in working { place.performer < before.size }
+  claim raised_puppets(result) == raised_puppets(working)
+  claim has_everyone_once(result, before.size)
+  claim every at, place in result {
+    working.has(place)
+      or (place == Place { performer: before[at].performer }
+        and not stands_in(working, place.performer))
+  }
+
+  proof each_worker_has_a_place(before, working)
   var places = List<Place>(), placed = 0
-  for place in before {
+  for at, place in before {
+    invariant places.size == at and 0 <= placed <= working.size
+    invariant placed == before[..at].count(each => stands_in(working, each.performer))
+    invariant raised_puppets(places) == raised_puppets(working[..placed])
+    invariant every performer in 0..before.size {
+      places_of(places, performer)
+        == if stands_in(working, performer) {
+          places_of(working[..placed], performer)
+        } else {
+          places_of(before[..at], performer)
+        }
+    }
+
+    invariant every done, each in places {
+      working.has(each)
+        or (each == Place { performer: before[done].performer }
+          and not stands_in(working, each.performer))
+    }
+
     if working.any(each => each.performer == place.performer) {
       places.push(working[placed])
       placed += 1

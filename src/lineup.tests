@@ -17,7 +17,7 @@ test "performers stand in their puppets' order, and one who sits out stays put" 
   ]
 
   ben = Place { performer: 1 }
-  expect lineups(parsed, hands) == [
+  expect lineups(parsed, parsed.timeline(), hands) == [
     [Place { performer: 2, right: 0 }, ben, Place { performer: 0, left: 1 }],
     [Place { performer: 2 }, ben, Place { performer: 0 }],
     [Place { performer: 2 }, ben, Place { performer: 0, left: 1, right: 0 }],

@@ -34,7 +34,10 @@ fn report_mistake(file: cli.File, mistake: show_file.Mistake) -> u8 {
 fn answer(show: Show, should_stop: fn() -> Bool) -> (Text, u8) {
   timeline = show.timeline()
   match first_plan.find(timeline, should_stop) {
-    :found(hands) => (report.plan_text(show, best_plan.improve(timeline, hands, should_stop)), 0)
+    :found(hands) => {
+      plan = best_plan.improve(timeline, hands, should_stop)
+      (report.plan_text(show, timeline, plan), 0)
+    }
     :impossible(dead_end) => (report.dead_end_text(show, dead_end), exit_no_plan)
     :undecided =>
       ("The search stopped before it could tell whether any plan works.\n", exit_undecided)

@@ -5,12 +5,14 @@ import ./best_plan { Plan }
 import ./first_plan { DeadEnd }
 import ./lineup { Place }
 import ./rules { Hand }
-import ./show { Appearance, Show }
+import ./show { Appearance, Show, Timeline }
 
-pub fn plan_text(show: Show, plan: Plan) -> Text {
-  sheet = Sheet { show, appearances: show.timeline().appearances, hands: plan.hands }
+pub fn plan_text(show: Show, timeline: Timeline, plan: Plan) -> Text {
+  proved require timeline.is_of(show), plan.is_whole_and_counted(timeline)
+
+  sheet = Sheet { show, appearances: timeline.appearances, hands: plan.hands }
   var text = ""
-  for number, places in lineup.lineups(show, plan.hands) {
+  for number, places in lineup.lineups(show, timeline, plan.hands) {
     text += "Scene {number + 1}: {show.scenes[number].title}\n"
     text += sheet.handover_lines(number)
     for line in sheet.lineup_table(number, places).lines() { text += "  {line}\n" }
@@ -29,7 +31,7 @@ fn verdict(plan: Plan) -> Text {
   "{count}. The search stopped early, so there may be a plan with as few as {plan.floor}.\n"
 }
 
-type Sheet { show: read Show, appearances: List<Appearance>, hands: [Hand] }
+type Sheet { show: read Show, appearances: [Appearance], hands: [Hand] }
 
 fn Sheet.handover_lines(self, scene: Size) -> Text {
   var lines = ""

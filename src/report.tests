@@ -17,7 +17,7 @@ test "says who gives a character to whom, and what a resting hand needs next" {
     Hand { performer: 0, side: :left },
   ]
 
-  expect plan_text(show, Plan { hands, handovers: 1, floor: 0 }) == """
+  expect plan_text(show, show.timeline(), Plan { hands, handovers: 1, floor: 0 }) == """
     Scene 1: Home
       Place  Performer  Left hand  Right hand
       1      Ann        Punch      Judy

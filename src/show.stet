@@ -33,16 +33,21 @@ pub fn Show.timeline(self) -> Timeline {
   }
 
   claim every number, scene in @scenes { cast_of(result.appearances, number) == scene.cast }
+  claim result.is_of(self)
 
   var appearances = List<Appearance>(), start = 0
   for number, scene in @scenes {
     invariant every each in appearances { each.scene < number }
     invariant every done in 0..number { cast_of(appearances, done) == @scenes[done].cast }
+    invariant appearances.size == appearances_before(@scenes, number)
+    invariant every at, each in appearances { is_placed_right(self, at, each) }
 
     for place, puppet in scene.cast {
       invariant every each in appearances { each.scene <= number }
       invariant every done in 0..number { cast_of(appearances, done) == @scenes[done].cast }
       invariant cast_of(appearances, number) == scene.cast[..place]
+      invariant appearances.size == appearances_before(@scenes, number) + place
+      invariant every at, each in appearances { is_placed_right(self, at, each) }
 
       appearances.push(Appearance {
         scene: number,
@@ -61,6 +66,38 @@ pub fn Show.timeline(self) -> Timeline {
 // Returns where the appearances in this scene and the later ones begin.
 pub fn Timeline.first_appearance(self, scene: Int) -> Size {
   @appearances.find_where(each => each.scene >= scene) else @appearances.size
+}
+
+// Whether this is the show's timeline, with each scene's cast in turn and nothing else.
+pub spec fn Timeline.is_of(self, show: Show) -> Bool {
+  @performer_count == show.performers.size
+    and @appearances.size == appearances_before(show.scenes, show.scenes.size)
+    and every at, appearance in @appearances {
+      is_placed_right(show, at, appearance) and is_timed_right(show, appearance)
+    }
+}
+
+pub spec fn appearances_before(scenes: [Scene], number: Int) -> Int {
+  scenes[..number].sum(scene => scene.cast.size)
+}
+
+spec fn is_placed_right(show: Show, at: Int, appearance: Appearance) -> Bool {
+  scene = show.scenes.get(appearance.scene) else return false
+  scene.cast.get(at - appearances_before(show.scenes, appearance.scene)) == appearance.puppet
+}
+
+// A scene's appearances are a run of the timeline, in the order of its cast.
+pub proof fn scene_is_a_run(show: Show, timeline: Timeline, number: Size, start: Int) {
+  require timeline.is_of(show), number < show.scenes.size
+  require start == appearances_before(show.scenes, number)
+  claim 0 <= start and start + show.scenes[number].cast.size <= timeline.appearances.size
+  claim every at, appearance in timeline.appearances {
+    (appearance.scene == number) == (start <= at < start + show.scenes[number].cast.size)
+  }
+
+  claim every place, puppet in show.scenes[number].cast {
+    timeline.appearances[start + place].puppet == puppet
+  }
 }
 
 spec fn start_of(scenes: [Scene], number: Int) -> Int {
