@@ -2,20 +2,18 @@
 import printf
 import unicode
 import ./best_plan { Plan }
+import ./cue_sheet { Cue, Handover, Row }
 import ./first_plan { DeadEnd }
-import ./lineup { Place }
-import ./rules { Hand }
-import ./show { Appearance, Show, Timeline }
+import ./show { Show, Timeline }
 
 pub fn plan_text(show: Show, timeline: Timeline, plan: Plan) -> Text {
   proved require timeline.is_of(show), plan.is_whole_and_counted(timeline)
 
-  sheet = Sheet { show, appearances: timeline.appearances, hands: plan.hands }
   var text = ""
-  for number, places in lineup.lineups(show, timeline, plan.hands) {
+  for number, page in cue_sheet.pages(show, timeline, plan.hands) {
     text += "Scene {number + 1}: {show.scenes[number].title}\n"
-    text += sheet.handover_lines(number)
-    for line in sheet.lineup_table(number, places).lines() { text += "  {line}\n" }
+    for handover in page.handovers { text += "  {handover_line(show, handover)}\n" }
+    for line in lineup_table(show, page.rows).lines() { text += "  {line}\n" }
     text += "\n"
   }
 
@@ -31,47 +29,30 @@ fn verdict(plan: Plan) -> Text {
   "{count}. The search stopped early, so there may be a plan with as few as {plan.floor}.\n"
 }
 
-type Sheet { show: read Show, appearances: [Appearance], hands: [Hand] }
-
-fn Sheet.handover_lines(self, scene: Size) -> Text {
-  var lines = ""
-  for at, appearance in @appearances {
-    if appearance.scene != scene { continue }
-    earlier = rules.previous_appearance(@appearances, at) else continue
-    if @hands[earlier].performer == @hands[at].performer { continue }
-    giver = @show.performers[@hands[earlier].performer]
-    taker = @show.performers[@hands[at].performer]
-    name = @show.puppets[appearance.puppet].name
-    lines += "  Handover: {name} passes from {giver} to {taker}.\n"
-  }
-
-  lines
+fn handover_line(show: Show, handover: Handover) -> Text {
+  (giver, taker) = (show.performers[handover.giver], show.performers[handover.taker])
+  "Handover: {show.puppets[handover.puppet].name} passes from {giver} to {taker}."
 }
 
-fn Sheet.lineup_table(self, scene: Size, places: [Place]) -> Text {
-  var rows: List<List<Text>> = [["Place", "Performer", "Left hand", "Right hand"]]
-  for at, place in places {
-    rows.push([
+fn lineup_table(show: Show, rows: [Row]) -> Text {
+  var cells: List<List<Text>> = [["Place", "Performer", "Left hand", "Right hand"]]
+  for at, row in rows {
+    cells.push([
       "{at + 1}",
-      @show.performers[place.performer],
-      @hand_cell(scene, Hand { performer: place.performer, side: :left }, place.left),
-      @hand_cell(scene, Hand { performer: place.performer, side: :right }, place.right),
+      show.performers[row.place.performer],
+      hand_cell(show, row.place.left, row.left_next),
+      hand_cell(show, row.place.right, row.right_next),
     ])
   }
 
-  unicode.format_table(rows, [])
+  unicode.format_table(cells, [])
 }
 
 // A hand that sits a scene out may need that time to change, so it's told what comes next.
-fn Sheet.hand_cell(self, scene: Size, hand: Hand, on_stage: Size?) -> Text {
-  if on_stage is some(puppet) { return @show.puppets[puppet].name }
-  for at, next in @appearances {
-    if next.scene > scene and @hands[at] == hand {
-      return "- ({@show.puppets[next.puppet].name} in {next.scene + 1})"
-    }
-  }
-
-  "-"
+fn hand_cell(show: Show, on_stage: Size?, next: Cue?) -> Text {
+  if on_stage is some(puppet) { return show.puppets[puppet].name }
+  cue = next else return "-"
+  "- ({show.puppets[cue.puppet].name} in {cue.scene + 1})"
 }
 
 pub fn dead_end_text(show: Show, dead_end: DeadEnd) -> Text {

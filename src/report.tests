@@ -1,3 +1,4 @@
+import ./rules { Hand }
 import ./show_file
 
 test "says who gives a character to whom, and what a resting hand needs next" {

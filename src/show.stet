@@ -28,10 +28,7 @@ pub data Timeline { performer_count: Size, appearances: List<Appearance> }
 pub fn Show.timeline(self) -> Timeline {
   claim result.performer_count == @performers.size
   claim every appearance in result.appearances { is_timed_right(self, appearance) }
-  claim every later, second in result.appearances {
-    every earlier in 0..later { result.appearances[earlier].scene <= second.scene }
-  }
-
+  claim are_in_order(result.appearances)
   claim every number, scene in @scenes { cast_of(result.appearances, number) == scene.cast }
   claim result.is_of(self)
 
@@ -72,9 +69,16 @@ pub fn Timeline.first_appearance(self, scene: Int) -> Size {
 pub spec fn Timeline.is_of(self, show: Show) -> Bool {
   @performer_count == show.performers.size
     and @appearances.size == appearances_before(show.scenes, show.scenes.size)
+    and are_in_order(@appearances)
     and every at, appearance in @appearances {
       is_placed_right(show, at, appearance) and is_timed_right(show, appearance)
     }
+}
+
+pub spec fn are_in_order(appearances: [Appearance]) -> Bool {
+  every later, second in appearances {
+    every earlier in 0..later { appearances[earlier].scene <= second.scene }
+  }
 }
 
 pub spec fn appearances_before(scenes: [Scene], number: Int) -> Int {
