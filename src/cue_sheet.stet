@@ -1,5 +1,5 @@
 // Works out all that the printed plan says, so that the report only has to put it into words.
-import ./lineup { Place, follows_plan, has_everyone_once, raised_puppets }
+import ./lineup { Place }
 import ./rules { Hand, handovers_in, is_handed_over, is_next_appearance, works }
 import ./show { Appearance, Show, Timeline, are_in_order }
 
@@ -17,17 +17,20 @@ pub fn pages(show: Show, timeline: Timeline, hands: [Hand]) -> List<Page> {
   proved require hands.size == timeline.appearances.size, works(timeline, hands)
   claim never panics
   claim result.size == show.scenes.size
-  claim every number, page in result { page.is_right(show, timeline.appearances, hands, number) }
+  claim result.map(page => page.places()) == lineup.lineups(show, timeline, hands)
+  claim every number, page in result { page.is_right(timeline.appearances, hands, number) }
 
   // The handovers that are listed add up to the plan's number.
   claim result.sum(page => page.handovers.size)
     == handovers_in(timeline.appearances, hands, 0, hands.size)
 
   appearances = timeline.appearances
+  lineups = lineup.lineups(show, timeline, hands)
   var all = List<Page>()
-  for number, places in lineup.lineups(show, timeline, hands) {
+  for number, places in lineups {
     invariant all.size == number
-    invariant every past, page in all { page.is_right(show, appearances, hands, past) }
+    invariant all.map(page => page.places()) == lineups[..number]
+    invariant every past, page in all { page.is_right(appearances, hands, past) }
     invariant all.sum(page => page.handovers.size) == range_list(0, hands.size)
       .count(at => appearances[at].scene < number and is_handed_over(appearances, hands, 0, at))
 
@@ -47,18 +50,10 @@ pub fn pages(show: Show, timeline: Timeline, hands: [Hand]) -> List<Page> {
   all
 }
 
-spec fn Page.is_right(
-  self,
-  show: Show,
-  appearances: [Appearance],
-  hands: [Hand],
-  scene: Int,
-) -> Bool {
-  places = @rows.map(row => row.place)
-  raised_puppets(places) == show.scenes.get(scene)?.cast
-    and has_everyone_once(places, show.performers.size)
-    and follows_plan(places, appearances, hands, scene)
-    and are_handovers_for(@handovers, appearances, hands, scene)
+spec fn Page.places(self) -> [Place] { @rows.map(row => row.place) }
+
+spec fn Page.is_right(self, appearances: [Appearance], hands: [Hand], scene: Int) -> Bool {
+  are_handovers_for(@handovers, appearances, hands, scene)
     and every row in @rows { row.has_right_cues(appearances, hands, scene) }
 }
 

@@ -1,6 +1,7 @@
 // Works out where the performers stand in each scene, from the hands that a plan gives them.
 part proofs/standing
 
+import ./booth
 import ./rules { Hand, Side, works }
 import ./show { Appearance, Show, Timeline, appearances_before, scene_is_a_run }
 
@@ -16,6 +17,9 @@ pub fn lineups(show: Show, timeline: Timeline, hands: [Hand]) -> List<List<Place
   claim every number, places in result { raised_puppets(places) == show.scenes[number].cast }
   claim every places in result { has_everyone_once(places, show.performers.size) }
   claim every number, places in result { follows_plan(places, timeline.appearances, hands, number) }
+
+  // No hand is given a change that it hasn't time to make.
+  claim booth.can_be_played(show, result)
 
   // Someone with nothing on stage keeps their place.
   claim every number in 1..result.size { idle_stay_put(result[number - 1], result[number]) }
@@ -37,6 +41,7 @@ pub fn lineups(show: Show, timeline: Timeline, hands: [Hand]) -> List<List<Place
     done += scene.cast.size
   }
 
+  proof booth.working_plan_can_be_played(show, timeline, hands, all)
   all
 }
 

@@ -104,7 +104,7 @@ pub proof fn scene_is_a_run(show: Show, timeline: Timeline, number: Size, start:
   }
 }
 
-spec fn start_of(scenes: [Scene], number: Int) -> Int {
+pub spec fn start_of(scenes: [Scene], number: Int) -> Int {
   scenes[..number].sum(scene => scene.length + scene.break_after)
 }
 

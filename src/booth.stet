@@ -1,0 +1,63 @@
+// The spec's rules, said of the lineups and the show as the director wrote it. The search works
+// with timelines and pairs of appearances instead, and this file ties the two together.
+import ./lineup { Place, follows_plan, has_everyone_once, raised_puppets }
+import ./rules { Hand, Side, works }
+import ./show { Show, Timeline, start_of }
+
+// Whether the performers could play the show's first scenes like this, with a lineup for each.
+pub spec fn can_be_played(show: Show, lineups: [List<Place>]) -> Bool {
+  lineups.size <= show.scenes.size and every later, places in lineups {
+    has_everyone_once(places, show.performers.size)
+      and raised_puppets(places) == show.scenes[later].cast
+      and every earlier in 0..later {
+        changes_fit(show, lineups[earlier], places, time_between(show, earlier, later))
+      }
+  }
+}
+
+// This counts the breaks, and the scenes that come between the two.
+spec fn time_between(show: Show, earlier: Int, later: Int) -> Int {
+  scene = show.scenes.get(earlier) else return 0
+  start_of(show.scenes, later) - start_of(show.scenes, earlier) - scene.length
+}
+
+// If a hand wears one puppet and then another, or a puppet is on one hand and then another, there
+// has to be time for the first to come off and then for the second to go on.
+spec fn changes_fit(show: Show, before: [Place], after: [Place], time: Int) -> Bool {
+  every first in before {
+    every second in after {
+      every first_side: Side {
+        every second_side: Side {
+          if first.on(first_side) is some(worn) and second.on(second_side) is some(wanted) {
+            (first.performer == second.performer and first_side == second_side) == (worn == wanted)
+              or change_fits(show, worn, wanted, time)
+          } else {
+            true
+          }
+        }
+      }
+    }
+  }
+}
+
+spec fn change_fits(show: Show, worn: Int, wanted: Int, time: Int) -> Bool {
+  first = show.puppets.get(worn) else return false
+  second = show.puppets.get(wanted) else return false
+  first.take_off + second.put_on <= time
+}
+
+pub proof fn working_plan_can_be_played(
+  show: Show,
+  timeline: Timeline,
+  hands: [Hand],
+  lineups: [List<Place>],
+) {
+  require timeline.is_of(show), works(timeline, hands), lineups.size == show.scenes.size
+  require every number, places in lineups {
+    has_everyone_once(places, show.performers.size)
+      and raised_puppets(places) == show.scenes[number].cast
+      and follows_plan(places, timeline.appearances, hands, number)
+  }
+
+  claim can_be_played(show, lineups)
+}
