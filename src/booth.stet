@@ -1,8 +1,10 @@
 // The spec's rules, said of the lineups and the show as the director wrote it. The search works
 // with timelines and pairs of appearances instead, and this file ties the two together.
+part proofs/reading
+
 import ./lineup { Place, follows_plan, has_everyone_once, raised_puppets }
 import ./rules { Hand, Side, works }
-import ./show { Show, Timeline, start_of }
+import ./show { Show, Timeline, appearances_before, scene_is_a_run, start_of }
 
 // Whether the performers could play the show's first scenes like this, with a lineup for each.
 pub spec fn can_be_played(show: Show, lineups: [List<Place>]) -> Bool {
@@ -60,4 +62,47 @@ pub proof fn working_plan_can_be_played(
   }
 
   claim can_be_played(show, lineups)
+}
+
+// The hands that are up, from left to right.
+spec fn raised_hands(places: [Place]) -> [Hand] {
+  places.flat_map(place => if_raised(place, :left) + if_raised(place, :right))
+}
+
+spec fn if_raised(place: Place, side: Side) -> [Hand] {
+  if place.on(side) is none { [] } else { [Hand { performer: place.performer, side }] }
+}
+
+spec fn wears(places: [Place], hand: Hand, puppet: Size) -> Bool {
+  any place in places {
+    place.performer == hand.performer and place.on(hand.side) == puppet
+  }
+}
+
+// The plan that some lineups show.
+pub spec fn plan_of(lineups: [List<Place>]) -> [Hand] {
+  lineups.flat_map(places => raised_hands(places))
+}
+
+// The search's rules ask no more than the spec does. So a floor or a dead end that holds for every
+// plan that works also holds for any way at all to play the show.
+pub proof fn whatever_can_be_played_works(show: Show, timeline: Timeline, lineups: [List<Place>]) {
+  require timeline.is_of(show), can_be_played(show, lineups)
+  claim plan_of(lineups).size == appearances_before(show.scenes, lineups.size)
+  claim works(timeline, plan_of(lineups))
+  claim every at, hand in plan_of(lineups) {
+    wears(lineups[timeline.appearances[at].scene], hand, timeline.appearances[at].puppet)
+  }
+
+  hands = plan_of(lineups)
+  plan_is_read_off(show, timeline, lineups, lineups.size)
+  prove every later, hand in hands {
+    every earlier in 0..later {
+      rules.pair_works(timeline.appearances, earlier, hands[earlier], later, hand)
+    }
+  } by {
+    if timeline.appearances[earlier].scene != timeline.appearances[later].scene {
+      change_has_time(show, timeline, lineups, earlier, hands[earlier], later, hand)
+    }
+  }
 }

@@ -59,9 +59,12 @@ spec fn if_raised(puppet: Size?) -> [Size] {
 }
 
 pub spec fn has_everyone_once(places: [Place], performer_count: Int) -> Bool {
-  places.size == performer_count and every performer in 0..performer_count {
-    places.count(place => place.performer == performer) == 1
-  }
+  places.size == performer_count
+    and every performer in 0..performer_count { places_of(places, performer) == 1 }
+}
+
+pub spec fn places_of(places: [Place], performer: Int) -> Int {
+  places.count(place => place.performer == performer)
 }
 
 // Whether the hands have up just what the plan gives them in this scene.

@@ -2,7 +2,7 @@
 part of lineup
 
 // What the rules say about the hands for one scene.
-spec fn are_side_by_side(hands: [Hand]) -> Bool {
+pub spec fn are_side_by_side(hands: [Hand]) -> Bool {
   every later, second in hands {
     every earlier in 0..later {
       hands[earlier].performer != second.performer
@@ -15,11 +15,7 @@ spec fn stands_in(places: [Place], performer: Int) -> Bool {
   any place in places { place.performer == performer }
 }
 
-spec fn places_of(places: [Place], performer: Int) -> Int {
-  places.count(place => place.performer == performer)
-}
-
-spec fn are_distinct(places: [Place]) -> Bool {
+pub spec fn are_distinct(places: [Place]) -> Bool {
   every later, second in places {
     every earlier in 0..later { places[earlier].performer != second.performer }
   }
