@@ -2,6 +2,7 @@
 // with timelines and pairs of appearances instead, and this file ties the two together.
 part proofs/reading
 
+import ./first_plan
 import ./lineup { Place, follows_plan, has_everyone_once, raised_puppets }
 import ./rules { Hand, Side, works }
 import ./show { Show, Timeline, appearances_before, scene_is_a_run, start_of }
@@ -104,5 +105,43 @@ pub proof fn whatever_can_be_played_works(show: Show, timeline: Timeline, lineup
     if timeline.appearances[earlier].scene != timeline.appearances[later].scene {
       change_has_time(show, timeline, lineups, earlier, hands[earlier], later, hand)
     }
+  }
+}
+
+// Whether every way to play the whole show has at least so many handovers.
+pub spec fn needs_handovers(show: Show, timeline: Timeline, floor: Int) -> Bool {
+  every rival: List<List<Place>> {
+    not (can_be_played(show, rival) and rival.size == show.scenes.size)
+      or floor
+        <= rules.handovers_in(timeline.appearances, plan_of(rival), 0, timeline.appearances.size)
+  }
+}
+
+pub proof fn floor_holds(show: Show, timeline: Timeline, floor: Int) {
+  require timeline.is_of(show), rules.is_floor(timeline, 0, timeline.appearances.size, floor)
+  claim needs_handovers(show, timeline, floor)
+
+  prove every rival: List<List<Place>> {
+    if can_be_played(show, rival) and rival.size == show.scenes.size {
+      floor
+        <= rules.handovers_in(timeline.appearances, plan_of(rival), 0, timeline.appearances.size)
+    }
+  } by {
+    whatever_can_be_played_works(show, timeline, rival)
+  }
+}
+
+pub spec fn cannot_get_through(show: Show, scene: Int) -> Bool {
+  every rival: List<List<Place>> { not can_be_played(show, rival) or rival.size <= scene }
+}
+
+pub proof fn dead_end_holds(show: Show, timeline: Timeline, scene: Int) {
+  require timeline.is_of(show), first_plan.stops_every_plan(timeline, scene)
+  claim cannot_get_through(show, scene)
+
+  prove every rival: List<List<Place>> {
+    if can_be_played(show, rival) { rival.size <= scene }
+  } by {
+    whatever_can_be_played_works(show, timeline, rival)
   }
 }

@@ -20,9 +20,7 @@ pub fn find(timeline: Timeline, should_stop: fn() -> Bool) -> Outcome {
 
   // No plan gets through the scene that's named, and some plan gets as far as it.
   claim if result is :impossible(dead_end) {
-    stops_every_plan(timeline, dead_end.scene)
-      and works(timeline, dead_end.lead_up)
-      and timeline.appearances.get(dead_end.lead_up.size)?.scene == dead_end.scene
+    stops_every_plan(timeline, dead_end.scene) and dead_end.is_reached(timeline)
   }
 
   appearances = timeline.appearances
@@ -42,8 +40,12 @@ pub fn find(timeline: Timeline, should_stop: fn() -> Bool) -> Outcome {
   :undecided
 }
 
+pub spec fn DeadEnd.is_reached(self, timeline: Timeline) -> Bool {
+  works(timeline, @lead_up) and timeline.appearances.get(@lead_up.size)?.scene == @scene
+}
+
 // Whether every plan that works leaves out an appearance in this scene or an earlier one.
-spec fn stops_every_plan(timeline: Timeline, scene: Int) -> Bool {
+pub spec fn stops_every_plan(timeline: Timeline, scene: Int) -> Bool {
   every rival: List<Hand> {
     not works(timeline, rival)
       or (timeline.appearances.get(rival.size) is some(left_out) and left_out.scene <= scene)

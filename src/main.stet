@@ -5,6 +5,7 @@ import cli
 import io
 import system
 import ./best_plan
+import ./booth
 import ./first_plan
 import ./report
 import ./show { Show }
@@ -36,9 +37,13 @@ fn answer(show: Show, should_stop: fn() -> Bool) -> (Text, u8) {
   match first_plan.find(timeline, should_stop) {
     :found(hands) => {
       plan = best_plan.improve(timeline, hands, should_stop)
+      proof booth.floor_holds(show, timeline, plan.floor)
       (report.plan_text(show, timeline, plan), 0)
     }
-    :impossible(dead_end) => (report.dead_end_text(show, dead_end), exit_no_plan)
+    :impossible(dead_end) => {
+      proof booth.dead_end_holds(show, timeline, dead_end.scene)
+      (report.dead_end_text(show, timeline, dead_end), exit_no_plan)
+    }
     :undecided =>
       ("The search stopped before it could tell whether any plan works.\n", exit_undecided)
   }

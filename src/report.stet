@@ -2,12 +2,14 @@
 import printf
 import unicode
 import ./best_plan { Plan }
+import ./booth
 import ./cue_sheet { Cue, Handover, Row }
 import ./first_plan { DeadEnd }
 import ./show { Show, Timeline }
 
 pub fn plan_text(show: Show, timeline: Timeline, plan: Plan) -> Text {
   proved require timeline.is_of(show), plan.is_whole_and_counted(timeline)
+  proved require booth.needs_handovers(show, timeline, plan.floor)
 
   var text = ""
   for number, page in cue_sheet.pages(show, timeline, plan.hands) {
@@ -55,7 +57,10 @@ fn hand_cell(show: Show, on_stage: Size?, next: Cue?) -> Text {
   "- ({show.puppets[cue.puppet].name} in {cue.scene + 1})"
 }
 
-pub fn dead_end_text(show: Show, dead_end: DeadEnd) -> Text {
+pub fn dead_end_text(show: Show, timeline: Timeline, dead_end: DeadEnd) -> Text {
+  proved require timeline.is_of(show), dead_end.is_reached(timeline)
+  proved require booth.cannot_get_through(show, dead_end.scene)
+
   scene = show.scenes[dead_end.scene]
   (first, last) = (dead_end.from_scene + 1, dead_end.scene + 1)
   hand_count = 2 * show.performers.size
