@@ -61,6 +61,45 @@ test "names the first scene that can't be reached, and exits with 1" with scenar
   })
 }
 
+test "a dead end's reason names just the scenes that cause it" with scenarios {
+  scenes = """
+    scene A, 1m: Baby
+    break 1m
+    scene B, 1m: Punch, Judy
+    scene C, 1s:
+    scene D\u{1b}, 1m: Judy, Punch
+    scene E, 1m: Baby
+    """
+  with_tool(() => {
+    expect run_on(scenes) == CommandResult {
+      exit_code: 1,
+      stdout: """
+        No plan works. The first scene that can't be reached is scene 4: D\u{fffd}
+        Whoever plays what, there's too little time for the changes from scene 2 to 4.
+
+        """,
+    }
+  })
+}
+
+test "a scene is only called too crowded if it has more characters than everyone has hands" {
+  names = ["A", "B", "C", "D", "E"]
+  puppets = names.map(name => "puppet {name}: on 5s, off 5s").join("\n")
+  opening = "performers Ann, Ben\n{puppets}\nscene 1, 1m: A, B, C, D"
+  expect answer(show_file.parse("{opening}\nscene 2, 1m: A, B, C, D, E"), () => false).0
+    .ends_with("scene 2: 2\nIt has 5 characters, and there are only 4 hands.\n")
+  expect answer(show_file.parse("{opening}\nscene 2, 1m: A, B, C, E"), () => false).0
+    .ends_with("too little time for the changes from scene 1 to 2.\n")
+}
+
+fn answer_within(show: Show, allowed_steps: Int) -> (Text, u8) {
+  var steps = 0
+  answer(show, () => {
+    steps += 1
+    steps > allowed_steps
+  })
+}
+
 test "a search that's stopped never calls its plan the best" {
   show = show_file.parse("""
     performers Ann, Ben
@@ -73,12 +112,7 @@ test "a search that's stopped never calls its plan the best" {
 
   var endings = List<(Text, u8)>()
   for allowed in 0..100 {
-    var steps = 0
-    (output, exit_code) = answer(show, () => {
-      steps += 1
-      steps > allowed
-    })
-
+    (output, exit_code) = answer_within(show, allowed)
     endings.push_unique((output.lines().last() else "", exit_code))
   }
 
@@ -102,4 +136,38 @@ test "the model can act out what's printed, and each handover and hint follows f
   }
 
   expect plans > 50 and handovers > 100 and distant_hints > 100
+}
+
+test "wherever the search is stopped, the model agrees with what's printed" {
+  var dead_ends = 0, best_plans = 0, floors_above_zero = 0
+  for seed in 0..400 {
+    show = model.random_show(u64(seed), performers: 2, puppets: 5, scenes: 7)
+    truth = model.answer(show)
+    for allowed in [10, 40, 70, 100, 200, 1_000_000] {
+      (output, exit_code) = answer_within(show, allowed)
+      if exit_code == exit_undecided and allowed < 1_000_000 { continue }
+      match truth {
+        :first_unreachable(scene) => {
+          expect exit_code == exit_no_plan
+          expect output.lines()[0].ends_with("reached is scene {scene + 1}: S{scene}")
+          dead_ends += 1
+        }
+        :fewest_handovers(fewest) => {
+          expect exit_code == 0
+          reading = printout.check(show, output)
+          if reading.verdict.contains("best") {
+            expect reading.handovers == fewest
+            best_plans += 1
+          } else {
+            floor = reading.verdict.cut_text("as few as ").1?.trim_suffix(".\n").to_int()
+              else panic("there's no floor")
+            expect floor <= fewest and floor < reading.handovers and allowed < 1_000_000
+            if floor > 0 { floors_above_zero += 1 }
+          }
+        }
+      }
+    }
+  }
+
+  expect dead_ends > 100 and best_plans > 50 and floors_above_zero > 20
 }

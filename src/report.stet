@@ -23,6 +23,10 @@ pub fn plan_text(show: Show, timeline: Timeline, plan: Plan) -> Text {
 }
 
 fn verdict(plan: Plan) -> Text {
+  // A plan is only called the best if it has come down to its floor.
+  claim plan.handovers <= plan.floor
+    or result.ends_with("so there may be a plan with as few as {plan.floor}.\n")
+
   count = plan.handovers.with_noun("handover", "handovers")
   if plan.is_best() {
     return "{count}. This plan is proved the best: none has fewer.\n"

@@ -39,3 +39,11 @@ test "says who gives a character to whom, and what a resting hand needs next" {
 
     """
 }
+
+fn verdict_on(handovers: Int, floor: Int) -> Text { verdict(Plan { hands: [], handovers, floor }) }
+
+test verdict_on {
+  1, 1 => "1 handover. This plan is proved the best: none has fewer.\n"
+  3, 2 => "3 handovers. The search stopped early, so there may be a plan with as few as 2.\n"
+  9, 4 => "9 handovers. The search stopped early, so there may be a plan with as few as 4.\n"
+}
