@@ -13,10 +13,28 @@ type Reader {
   running_time: Seconds = 0,
   open_break_line: Int? = none,  // This is the line of a break that no scene has followed yet.
 }
+  claim is_unambiguous(@show)
+  claim every _, puppet in @puppet_by_name { puppet < @show.puppets.size }
+
+// Whether no two performers share a name, and each cast names real puppets once each.
+// A character who was in a scene twice would be given two hands.
+spec fn is_unambiguous(show: Show) -> Bool {
+  (every later, name in show.performers {
+    every earlier in 0..later { show.performers[earlier] != name }
+  }) and every scene in show.scenes { is_cast(scene.cast, show.puppets.size) }
+}
+
+spec fn is_cast(cast: [Size], puppet_count: Int) -> Bool {
+  every later, puppet in cast {
+    puppet < puppet_count and every earlier in 0..later { cast[earlier] != puppet }
+  }
+}
 
 const misplaced_break = "a break has to come between two scenes"
 
 pub fn parse(text: Str) -> Show {
+  claim if succeeds { is_unambiguous(result) }
+
   var reader = Reader {}
   for index, line in text.trim_prefix("\u{feff}").lines() {
     reader.read_line(unicode.trim(line), index + 1) catch bad {
@@ -73,8 +91,9 @@ fn Reader.read_puppet(edit self, text: Str) {
     fail BadLine { message: "there's already a puppet called {name}" }
   }
 
+  puppet = Puppet { name, put_on: parse_time(put_on), take_off: parse_time(take_off) }
   @puppet_by_name[key] = @show.puppets.size
-  @show.puppets.push(Puppet { name, put_on: parse_time(put_on), take_off: parse_time(take_off) })
+  @show.puppets.push(puppet)
 }
 
 fn Reader.read_scene(edit self, text: Str) {
@@ -92,6 +111,8 @@ fn Reader.read_scene(edit self, text: Str) {
 }
 
 fn Reader.parse_cast(self, names: Str) -> List<Size> {
+  claim if succeeds { is_cast(result, @show.puppets.size) }
+
   var cast = List<Size>()
   if unicode.trim(names).is_empty() { return cast }
   for part in names.split(',') {

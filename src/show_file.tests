@@ -1,3 +1,5 @@
+import ./model
+
 const sample = """
   # A comment
   performers Ann, Ben Ode
@@ -29,6 +31,44 @@ test "reads a file that was saved on Windows" {
   expect parse("\u{feff}" + sample.replace("\n", "\r\n")) == parse(sample)
 }
 
+fn written_time(seconds: Int) -> Text {
+  parts = [(seconds / 3600, "h"), (seconds / 60 % 60, "m"), (seconds % 60, "s")]
+  if seconds == 0 { return "0s" }
+  parts.filter(part => part.0 > 0).map(part => "{part.0}{part.1}").join("")
+}
+
+fn written(show: Show) -> Text {
+  var lines = show.performers.map(name => "performer {name}")
+  for puppet in show.puppets {
+    (on, off) = (written_time(puppet.put_on), written_time(puppet.take_off))
+    lines.push("puppet {puppet.name}: on {on}, off {off}")
+  }
+
+  for scene in show.scenes {
+    names = scene.cast.map(puppet => show.puppets[puppet].name).join(", ")
+    lines.push("scene {scene.title}, {written_time(scene.length)}: {names}")
+    if scene.break_after > 0 { lines.push("break {written_time(scene.break_after)}") }
+  }
+
+  lines.join("\n")
+}
+
+test "a show that's written out reads back the same" (seed: u64, scale: u16) {
+  var made = model.random_show(seed, performers: 3, puppets: 7, scenes: 6)
+  made.scenes[5].break_after = 0
+  for edit puppet in made.puppets {
+    puppet.put_on *= scale
+    puppet.take_off *= scale
+  }
+
+  for edit scene in made.scenes {
+    scene.length *= scale
+    scene.break_after *= scale
+  }
+
+  expect parse(written(made)) == made
+}
+
 // Returns the complaint about some lines that follow two good ones.
 fn complaint(lines: Str) -> Text {
   _ = parse("performers Ann\npuppet Punch: on 1s, off 1s\n{lines}") catch mistake {
@@ -45,8 +85,17 @@ test "a mistake is reported with its line" {
   expect complaint("puppet punch: on 1s, off 1s") == "3: there's already a puppet called punch"
   expect complaint("puppet A, B: on 1s, off 1s")
     == "3: a name can't have a comma or a colon, but found \"A, B\""
+  expect complaint("performers Ben: Cal")
+    == "3: a name can't have a comma or a colon, but found \"Ben: Cal\""
   expect complaint("scene A, 1s: Judy") == "3: no puppet called Judy is listed above this line"
   expect complaint("scene A, 1s: Punch, Punch") == "3: Punch is in this scene twice"
+}
+
+test "a name is refused a second time, however far apart and however it's typed" {
+  expect complaint("performers Zo\u{eb}, Ben, ZOE\u{308}")
+    == "3: there's already a performer called ZOE\u{308}"
+  expect complaint("puppet Judy: on 1s, off 1s\nscene A, 1s: Punch, Judy, PUNCH")
+    == "4: PUNCH is in this scene twice"
 }
 
 test "a line of the wrong shape gets an example" {
@@ -78,6 +127,8 @@ test "times that would overflow are refused" {
   expect complaint("scene A, 9223372036854775807h:")
     == "3: 9223372036854775807h is too long to count in seconds"
   expect complaint("scene A, {1 << 60}s:\nscene B, 1s:")
+    == "4: the show is too long to count in seconds"
+  expect complaint("scene A, {1 << 60}s:\nbreak 1s\nscene B, 0s:")
     == "4: the show is too long to count in seconds"
 }
 
