@@ -63,3 +63,40 @@ test "each ending's floor is what the model finds for those scenes alone" {
     }
   }
 }
+
+// Whether the plan still works if the run of appearances on one hand that has `at` changes sides.
+fn can_switch_sides(timeline: Timeline, hands: [Hand], at: Size) -> Bool {
+  puppet = timeline.appearances[at].puppet
+  var switched = copy hands
+  for direction in [-1, 1] {
+    var other = Int(at)
+    while timeline.appearances.get(other) is some(appearance) {
+      if appearance.puppet == puppet {
+        if hands[other] != hands[at] { break }
+        switched[other].side = if hands[at].side is :left { :right } else { :left }
+      }
+
+      other += direction
+    }
+  }
+
+  rules.is_workable(timeline, switched)
+}
+
+test "a puppet only moves to its performer's other hand if it can't simply stay on either" {
+  var moves = 0
+  for seed in 0..1500 {
+    timeline = model.random_show(u64(seed), performers: 2, puppets: 4, scenes: 8).timeline()
+    :found(first) = first_plan.find(timeline, () => false) else continue
+    hands = improve(timeline, first, () => false).hands
+    for later, hand in hands {
+      earlier = rules.previous_appearance(timeline.appearances, later) else continue
+      if hands[earlier].performer != hand.performer or hands[earlier] == hand { continue }
+      expect not can_switch_sides(timeline, hands, earlier)
+      expect not can_switch_sides(timeline, hands, later)
+      moves += 1
+    }
+  }
+
+  expect moves > 100
+}

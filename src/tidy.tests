@@ -19,3 +19,20 @@ test "a change of hands stays if the stage order or the clock needs it" {
   expect tidied("scene 1, 1m: A, B\nbreak 1m\nscene 2, 1m: B, A", "LRLR") == "LRLR"
   expect tidied("scene 1, 1m: C\nscene 2, 1m: A\nbreak 1m\nscene 3, 1m: B, A", "RLLR") == "RLLR"
 }
+
+test "a clash is seen however many appearances away it is" {
+  solos = "scene Solo, 0s: D\n".repeat(50)
+  puppets = ["A", "B", "C", "D"].map(name => "puppet {name}: on 5s, off 5s").join("\n")
+  scenes = "scene 1, 1m: C\n{solos}scene 2, 1m: A\nbreak 1m\nscene 3, 1m: B, A"
+  timeline = show_file.parse("performers Ann, Ben\n{puppets}\n{scenes}").timeline()
+
+  // A can't start on Ann's right hand, which has had no time to take C off.
+  (left, right) = (Hand { performer: 0, side: :left }, Hand { performer: 0, side: :right })
+  var hands = List.filled(50, Hand { performer: 1, side: :left })
+  hands.insert(0, right)
+  hands.extend([left, left, right])
+  before = copy hands
+  expect rules.is_workable(timeline, hands)
+  keep_puppets_on_one_hand(timeline.appearances, edit hands)
+  expect hands == before
+}
