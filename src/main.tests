@@ -22,6 +22,16 @@ test "a file that can't be used is reported, and exits with 2" with scenarios {
   })
 }
 
+test "the time limit is 30 seconds unless it's given, and can't be nothing" with scenarios {
+  with_tool(() => {
+    expect run_command("--help").stdout.contains("after about this long (30s by default)")
+    expect run_command("--time-limit 0s a.show") == CommandResult {
+      exit_code: 2,
+      stderr: "hands: --time-limit: has to be more than 0s (see --help)\n",
+    }
+  })
+}
+
 fn run_on(scenes: Str) -> CommandResult {
   puppets = ["Punch", "Judy", "Baby"].map(name => "puppet {name}: on 5s, off 5s").join("\n")
   write_file("a.show", "performers Ann\n{puppets}\n{scenes}")

@@ -17,7 +17,18 @@ expect() {
 
 expect 0 usage --help
 expect 2 'no such file or folder' missing
-expect 0 '2 handovers. This plan is proved the best' "$(dirname "$0")/../examples/punch.show"
+sample=$(dirname "$0")/../examples/punch.show
+expect 0 '2 handovers. This plan is proved the best' "$sample"
+
+# A plan that couldn't be written mustn't look like a success.
+if [ -w /dev/full ]; then
+  code=0
+  "$PROGRAM" "$sample" > /dev/full 2> out || code=$?
+  if [ "$code" != 4 ]; then
+    echo "with a full disk: expected 4, but got $code: $(cat out)"
+    exit 1
+  fi
+fi
 
 # Writes a show with so many performers, characters and scenes. Its casts are shuffled, which makes
 # it harder than a real one.
@@ -55,6 +66,7 @@ expect 0 'This plan is proved the best' --time-limit 5m evening.show
 
 write_show 6 30 60 > epic.show
 expect 0 'there may be a plan with as few as' --time-limit 2s epic.show
+expect 3 'stopped before it could tell' --time-limit 1us epic.show
 
 # A dead end is found even after scenes whose best plan is out of reach.
 cat >> epic.show <<END
