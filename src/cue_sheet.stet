@@ -128,10 +128,9 @@ fn next_cue(appearances: [Appearance], hands: [Hand], scene: Size, hand: Hand) -
   proved require hands.size == appearances.size, are_in_order(appearances)
   claim is_next_cue(result, appearances, hands, scene, hand)
 
-  for at, next in appearances {
-    if next.scene > scene and hands[at] == hand {
-      return Cue { scene: next.scene, puppet: next.puppet }
-    }
+  for at in appearances.partition_point(each => each.scene <= scene)..appearances.size {
+    next = appearances[at]
+    if hands[at] == hand { return Cue { scene: next.scene, puppet: next.puppet } }
   }
 
   none
