@@ -30,10 +30,6 @@ pub fn lineups(show: Show, timeline: Timeline, hands: [Hand]) -> List<List<Place
     invariant all.size == number and done == appearances_before(show.scenes, number)
     invariant has_everyone_once(places, show.performers.size)
     invariant number == 0 or all[number - 1] == places
-    invariant every past, each in all { raised_puppets(each) == show.scenes[past].cast }
-    invariant every each in all { has_everyone_once(each, show.performers.size) }
-    invariant every past, each in all { follows_plan(each, timeline.appearances, hands, past) }
-    invariant every past in 1..all.size { idle_stay_put(all[past - 1], all[past]) }
 
     proof scene_is_a_run(show, timeline, number, done)
     places = line_up(places, working_places(scene.cast, hands[done..done + scene.cast.size]))

@@ -227,7 +227,6 @@ fn Step.write_key(self, hands: [Hand], edit key: List<u32>) {
 
   key.clear()
   for slot, hand in hands {
-    invariant key.size == slot and slot <= @kept.size
     invariant every done in 0..slot { is_first_slot(hands, key[done] / 2, hands[done].performer) }
 
     first = hands[..slot].find_where(other => other.performer == hand.performer) else slot

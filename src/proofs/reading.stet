@@ -12,7 +12,8 @@ proof fn hands_are_read_in_order(places: [Place]) {
   hands_are_read_in_order(others)
   prove raised_hands(places)
     == raised_hands(others) + if_raised(last, :left) + if_raised(last, :right)
-  prove raised_puppets(places) == raised_puppets(others) + raised_puppets([last])
+
+  // So the last performer's hands are next to each other, and nowhere else in the line.
   prove every hand in raised_hands(others) { hand.performer != last.performer }
 }
 
@@ -26,7 +27,6 @@ proof fn nobody_stands_twice(places: [Place], count: Int) {
     every earlier in 0..later { places[earlier].performer != places[later].performer }
   } by {
     performer = places[later].performer
-    count_join(places[..later], places[later..], place => place.performer == performer)
     count_range(places[..later], place => place.performer == performer)
     count_range(places[later..], place => place.performer == performer)
   }
@@ -39,7 +39,6 @@ proof fn count_those_below(places: [Place], count: Int, limit: Int) {
 
   if limit == 0 { return }
   count_those_below(places, count, limit - 1)
-  prove lineup.places_of(places, limit - 1) == 1
   prove places.count(place => place.performer < limit)
     == places.count(place => place.performer < limit - 1) + lineup.places_of(places, limit - 1)
 }
@@ -69,7 +68,6 @@ proof fn plan_is_read_off(show: Show, timeline: Timeline, lineups: [List<Place>]
   nobody_stands_twice(lineups[last], show.performers.size)
   hands_are_read_in_order(lineups[last])
   scene_is_a_run(show, timeline, last, appearances_before(show.scenes, last))
-  prove plan_of(lineups[..count]) == plan_of(lineups[..last]) + raised_hands(lineups[last])
 }
 
 proof fn change_has_time(
