@@ -18,9 +18,12 @@
 5. A plan is called the best only if no plan that works has fewer handovers.
 6. I'm told that no plan works only if none does, and the scene that's named is the first that
    can't be reached.
+7. The page agrees with itself: each performer has one place, each handover names who last played
+   the character and who plays it now, and a resting hand is told the next thing that it has to do.
 
 ## Other rules
-- The first puppet on each hand is put on before the show, so there's always time for it.
+- The first puppet on each hand is put on before the show, so there's always time for it, unless
+  another hand wears that puppet earlier.
 - A change that takes exactly the time that's available fits.
 - A puppet that moves to the same performer's other hand isn't a handover, but it takes the same
   time. Such moves are left out where that's easy, with no promise that they're the fewest.

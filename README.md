@@ -79,25 +79,44 @@ It gives hands to the characters one at a time, and merges partial plans that ha
 (src/step.stet). When there are too many it drops the costliest, and remembers how good they might
 have been (src/sweep.stet). It keeps more on each pass, first until it has any plan
 (src/first_plan.stet), and then until nothing that was dropped could beat the plan that it has
-(src/best_plan.stet). The rules themselves are in src/rules.stet.
+(src/best_plan.stet). The rules that it uses are in src/rules.stet. The plan then becomes lineups
+(src/lineup.stet), handovers and hints (src/cue_sheet.stet), and last of all words (src/report.stet).
 
 ## How sure you can be
 
-**Proved, for every show as it was read:**
-- When the search finds a plan to be the best, no plan that works has fewer handovers. When it stops
-  early, none has fewer than the number that it says might be possible.
-- When it finds that a scene can't be reached, no plan gets through that scene.
-- A plan's number of handovers is exact.
-- The check on plans accepts just those that keep the rules. In one that passes, no hand is busy
-  with two puppets at once, counting their time on and off. A performer's two puppets are side by
-  side, with the left hand's on the left.
-- Those rules are applied to each scene's own cast, at the times that the scenes and breaks add up to.
+The proofs start at the show as it was read, and stop at the contents of each scene's page, just
+before those are put into words. By *a way to play* a show they mean a lineup for each scene, in
+which every performer has one place, the raised hands show the cast from left to right, and there's
+time for every change. That's `can_be_played` in src/booth.stet, which is short enough to read.
 
-**Checked on every run:** that the plan passes that check, that the lineups show each scene's
-characters in order, and that a scene that can't be reached is the first, by a plan that leads up
-to it.
+**Proved, of any plan that's printed:**
+- Its lineups are a way to play the show. So nobody crosses their arms or reaches past a neighbor,
+  and no hand or puppet is rushed, at the times that the scenes and breaks add up to.
+- Each puppet is on the performer and the hand that the checked plan gave it, and nothing else is
+  raised. Someone with nothing on stage keeps their place.
+- A scene lists a handover for just those of its characters that somebody else played last, with
+  that performer as the giver and the new one as the taker. The lists add up to the plan's number.
+- A hand's hint is the next puppet that it raises and the scene for it, however far ahead that is.
+  It has none only if it has nothing more to do.
+- If it's called the best, no way to play the show has fewer handovers. If the search stopped early,
+  none has fewer than the number that's said to be possible.
 
-**Only tested:** reading the file, printing the answer, that each performer has just one place, the
-reason given for a dead end, avoiding needless swaps between a performer's own hands, and that the
-search reaches an answer at all. On small shows the tests compare the answers with a separate
-planner that tries everything, and have it act out the printed plans.
+**Also proved:**
+- When a scene is found to be unreachable, there's no way to play the show through that scene.
+- The check on plans accepts just those that keep the search's rules, and those rules refuse no way
+  to play the show.
+- A file that's accepted has no character in a scene twice, and no two performers with exactly the
+  same name.
+
+**Checked on every run:** that the search's plan passes that check, and that an unreachable scene is
+the first, by a plan that leads up to it. If either failed, the command would stop with a panic and
+print no answer. The proofs about a printed plan rest on this check.
+
+**Only tested:**
+- That the show that's read is the one in the file. Generated shows are written out and read back.
+- The words, names and numbers on the page, and the exit codes. The tests read printed plans back,
+  work out each handover line and hint from the tables alone, and act the plan out with a clock.
+- That the search reaches an answer at all, and stops at its time limit. On small shows, what's
+  printed is compared with a separate planner that tries everything, also when the search is cut
+  short.
+- The reason that's given for a dead end, and avoiding needless swaps between a performer's own hands.
