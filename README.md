@@ -80,7 +80,7 @@ It gives hands to the characters one at a time, and merges partial plans that ha
 have been (src/sweep.stet). It keeps more on each pass, first until it has any plan
 (src/first_plan.stet), and then until nothing that was dropped could beat the plan that it has
 (src/best_plan.stet). The rules that it uses are in src/rules.stet. The plan then becomes lineups
-(src/lineup.stet), handovers and hints (src/cue_sheet.stet), and last of all words (src/report.stet).
+(src/lineup.stet), handovers and hints (src/cue_sheet.stet), and then words (src/report.stet).
 
 ## How sure you can be
 
@@ -119,4 +119,5 @@ print no answer. The proofs about a printed plan rest on this check.
 - That the search reaches an answer at all, and stops at its time limit. On small shows, what's
   printed is compared with a separate planner that tries everything, also when the search is cut
   short.
-- The reason that's given for a dead end, and avoiding needless swaps between a performer's own hands.
+- The reason that's given for a dead end, and avoiding needless swaps between a performer's own
+  hands.
