@@ -123,6 +123,12 @@ test "a time is whole numbers with units, largest first" {
   expect parse_time(each("", "5", "s", "-5s", "1.5s", "5s1m", "1m30", "5sec")) fails BadLine { .. }
 }
 
+test "a scene's length with a comma in it is refused" {
+  expect complaint("scene Song, 1,5m: Punch") == "3: a time can't have a comma, but found \"1,5m\""
+  expect complaint("scene Song, 2m, 30s: Punch")
+    == "3: a time can't have a comma, but found \"2m, 30s\""
+}
+
 test "times that would overflow are refused" {
   expect complaint("scene A, 9223372036854775807h:")
     == "3: 9223372036854775807h is too long to count in seconds"
