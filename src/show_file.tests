@@ -129,6 +129,36 @@ test "a scene's length with a comma in it is refused" {
     == "3: a time can't have a comma, but found \"2m, 30s\""
 }
 
+// Some ways in which people write a time, whether or not the format has them.
+fn spellings(seconds: Int) -> List<Text> {
+  (hours, minutes, rest) = (seconds / 3600, seconds / 60 % 60, seconds % 60)
+  var all = List<Text>()
+  for mark in ["", " ", ",", ", ", " ,", " and ", "+", ".", ":"] {
+    all.push("{hours}h{mark}{minutes}m{mark}{rest}s")
+    all.push("{seconds / 60}m{mark}{rest}s")
+  }
+
+  for mark in [",", ".", "'"] {
+    all.push(seconds.with_commas().replace(",", mark) + "s")
+    all.push("{seconds}{mark}0 s")
+    if seconds % 6 == 0 { all.push("{seconds / 60}{mark}{rest / 6}m") }
+  }
+
+  all
+}
+
+test "however a length is written, a scene is read as it was meant or refused" (seconds: u32) {
+  for title in ["Song", "1", "Act 1, 2", "London, 1920s", "Act 1: Well, hello", "Well,"] {
+    opening = "performers Ann\nscene {title}"
+    meant: List<Scene> = [Scene { title, cast: [], length: seconds }]
+    expect parse("{opening}, {written_time(seconds)}:").scenes == meant
+    for length in spellings(seconds) {
+      parsed = parse("{opening}, {length}:") catch _ { continue }
+      expect parsed.scenes == meant
+    }
+  }
+}
+
 test "times that would overflow are refused" {
   expect complaint("scene A, 9223372036854775807h:")
     == "3: 9223372036854775807h is too long to count in seconds"
