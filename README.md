@@ -31,7 +31,7 @@ performer to another.
 - A `scene` line gives a title, a length and the characters from left to right. Left is the
   performers' left as they face the audience. A scene may have no characters.
 - A `break` goes between two scenes. Without one, the second follows at once.
-- Times are whole numbers with units, such as `45s`, `1m30s` or `1h`.
+- Times are whole numbers with units, such as `45s`, `1m30s` or `1h`. They have no commas.
 - Names may have spaces, but no commas or colons, and their case doesn't matter.
 - A line that starts with `#` is a comment.
 

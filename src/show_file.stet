@@ -103,11 +103,22 @@ fn Reader.read_scene(edit self, text: Str) {
   (heading, some(names)) = text.cut_last(':') else fail wrong_shape
   (title, some(length)) = heading.cut_last(',') else fail wrong_shape
   if unicode.trim(title).is_empty() { fail wrong_shape }
+  refuse_split_time(title, length)
 
   scene = Scene { title: unicode.trim(title), length: parse_time(length), cast: @parse_cast(names) }
   @add_running_time(scene.length)
   @show.scenes.push(scene)
   @open_break_line = none
+}
+
+// In "Song, 1,5m" or "Song, 2m, 30s", the last comma is inside the length. Cutting there would
+// leave part of the length in the title, and the rest would pass for the whole of it.
+fn refuse_split_time(title: Str, length: Str) {
+  (_, some(tail)) = title.cut_last(',') else return
+  if unicode.trim(tail).is_empty() { return }
+  _ = parse_time(tail + length) catch _ { return }
+  written = "{tail},{length}"
+  fail BadLine { message: "a time can't have a comma, but found \"{unicode.trim(written)}\"" }
 }
 
 fn Reader.parse_cast(self, names: Str) -> List<Size> {
