@@ -108,6 +108,15 @@ test "a line of the wrong shape gets an example" {
   }
 }
 
+test "a comment can't follow something else on its line" {
+  line = each(
+    "performers Ben  # Cal is ill, back in May",
+    "performers Ben, #Cal",
+    "scene A, 1m: Punch # It was A, 2m:",
+  )
+  expect complaint(line) == "3: a comment has to be on a line of its own"
+}
+
 test "a break goes between two scenes" {
   expect complaint("break 1s\nscene A, 1s:") == "3: {misplaced_break}"
   expect complaint("scene A, 1s:\nbreak 1s\n# The end") == "4: {misplaced_break}"
