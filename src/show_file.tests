@@ -117,6 +117,31 @@ test "a comment can't follow something else on its line" {
   expect complaint(line) == "3: a comment has to be on a line of its own"
 }
 
+// These are pieces of ordinary remarks, and of lines that someone has commented out.
+table Remark | words: Str {
+  space      | " "
+  note       | "ill until May"
+  comma      | ", "
+  character  | "Punch"
+  length     | ", 2m:"
+  times      | ": on 1s, off 1s"
+}
+
+test "what a comment says never becomes part of the show" (remarks: List<Remark>) {
+  comment = "#" + remarks.map(remark => remark.words).join("")
+  text = sample + "\n"
+  for at, byte in text.bytes {
+    if byte is not '\n' | ',' { continue }
+
+    // The comment takes the place of the rest of the line.
+    (before, after) = (text[..at + 1].trim_suffix("\n"), text[at..].cut('\n').1 else "")
+    for gap in if byte == ',' { ["", " "] } else { [" ", "\t"] } {
+      parsed = parse("{before}{gap}{comment}\n{after}") catch _ { continue }
+      expect parsed == parse("{before.trim_suffix(",")}\n{after}")
+    }
+  }
+}
+
 test "a break goes between two scenes" {
   expect complaint("break 1s\nscene A, 1s:") == "3: {misplaced_break}"
   expect complaint("scene A, 1s:\nbreak 1s\n# The end") == "4: {misplaced_break}"
