@@ -54,6 +54,10 @@ pub fn parse(text: Str) -> Show {
 fn Reader.read_line(edit self, line: Str, line_number: Int) {
   keyword = line.words().first() else return
   if keyword.starts_with("#") { return }
+  if has_comment(line) {
+    fail BadLine { message: "a comment has to be on a line of its own" }
+  }
+
   rest = line.trim_prefix(keyword)
   match keyword.lower_ascii() {
     "performers" | "performer" => @read_performers(rest)
@@ -64,6 +68,13 @@ fn Reader.read_line(edit self, line: Str, line_number: Int) {
       message: "expected performers, puppet, scene or break, but found \"{keyword}\"",
     }
   }
+}
+
+// Whether a word starts with a # that isn't a number's, as the one in "Guard #2" is.
+fn has_comment(line: Str) -> Bool {
+  unicode
+    .split_where(line, c => c.is_space() or c == ',')
+    .any(word => word.starts_with("#") and word.get(1) is not some('0'..='9'))
 }
 
 fn Reader.read_performers(edit self, text: Str) {

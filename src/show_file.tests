@@ -117,6 +117,10 @@ test "a comment can't follow something else on its line" {
   expect complaint(line) == "3: a comment has to be on a line of its own"
 }
 
+test "a # can be part of a name or a title" {
+  expect complaint("performers Extra #1\nscene #2 in C# minor, 1m: Punch") == "accepted"
+}
+
 // These are pieces of ordinary remarks, and of lines that someone has commented out.
 table Remark | words: Str {
   space      | " "
