@@ -31,6 +31,12 @@ test "reads a file that was saved on Windows" {
   expect parse("\u{feff}" + sample.replace("\n", "\r\n")) == parse(sample)
 }
 
+test "a line that ends with a bare carriage return doesn't swallow the next" {
+  opening = "performers Ann\nscene One, 1m:"
+  expect parse("{opening}\n# Act two\rscene Two, 1m:").scenes.size == 2
+  expect parse("{opening}\rbreak 5s\rscene Two, 1m:").scenes.size == 2
+}
+
 fn written_time(seconds: Int) -> Text {
   parts = [(seconds / 3600, "h"), (seconds / 60 % 60, "m"), (seconds % 60, "s")]
   if seconds == 0 { return "0s" }
