@@ -37,6 +37,25 @@ test "a line that ends with a bare carriage return doesn't swallow the next" {
   expect parse("{opening}\rbreak 5s\rscene Two, 1m:").scenes.size == 2
 }
 
+table LineBreak   | characters: Str {
+  line_feed       | "\n"
+  windows         | "\r\n"
+  carriage_return | "\r"
+  vertical_tab    | "\u{b}"
+  next_line       | "\u{85}"
+  line            | "\u{2028}"
+  paragraph       | "\u{2029}"
+}
+
+test "a file is the same show with any mix of line breaks" (breaks: [LineBreak; 9]) {
+  // The space keeps a blank line's two breaks from joining into one.
+  var text = ""
+  for at, line in sample.lines() { text += "{line} {breaks[at].characters}" }
+
+  expect parse(text) == parse(sample)
+  expect parse(text + "oops") fails Mistake { line: some(10), .. }
+}
+
 fn written_time(seconds: Int) -> Text {
   parts = [(seconds / 3600, "h"), (seconds / 60 % 60, "m"), (seconds % 60, "s")]
   if seconds == 0 { return "0s" }
