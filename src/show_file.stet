@@ -36,7 +36,7 @@ pub fn parse(text: Str) -> Show {
   claim if succeeds { is_unambiguous(result) }
 
   var reader = Reader {}
-  for index, line in text.trim_prefix("\u{feff}").lines() {
+  for index, line in with_line_feeds(text).lines() {
     reader.read_line(unicode.trim(line), index + 1) catch bad {
       fail Mistake { line: index + 1, message: bad.message }
     }
@@ -49,6 +49,15 @@ pub fn parse(text: Str) -> Show {
 
   if reader.show.scenes.is_empty() { fail Mistake { line: none, message: "there are no scenes" } }
   reader.show
+}
+
+// An editor may show any of these as the end of a line. CR LF is one break, so it has to go first.
+const line_breaks: List<Text> = ["\r\n", "\r", "\u{b}", "\u{85}", "\u{2028}", "\u{2029}"]
+
+fn with_line_feeds(text: Str) -> Text {
+  var plain: Text = text
+  for line_break in line_breaks { plain = plain.replace(line_break, "\n") }
+  plain
 }
 
 fn Reader.read_line(edit self, line: Str, line_number: Int) {
