@@ -102,6 +102,23 @@ test "a scene is only called too crowded if it has more characters than everyone
     .ends_with("too little time for the changes from scene 1 to 2.\n")
 }
 
+test "a name that would be misread on the page is refused" with scenarios {
+  with_tool(() => {
+    expect run_on("puppet -: on 1s, off 1s\nscene A, 1m: -").stderr
+      == "hands: a.show:5: a puppet's name can't start with -, which marks a resting hand\n"
+    expect run_on("performers Ben, \u{200b}\nscene A, 1m:").stderr
+      == "hands: a.show:5: a name is missing\n"
+    expect run_on("performers Ann\u{200f}\nscene A, 1m:").stderr
+      == "hands: a.show:5: there's already a performer called Ann\n"
+  })
+}
+
+test "a tab or a direction mark doesn't print as a damaged character" with scenarios {
+  with_tool(() => {
+    expect run_on("scene The\tend\u{200f}, 1m:").stdout.starts_with("Scene 1: The end\n")
+  })
+}
+
 fn answer_within(show: Show, allowed_steps: Int) -> (Text, u8) {
   var steps = 0
   answer(show, () => {
