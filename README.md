@@ -32,7 +32,8 @@ performer to another.
   performers' left as they face the audience. A scene may have no characters.
 - A `break` goes between two scenes. Without one, the second follows at once.
 - Times are whole numbers with units, such as `45s`, `1m30s` or `1h`. They have no commas.
-- Names may have spaces, but no commas or colons, and their case doesn't matter.
+- Names may have spaces, but no commas or colons, and a puppet's can't start with `-`. Their case,
+  extra spaces and invisible characters don't matter.
 - A line that starts with `#` is a comment. A comment can't follow anything else on its line, and
   there a word may only start with `#` if it's a number, as in `Guard #2`.
 

@@ -1,4 +1,5 @@
 // Reads the file that describes a show. README.md gives the format.
+import printf
 import unicode
 import ./show { Puppet, Scene, Seconds, Show }
 
@@ -37,7 +38,7 @@ pub fn parse(text: Str) -> Show {
 
   var reader = Reader {}
   for index, line in with_line_feeds(text).lines() {
-    reader.read_line(unicode.trim(line), index + 1) catch bad {
+    reader.read_line(with_plain_spaces(line), index + 1) catch bad {
       fail Mistake { line: index + 1, message: bad.message }
     }
   }
@@ -58,6 +59,16 @@ fn with_line_feeds(text: Str) -> Text {
   var plain: Text = text
   for line_break in line_breaks { plain = plain.replace(line_break, "\n") }
   plain
+}
+
+// Leaves one space between words, and drops the direction marks, which can't be printed safely.
+fn with_plain_spaces(line: Str) -> Text {
+  kept = without(line, c => c.is_unsafe_to_print() and unicode.is_default_ignorable(c))
+  unicode.words(kept).join(" ")
+}
+
+fn without(text: Str, is_unwanted: fn(Char) -> Bool) -> Text {
+  unicode.split_where(text, is_unwanted).join("")
 }
 
 fn Reader.read_line(edit self, line: Str, line_number: Int) {
@@ -89,8 +100,8 @@ fn has_comment(line: Str) -> Bool {
 fn Reader.read_performers(edit self, text: Str) {
   for part in text.split(',') {
     name = parse_name(part)
-    key = unicode.name_key(name)
-    if @show.performers.any(other => unicode.name_key(other) == key) {
+    key = name_key(name)
+    if @show.performers.any(other => name_key(other) == key) {
       fail BadLine { message: "there's already a performer called {name}" }
     }
 
@@ -106,7 +117,11 @@ fn Reader.read_puppet(edit self, text: Str) {
   take_off = unicode.trim(second).strip_prefix("off") else fail wrong_shape
 
   name = parse_name(written_name)
-  key = unicode.name_key(name)
+  key = name_key(name)
+  if key.starts_with("-") {
+    fail BadLine { message: "a puppet's name can't start with -, which marks a resting hand" }
+  }
+
   if @puppet_by_name.has(key) {
     fail BadLine { message: "there's already a puppet called {name}" }
   }
@@ -148,7 +163,7 @@ fn Reader.parse_cast(self, names: Str) -> List<Size> {
   if unicode.trim(names).is_empty() { return cast }
   for part in names.split(',') {
     name = parse_name(part)
-    puppet = @puppet_by_name.get(unicode.name_key(name))
+    puppet = @puppet_by_name.get(name_key(name))
       else fail BadLine { message: "no puppet called {name} is listed above this line" }
     if cast.has(puppet) { fail BadLine { message: "{name} is in this scene twice" } }
     cast.push(puppet)
@@ -175,12 +190,18 @@ fn Reader.add_running_time(edit self, length: Seconds) {
 
 fn parse_name(text: Str) -> Str {
   name = unicode.trim(text)
-  if name.is_empty() { fail BadLine { message: "a name is missing" } }
+  if name_key(name).is_empty() { fail BadLine { message: "a name is missing" } }
   if name.has(',') or name.has(':') {
     fail BadLine { message: "a name can't have a comma or a colon, but found \"{name}\"" }
   }
 
   name
+}
+
+// Two names are the same if they differ only in case, or in ways that the page doesn't show.
+fn name_key(name: Str) -> Text {
+  visible = with_plain_spaces(without(name, unicode.is_default_ignorable))
+  unicode.name_key(printf.replace_control_chars(visible))
 }
 
 table Unit | letter: u8 | seconds: Int {
