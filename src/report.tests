@@ -40,6 +40,29 @@ test "says who gives a character to whom, and what a resting hand needs next" {
     """
 }
 
+test "a resting hand is told to take off a puppet that another needs, and to wait for its own" {
+  show = show_file.parse("""
+    performers Ann
+    puppet Punch: on 30s, off 30s
+    puppet Judy: on 0s, off 0s
+    scene Home, 1m: Punch
+    scene Music, 1m:
+    scene Visit, 1m: Judy
+    break 30s
+    scene Chase, 1m: Punch
+    break 1m
+    scene Bow, 1m: Punch
+    """)
+  (left, right) = (Hand { performer: 0, side: :left }, Hand { performer: 0, side: :right })
+  hands = [left, right, right, left]
+  text = plan_text(show, show.timeline(), Plan { hands, handovers: 0, floor: 0 })
+  expect text.split_text("\n\n")[1] == """
+    Scene 2: Music
+      Place  Performer  Left hand                                 Right hand
+      1      Ann        - (Punch off for 4, Punch in 5, after 4)  - (Judy in 3)
+    """
+}
+
 fn verdict_on(handovers: Int, floor: Int) -> Text { verdict(Plan { hands: [], handovers, floor }) }
 
 test verdict_on {
