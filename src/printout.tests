@@ -36,6 +36,7 @@ pub fn check(show: Show, output: Str) -> Reading {
     }
   }
 
+  follow_page_by_page(show, pages)
   handovers = model.rehearse(show, pages.map(page => page.raised)) else panic("a hand is late")
   verdict = parts[show.scenes.size]
   expect pages.sum(page => page.notices.size) == handovers
@@ -84,4 +85,69 @@ fn handover_notices(show: Show, earlier: [Page], page: Page) -> List<Text> {
   }
 
   notices
+}
+
+// What one page says to one hand. The puppets are positions in the show's list.
+data Orders { wear: Size? = none, must_wait: Bool = false, take_off: Size? = none }
+
+fn Page.orders_for(self, show: Show, hand: Int) -> Orders {
+  if @raised.has(hand) { return Orders { wear: puppet_called(show, @cells[hand]) } }
+  var orders = Orders {}
+  hint = @cells[hand].strip_prefix("- (") else return orders
+  for part in hint.split_text(", ") {
+    words = part.cut_last(' ').0  // This leaves out the scene's number.
+    if words == "after" {
+      orders.must_wait = true
+    } else if words.strip_suffix(" off for") is some(name) {
+      orders.take_off = puppet_called(show, name)
+    } else {
+      orders.wear = puppet_called(show, words.trim_suffix(" in"))
+    }
+  }
+
+  orders
+}
+
+fn puppet_called(show: Show, name: Str) -> Size {
+  show.puppets.find_where(puppet => puppet.name == name) else panic("a strange puppet")
+}
+
+// Nobody is late in a company that never reads ahead. As each scene ends they turn the page, and do
+// at once what it says and nothing else.
+fn follow_page_by_page(show: Show, pages: [Page]) {
+  long_ago = -(1 << 60)
+  hand_count = 2 * show.performers.size
+  var wearing: List<Size?> = List.filled(hand_count, none)
+  var hand_ready = List.filled(hand_count, long_ago)
+  var puppet_ready = List.filled(show.puppets.size, long_ago)
+  var now = long_ago, curtain = 0
+  for number, page in pages {
+    scene = show.scenes[number]
+    orders = List.filled_by(hand_count, hand => page.orders_for(show, hand))
+    for hand, order in orders {
+      worn = wearing[hand] else continue
+      is_needed_elsewhere = scene.cast.has(worn) and not page.raised.has(hand)
+      if is_needed_elsewhere or order.take_off == worn or (order.wear else worn) != worn {
+        hand_ready[hand] = max(now, hand_ready[hand]) + show.puppets[worn].take_off
+        puppet_ready[worn] = hand_ready[hand]
+        wearing[hand] = none
+      }
+    }
+
+    for hand, order in orders {
+      wanted = order.wear else continue
+      is_on_stage_elsewhere = scene.cast.has(wanted) and not page.raised.has(hand)
+      if order.must_wait or is_on_stage_elsewhere or wearing.has(wanted) { continue }
+      start = max(now, max(hand_ready[hand], puppet_ready[wanted]))
+      hand_ready[hand] = start + show.puppets[wanted].put_on
+      wearing[hand] = wanted
+    }
+
+    for hand in page.raised {
+      expect wearing[hand] == orders[hand].wear and hand_ready[hand] <= curtain
+    }
+
+    now = curtain + scene.length
+    curtain = now + scene.break_after
+  }
 }
