@@ -20,6 +20,7 @@
    can't be reached.
 7. The page agrees with itself: each performer has one place, each handover names who last played
    the character and who plays it now, and a resting hand is told the next thing that it has to do.
+8. Nobody is late who does just what each scene's page says, without reading ahead.
 
 ## Other rules
 - The first puppet on each hand is put on before the show, so there's always time for it, unless

@@ -44,7 +44,7 @@ The plan for that show ends like this:
     Scene 3: Sausages
       Place  Performer  Left hand  Right hand
       1      Ann        Punch      Constable
-      2      Ben        Crocodile  - (Crocodile in 4)
+      2      Ben        Crocodile  - (Judy off for 4, Crocodile in 4)
 
     Scene 4: Finale
       Handover: Judy passes from Ben to Ann.
@@ -55,9 +55,15 @@ The plan for that show ends like this:
 
     2 handovers. This plan is proved the best: none has fewer.
 
-Places are numbered from the left. A `-` is a hand that sits the scene out, followed by the puppet
-and the scene that it's needed for next. It may have to use that time to change. There's one puppet
-for each character, so it has to come off one hand before it can go onto another.
+Places are numbered from the left. There's one puppet for each character, so it has to come off one
+hand before it can go onto another. A `-` is a hand that sits the scene out. It may need all of that
+time to change, so it should start on its hint as soon as the scene before is over:
+
+| Hint | Meaning |
+|-|-|
+| `Punch off for 4` | Take Punch off, since another hand needs it for scene 4 |
+| `Judy in 5` | Change to Judy, for scene 5 |
+| `Judy in 5, after 4` | The same, but leave Judy to other hands until scene 4 is over |
 
 If no plan works, the command names the first scene that can't be reached, and says why.
 
@@ -98,8 +104,10 @@ time for every change. That's `can_be_played` in src/booth.stet, which is short 
   raised. Someone with nothing on stage keeps their place.
 - A scene lists a handover for just those of its characters that somebody else played last, with
   that performer as the giver and the new one as the taker. The lists add up to the plan's number.
-- A hand's hint is the next puppet that it raises and the scene for it, however far ahead that is.
-  It has none only if it has nothing more to do.
+- A hand's hint gives the next puppet that it raises, if there is one, and the scene for it, however
+  far ahead that is. If a scene before then still needs that puppet, it names the last such scene.
+  It says to take a puppet off just if the last one that it raised goes to another hand next, in a
+  scene that's still to come.
 - If it's called the best, no way to play the show has fewer handovers. If the search stopped early,
   none has fewer than the number that's said to be possible.
 
@@ -118,6 +126,7 @@ print no answer. The proofs about a printed plan rest on this check.
 - That the show that's read is the one in the file. Generated shows are written out and read back.
 - The words, names and numbers on the page, and the exit codes. The tests read printed plans back,
   work out each handover line and hint from the tables alone, and act the plan out with a clock.
+- That the hints are enough: nobody is late in a company that only does what each page says.
 - That the search reaches an answer at all, and stops at its time limit. On small shows, what's
   printed is compared with a separate planner that tries everything, also when the search is cut
   short.

@@ -7,9 +7,15 @@ import ./show { Appearance, Show, Timeline, are_in_order }
 pub data Page { handovers: List<Handover>, rows: List<Row> }
 
 pub data Handover { puppet: Size, giver: Size, taker: Size }
-pub data Row { place: Place, left_next: Cue?, right_next: Cue? }
+pub data Row { place: Place, left_hint: Hint, right_hint: Hint }
 
-// When a hand is next on stage, and with what.
+// What a hand has to know about the later scenes.
+pub data Hint {
+  give_up: Cue?,    // The puppet that it raised last is next on stage on another hand.
+  next: Cue?,       // This is when it's next on stage itself, and with what.
+  wait_for: Size?,  // Another hand has that puppet until the end of this scene.
+}
+
 pub data Cue { scene: Size, puppet: Size }
 
 pub fn pages(show: Show, timeline: Timeline, hands: [Hand]) -> List<Page> {
@@ -38,8 +44,8 @@ pub fn pages(show: Show, timeline: Timeline, hands: [Hand]) -> List<Page> {
       performer = place.performer
       Row {
         place,
-        left_next: next_cue(appearances, hands, number, Hand { performer, side: :left }),
-        right_next: next_cue(appearances, hands, number, Hand { performer, side: :right }),
+        left_hint: hint_for(appearances, hands, number, Hand { performer, side: :left }),
+        right_hint: hint_for(appearances, hands, number, Hand { performer, side: :right }),
       }
     })
 
@@ -54,13 +60,29 @@ spec fn Page.places(self) -> [Place] { @rows.map(row => row.place) }
 
 spec fn Page.is_right(self, appearances: [Appearance], hands: [Hand], scene: Int) -> Bool {
   are_handovers_for(@handovers, appearances, hands, scene)
-    and every row in @rows { row.has_right_cues(appearances, hands, scene) }
+    and every row in @rows { row.has_right_hints(appearances, hands, scene) }
 }
 
-spec fn Row.has_right_cues(self, appearances: [Appearance], hands: [Hand], scene: Int) -> Bool {
+spec fn Row.has_right_hints(self, appearances: [Appearance], hands: [Hand], scene: Int) -> Bool {
   performer = @place.performer
-  is_next_cue(@left_next, appearances, hands, scene, Hand { performer, side: :left })
-    and is_next_cue(@right_next, appearances, hands, scene, Hand { performer, side: :right })
+  @left_hint.is_right(appearances, hands, scene, Hand { performer, side: :left })
+    and @right_hint.is_right(appearances, hands, scene, Hand { performer, side: :right })
+}
+
+spec fn Hint.is_right(
+  self,
+  appearances: [Appearance],
+  hands: [Hand],
+  scene: Int,
+  hand: Hand,
+) -> Bool {
+  is_cue_to_give_up(@give_up, appearances, hands, scene, hand)
+    and is_next_cue(@next, appearances, hands, scene, hand)
+    and if @next is some(cue) {
+      is_last_use(@wait_for, appearances, scene, cue)
+    } else {
+      @wait_for is none
+    }
 }
 
 // Whether these are just the scene's characters that somebody else played last, with who that was.
@@ -105,6 +127,53 @@ spec fn is_next_cue(
     })
 }
 
+// Whether there's a cue just if the last puppet that the hand raised goes to another hand next,
+// after this scene, and it names that puppet and the scene that it's wanted for.
+spec fn is_cue_to_give_up(
+  cue: Cue?,
+  appearances: [Appearance],
+  hands: [Hand],
+  scene: Int,
+  hand: Hand,
+) -> Bool {
+  hands.size == appearances.size and every wanted: Cue {
+    (cue == wanted) == any later, appearance in appearances {
+      wanted == Cue { scene: appearance.scene, puppet: appearance.puppet }
+        and appearance.scene > scene
+        and hands[later] != hand
+        and any earlier in 0..later {
+          is_last_raised(earlier, appearances, hands, scene, hand)
+            and is_next_appearance(appearances, earlier, later)
+        }
+    }
+  }
+}
+
+spec fn is_last_raised(
+  last: Int,
+  appearances: [Appearance],
+  hands: [Hand],
+  scene: Int,
+  hand: Hand,
+) -> Bool {
+  hands.size == appearances.size
+    and hands.get(last) == hand
+    and appearances[last].scene <= scene
+    and every at in last + 1..hands.size { hands[at] != hand or appearances[at].scene > scene }
+}
+
+// Whether that's the last scene with the cue's puppet, of those after this one and before the cue.
+spec fn is_last_use(last: Size?, appearances: [Appearance], scene: Int, cue: Cue) -> Bool {
+  (every each in appearances {
+    each.puppet != cue.puppet
+      or not (scene < each.scene < cue.scene)
+      or (last is some(number) and each.scene <= number)
+  })
+    and (last is none or any each in appearances {
+      each.puppet == cue.puppet and scene < each.scene < cue.scene and last == each.scene
+    })
+}
+
 fn handovers_for(appearances: [Appearance], hands: [Hand], scene: Size) -> List<Handover> {
   proved require hands.size == appearances.size
   claim are_handovers_for(result, appearances, hands, scene)
@@ -124,14 +193,65 @@ fn handovers_for(appearances: [Appearance], hands: [Hand], scene: Size) -> List<
   handovers
 }
 
+fn hint_for(appearances: [Appearance], hands: [Hand], scene: Size, hand: Hand) -> Hint {
+  proved require hands.size == appearances.size, are_in_order(appearances)
+  claim result.is_right(appearances, hands, scene, hand)
+
+  next = next_cue(appearances, hands, scene, hand)
+  Hint {
+    give_up: cue_to_give_up(appearances, hands, scene, hand),
+    next,
+    wait_for: if next is some(cue) { last_use(appearances, scene, cue) } else { none },
+  }
+}
+
+fn cue_to_give_up(appearances: [Appearance], hands: [Hand], scene: Size, hand: Hand) -> Cue? {
+  proved require hands.size == appearances.size, are_in_order(appearances)
+  claim is_cue_to_give_up(result, appearances, hands, scene, hand)
+
+  last = try hands[..end_of(appearances, scene)].find_last_where(each => each == hand)
+  puppet = appearances[last].puppet
+  for at in last + 1..appearances.size {
+    next = appearances[at]
+    if next.puppet != puppet { continue }
+    return if next.scene > scene and hands[at] != hand {
+      Cue { scene: next.scene, puppet }
+    } else {
+      none
+    }
+  }
+
+  none
+}
+
 fn next_cue(appearances: [Appearance], hands: [Hand], scene: Size, hand: Hand) -> Cue? {
   proved require hands.size == appearances.size, are_in_order(appearances)
   claim is_next_cue(result, appearances, hands, scene, hand)
 
-  for at in appearances.partition_point(each => each.scene <= scene)..appearances.size {
+  for at in end_of(appearances, scene)..appearances.size {
     next = appearances[at]
     if hands[at] == hand { return Cue { scene: next.scene, puppet: next.puppet } }
   }
 
   none
+}
+
+fn last_use(appearances: [Appearance], scene: Size, cue: Cue) -> Size? {
+  proved require are_in_order(appearances)
+  claim is_last_use(result, appearances, scene, cue)
+
+  for at in reverse end_of(appearances, scene)..end_of(appearances, cue.scene - 1) {
+    if appearances[at].puppet == cue.puppet { return appearances[at].scene }
+  }
+
+  none
+}
+
+// Returns where the appearances in the later scenes begin.
+fn end_of(appearances: [Appearance], scene: Int) -> Size {
+  proved require are_in_order(appearances)
+  claim result <= appearances.size
+  claim every at, each in appearances { (at < result) == (each.scene <= scene) }
+
+  appearances.partition_point(each => each.scene <= scene)
 }

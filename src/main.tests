@@ -223,6 +223,18 @@ test "the model can act out what's printed, and each handover and hint follows f
   expect plans > 50 and handovers > 100 and distant_hints > 100
 }
 
+test "a plan can be followed when changes take several scenes" (seed: u64, slowness: u8) {
+  // With so few on stage there's always a plan, since each puppet could have a hand to itself.
+  var show = model.random_show(seed, performers: 3, puppets: 5, scenes: 8)
+  for edit scene in show.scenes { scene.cast.truncate(2) }
+
+  show.puppets[0].put_on += slowness % 30
+  show.puppets[1].take_off += slowness % 30
+  (output, exit_code) = answer(show, () => false)
+  expect exit_code == 0
+  _ = printout.check(show, output)
+}
+
 test "wherever the search is stopped, the model agrees with what's printed" {
   var dead_ends = 0, best_plans = 0, floors_above_zero = 0
   for seed in 0..400 {

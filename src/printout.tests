@@ -27,12 +27,10 @@ pub fn check(show: Show, output: Str) -> Reading {
 
     for hand, cell in page.cells {
       if page.raised.has(hand) { continue }
-      if pages[number..].find_where(later => later.raised.has(hand)) is some(wait) {
-        expect cell == "- ({pages[number + wait].cells[hand]} in {number + wait + 1})"
-        if wait > 1 { distant_hints += 1 }
-      } else {
-        expect cell == "-"
-      }
+      parts_of_hint = hint_to_give_up(pages, number, hand) + hint_of_next(pages, number, hand)
+      expect cell == if parts_of_hint.is_empty() { "-" } else { "- ({parts_of_hint.join(", ")})" }
+      wait = pages[number..].find_where(later => later.raised.has(hand)) else continue
+      if wait > 1 { distant_hints += 1 }
     }
   }
 
@@ -70,8 +68,28 @@ fn cells_of(line: Str) -> List<Text> {
   line.split_text("  ").map(cell => "{cell.trim()}").filter(cell => not cell.is_empty())
 }
 
-fn Page.player_of(self, character: Str) -> Int? {
-  @raised.first_where(hand => @cells[hand] == character).map(hand => hand / 2)
+fn Page.hand_with(self, character: Str) -> Int? {
+  @raised.first_where(hand => @cells[hand] == character)
+}
+
+fn Page.player_of(self, character: Str) -> Int? { @hand_with(character).map(hand => hand / 2) }
+
+fn hint_to_give_up(pages: [Page], number: Int, hand: Int) -> List<Text> {
+  last = pages[..number].find_last_where(page => page.raised.has(hand)) else return []
+  character = pages[last].cells[hand]
+  wait = pages[last + 1..].find_where(page => page.hand_with(character) is not none) else return []
+  next = last + 1 + wait
+  if next <= number or pages[next].hand_with(character) == hand { return [] }
+  ["{character} off for {next + 1}"]
+}
+
+fn hint_of_next(pages: [Page], number: Int, hand: Int) -> List<Text> {
+  next = number + (pages[number..].find_where(page => page.raised.has(hand)) else return [])
+  character = pages[next].cells[hand]
+  var hint: List<Text> = ["{character} in {next + 1}"]
+  last_use = pages[..next].find_last_where(page => page.hand_with(character) is not none)
+  if last_use is some(last) and last > number { hint.push("after {last + 1}") }
+  hint
 }
 
 fn handover_notices(show: Show, earlier: [Page], page: Page) -> List<Text> {

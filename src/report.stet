@@ -3,7 +3,7 @@ import printf
 import unicode
 import ./best_plan { Plan }
 import ./booth
-import ./cue_sheet { Cue, Handover, Row }
+import ./cue_sheet { Handover, Hint, Row }
 import ./first_plan { DeadEnd }
 import ./show { Show, Timeline }
 
@@ -46,8 +46,8 @@ fn lineup_table(show: Show, rows: [Row]) -> Text {
     cells.push([
       "{at + 1}",
       show.performers[row.place.performer],
-      hand_cell(show, row.place.left, row.left_next),
-      hand_cell(show, row.place.right, row.right_next),
+      hand_cell(show, row.place.left, row.left_hint),
+      hand_cell(show, row.place.right, row.right_hint),
     ])
   }
 
@@ -55,10 +55,19 @@ fn lineup_table(show: Show, rows: [Row]) -> Text {
 }
 
 // A hand that sits a scene out may need that time to change, so it's told what comes next.
-fn hand_cell(show: Show, on_stage: Size?, next: Cue?) -> Text {
+fn hand_cell(show: Show, on_stage: Size?, hint: Hint) -> Text {
   if on_stage is some(puppet) { return show.puppets[puppet].name }
-  cue = next else return "-"
-  "- ({show.puppets[cue.puppet].name} in {cue.scene + 1})"
+  var parts = List<Text>()
+  if hint.give_up is some(cue) {
+    parts.push("{show.puppets[cue.puppet].name} off for {cue.scene + 1}")
+  }
+
+  if hint.next is some(cue) {
+    parts.push("{show.puppets[cue.puppet].name} in {cue.scene + 1}")
+  }
+
+  if hint.wait_for is some(scene) { parts.push("after {scene + 1}") }
+  if parts.is_empty() { "-" } else { "- ({parts.join(", ")})" }
 }
 
 pub fn dead_end_text(show: Show, timeline: Timeline, dead_end: DeadEnd) -> Text {

@@ -26,7 +26,7 @@ test "says who gives a character to whom, and what a resting hand needs next" {
 
     Scene 2: Music
       Place  Performer  Left hand           Right hand
-      1      Ann        - (Crocodile in 3)  -
+      1      Ann        - (Crocodile in 3)  - (Judy off for 3)
       2      Ben        -                   - (Judy in 3)
 
     Scene 3: Bite
