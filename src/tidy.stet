@@ -7,13 +7,11 @@ pub fn keep_puppets_on_one_hand(appearances: [Appearance], edit hands: List<Hand
   var by_puppet = Map<Size, List<Size>>()
   for at, appearance in appearances { by_puppet.get_or_insert(appearance.puppet, []).push(at) }
 
-  // Each join leaves fewer spells, so this ends. One puppet's join may make room for another's.
-  var changed = true
-  while changed {
-    changed = false
-    for _, role in by_puppet {
-      while join_two_spells(appearances, role, edit hands) { changed = true }
-    }
+  // One pass is enough. A puppet that's in a spell's way is on the same performer's other hand, so
+  // the spell is in its way too, and no later join can move it.
+  for _, role in by_puppet {
+    // Each join leaves fewer spells, so this ends.
+    while join_two_spells(appearances, role, edit hands) {}
   }
 }
 
