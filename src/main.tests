@@ -223,6 +223,22 @@ test "the model can act out what's printed, and each handover and hint follows f
   expect plans > 50 and handovers > 100 and distant_hints > 100
 }
 
+test "a small show is settled at once, though a puppet takes all of it to put on" {
+  show = show_file.parse("""
+    performers Ann, Ben, Cal
+    puppet Dragon: on 10m, off 0s
+    puppet A: on 2s, off 1s
+    puppet B: on 2s, off 1s
+    puppet C: on 2s, off 1s
+    scene Prologue, 30s: Dragon, A
+    {"break 5s\nscene One, 30s: B, C\nbreak 5s\nscene Two, 30s: A, B\n".repeat(4)}
+    scene Finale, 1m: A, Dragon
+    """)
+  (output, exit_code) = answer_within(show, 300)
+  expect exit_code == 0
+  expect printout.check(show, output).verdict.starts_with("0 handovers. This plan is proved")
+}
+
 test "a plan can be followed when changes take several scenes" (seed: u64, slowness: u8) {
   // With so few on stage there's always a plan, since each puppet could have a hand to itself.
   var show = model.random_show(seed, performers: 3, puppets: 5, scenes: 8)
