@@ -48,6 +48,10 @@ test "agrees with the model on any small show" (seed: u64) {
   _ = check_against_model(model.random_show(seed, performers: 2, puppets: 4, scenes: 4))
 }
 
+test "agrees with the model on a show with slow puppets" (seed: u64) {
+  _ = check_against_model(model.slow_show(seed, performers: 2, puppets: 5, scenes: 6))
+}
+
 test "each ending's floor is what the model finds for those scenes alone" {
   for seed in 0..150 {
     made = model.random_show(u64(seed), performers: 2, puppets: 5, scenes: 6)

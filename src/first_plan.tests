@@ -49,3 +49,31 @@ test "agrees with the model on whether there's a plan, and where it ends" {
 
   expect 100 < dead_ends < 350  // The shows have to be a fair mix.
 }
+
+test "however slow its puppets are, a small show is decided in a few sweeps" (seed: u64) {
+  timeline = model.slow_show(seed, performers: 3, puppets: 7, scenes: 16).timeline()
+  var steps = 0
+  outcome = find(timeline, () => {
+    steps += 1
+    steps > 50 * timeline.appearances.size
+  })
+
+  expect outcome is not :undecided
+}
+
+test "agrees with the model on where a show with slow puppets ends" (seed: u64) {
+  made = model.slow_show(seed, performers: 2, puppets: 5, scenes: 6)
+  match find(made.timeline(), () => false) {
+    :found(_) => expect model.answer(made) is :fewest_handovers(_)
+    :impossible(dead_end) => {
+      expect model.answer(made) == :first_unreachable(dead_end.scene)
+      stretch = show.Show {
+        ..made,
+        scenes: copy made.scenes[dead_end.from_scene..dead_end.scene + 1],
+      }
+
+      expect model.answer(stretch) is :first_unreachable(_)
+    }
+    :undecided => panic("nothing stopped the search")
+  }
+}

@@ -126,3 +126,26 @@ pub fn random_show(seed: u64, performers: Size, puppets: Size, scenes: Size) -> 
     }),
   }
 }
+
+// Makes a show in which any puppet may take many scenes to go on or come off. Such puppets are seen
+// less often, as they would be, so that there's often a plan.
+pub fn slow_show(seed: u64, performers: Size, puppets: Size, scenes: Size) -> Show {
+  var rng = random.new(seed ^ 1), show = random_show(seed, performers, puppets, scenes)
+  for edit scene in show.scenes {
+    scene.cast.truncate(performers + 1)
+    scene.break_after += 7
+  }
+
+  for _ in 0..1 + rng.below(2) {
+    slow = rng.below(puppets)
+    edit puppet = show.puppets[slow]
+    puppet.put_on += rng.below(20 * scenes)
+    if rng.below(3) == 0 { puppet.take_off += rng.below(20 * scenes) }
+
+    for edit scene in show.scenes {
+      if rng.below(2) == 0 { scene.cast.retain(each => each != slow) }
+    }
+  }
+
+  show
+}
