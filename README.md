@@ -83,7 +83,8 @@ found plans but ran out of time to prove them the best, and used up to 1 GB of m
 
 ## How it searches
 
-It gives hands to the characters one at a time, and merges partial plans that have the same future
+It gives hands to the characters one at a time, taking a slow puppet along with the scene in which
+it has to start going on (src/agenda.stet), and merges partial plans that have the same future
 (src/step.stet). When there are too many it drops the costliest, and remembers how good they might
 have been (src/sweep.stet). It keeps more on each pass, first until it has any plan
 (src/first_plan.stet), and then until nothing that was dropped could beat the plan that it has
@@ -129,6 +130,6 @@ print no answer. The proofs about a printed plan rest on this check.
 - That the hints are enough: nobody is late in a company that only does what each page says.
 - That the search reaches an answer at all, and stops at its time limit. On small shows, what's
   printed is compared with a separate planner that tries everything, also when the search is cut
-  short.
+  short or a puppet takes the whole show to put on.
 - The reason that's given for a dead end, and avoiding needless swaps between a performer's own
   hands.

@@ -1,4 +1,5 @@
 // Improves a plan until it's shown to be the best, or the search has to stop.
+import ./agenda { Agenda }
 import ./rules { Hand, handovers_in, is_floor, works }
 import ./show { Timeline }
 import ./step { Reach }
@@ -31,7 +32,8 @@ pub fn improve(timeline: Timeline, take first: List<Hand>, should_stop: fn() -> 
   }
 
   end = timeline.appearances.size
-  reaches = step.reaches_of(timeline.appearances)
+  reordered = Agenda(timeline, 0, end)
+  reaches = step.reaches_of(reordered.timeline.appearances)
   var plan = checked_plan(timeline, first, 0)
   var endings = Endings { floors: List.filled(end + 1, 0), solved_from: end }
   for width in sweep.widths {
@@ -43,15 +45,19 @@ pub fn improve(timeline: Timeline, take first: List<Hand>, should_stop: fn() -> 
       aim: :fewer_handovers(plan.handovers, endings.floors),
     }
 
-    found = whole_show.run(timeline, reaches, should_stop) else break
+    found = whole_show.run(reordered.timeline, reaches, should_stop) else break
     plan.floor = max(plan.floor, found.floor)
-    if found.handovers < plan.handovers { plan = checked_plan(timeline, found.hands, plan.floor) }
+    if found.handovers < plan.handovers {
+      plan = checked_plan(timeline, reordered.in_show_order(found.hands), plan.floor)
+    }
+
     if plan.is_best() { break }
 
-    endings.solve_more(timeline, reaches, width, plan.handovers, should_stop)
+    endings.solve_more(reordered.timeline, reaches, width, plan.handovers, should_stop)
     plan.floor = max(plan.floor, endings.floors[0])
   }
 
+  proof agenda.floor_carries_over(reordered, timeline, end, plan.floor)
   tidy.keep_puppets_on_one_hand(timeline.appearances, edit plan.hands)
   checked_plan(timeline, plan.hands, plan.floor)
 }
@@ -61,7 +67,7 @@ pub fn improve(timeline: Timeline, take first: List<Hand>, should_stop: fn() -> 
 // Russian doll search.
 type Endings {
   floors: List<Int>,  // The ending from each appearance on needs at least this many handovers.
-  solved_from: Size,  // The floors are exact for the scenes that start here or later.
+  solved_from: Size,  // The floors are exact for the endings that start here or later.
 }
 
 const scout_ratio = 32
@@ -83,8 +89,11 @@ fn Endings.solve_more(
   while @solved_from > 0 {
     invariant sweep.are_floors(timeline, end, @floors)
 
-    start = timeline.first_appearance(timeline.appearances[@solved_from - 1].scene)
-    if start == 0 { return }  // That's the whole show, which the caller sweeps.
+    // Each ending takes in one more run of appearances that share a scene. The last would be the
+    // whole show, which the caller sweeps.
+    unsolved = timeline.appearances[..@solved_from]
+    scene = unsolved[@solved_from - 1].scene
+    start = 1 + (unsolved.find_last_where(each => each.scene != scene) else return)
     widest = Sweep { start, end, width, aim: :fewer_handovers(ceiling, @floors) }
 
     // A narrow sweep usually finds the ending's best plan, which leaves the wide one less to try.

@@ -1,9 +1,10 @@
 // Finds some plan that works, or the first scene that no plan reaches. Ignoring handovers leaves
 // far fewer drafts to tell apart, so this is quick even where finding the best plan isn't.
+import ./agenda { Agenda }
 import ./rules { Hand, works }
 import ./show { Appearance, Timeline }
-import ./step { Reach }
-import ./sweep { Sweep }
+import ./step
+import ./sweep { Findings, Sweep }
 
 pub type Outcome = found(List<Hand>) | impossible(DeadEnd) | undecided
 
@@ -23,21 +24,53 @@ pub fn find(timeline: Timeline, should_stop: fn() -> Bool) -> Outcome {
     stops_every_plan(timeline, dead_end.scene) and dead_end.is_reached(timeline)
   }
 
-  appearances = timeline.appearances
-  reaches = step.reaches_of(appearances)
   for width in sweep.widths {
-    whole_show = Sweep { start: 0, end: appearances.size, width, aim: :any_plan }
-    found = whole_show.run(timeline, reaches, should_stop) else break
-    if not rules.is_workable(timeline, found.hands) { panic("the search broke a rule") }
-    if found.hands.size == appearances.size { return :found(found.hands) }
+    hands = plan_for_first_scenes(timeline, width, should_stop) else break
+    if not rules.is_workable(timeline, hands) { panic("the search broke a rule") }
+    if hands.size == timeline.appearances.size { return :found(hands) }
 
-    scene = appearances[found.hands.size].scene
-    if start_of_trouble(timeline, reaches, scene, width, should_stop) is some(from_scene) {
-      return :impossible(DeadEnd { scene, from_scene, lead_up: found.hands })
+    scene = timeline.appearances[hands.size].scene
+    if start_of_trouble(timeline, scene, width, should_stop) is some(from_scene) {
+      return :impossible(DeadEnd { scene, from_scene, lead_up: hands })
     }
   }
 
   :undecided
+}
+
+// Returns a plan for as many scenes as a sweep this wide can manage, or none if it was told to
+// stop.
+fn plan_for_first_scenes(
+  timeline: Timeline,
+  width: Size,
+  should_stop: fn() -> Bool,
+) -> List<Hand>? {
+  var end = timeline.appearances.size
+  loop {
+    opening = Agenda(timeline, 0, end)
+    found = try sweep_for_any_plan(opening.timeline, width, should_stop)
+    if found.hands.size == end { return opening.in_show_order(found.hands) }
+
+    // The sweep may have been stopped by a puppet that goes on early, for a later scene. So the
+    // next one leaves out the latest scene that it had anything from.
+    tried = opening.timeline.appearances[..found.hands.size + 1]
+    latest = tried.map(each => each.scene).max() else panic("it tried at least one")
+    end = timeline.first_appearance(latest)
+  }
+}
+
+fn sweep_for_any_plan(timeline: Timeline, width: Size, should_stop: fn() -> Bool) -> Findings? {
+  claim if result is some(found) and found.floor > 0 {
+    every rival: List<Hand> {
+      if works(timeline, rival) { rival.size < timeline.appearances.size }
+    }
+  }
+
+  Sweep { start: 0, end: timeline.appearances.size, width, aim: :any_plan }.run(
+    timeline,
+    step.reaches_of(timeline.appearances),
+    should_stop,
+  )
 }
 
 pub spec fn DeadEnd.is_reached(self, timeline: Timeline) -> Bool {
@@ -56,20 +89,23 @@ pub spec fn stops_every_plan(timeline: Timeline, scene: Int) -> Bool {
 // Short runs go first, since they're quicker to rule out and tell the director more.
 fn start_of_trouble(
   timeline: Timeline,
-  reaches: [Reach],
   scene: Size,
   width: Size,
   should_stop: fn() -> Bool,
 ) -> Size? {
-  proved require step.are_reaches_of(reaches, timeline.appearances)
   claim result is none or stops_every_plan(timeline, scene)
 
   end = timeline.first_appearance(scene + 1)
   var from_scene = scene
   loop {
-    stretch = Sweep { start: timeline.first_appearance(from_scene), end, width, aim: :any_plan }
-    found = try stretch.run(timeline, reaches, should_stop)
-    if found.floor > 0 { return from_scene }
+    start = timeline.first_appearance(from_scene)
+    stretch = Agenda(timeline, start, end)
+    found = try sweep_for_any_plan(stretch.timeline, width, should_stop)
+    if found.floor > 0 {
+      proof agenda.dead_end_carries_over(stretch, timeline, start, end)
+      return from_scene
+    }
+
     if from_scene == 0 { return none }
     from_scene = max(from_scene - 1 - (scene - from_scene) / 4, 0)
   }

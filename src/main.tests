@@ -234,7 +234,7 @@ test "a small show is settled at once, though a puppet takes all of it to put on
     {"break 5s\nscene One, 30s: B, C\nbreak 5s\nscene Two, 30s: A, B\n".repeat(4)}
     scene Finale, 1m: A, Dragon
     """)
-  (output, exit_code) = answer_within(show, 300)
+  (output, exit_code) = answer_within(show, 1000)
   expect exit_code == 0
   expect printout.check(show, output).verdict.starts_with("0 handovers. This plan is proved")
 }

@@ -1,5 +1,5 @@
 // What makes a plan work, and what it costs. A plan is a list with a hand for each of a timeline's
-// appearances, and every rule is about two of those appearances.
+// appearances, and every rule is about two of those appearances, whichever of them is listed first.
 import ./show { Appearance, Timeline }
 
 pub type Side = left | right
@@ -24,14 +24,24 @@ pub spec fn pair_works(
   first = appearances.get(earlier) else return false
   second = appearances.get(later) else return false
   if first.scene == second.scene {
-    // A performer's two puppets are next to each other, with the left hand's on the left.
     earlier_hand.performer != later_hand.performer
-      or (later == earlier + 1 and earlier_hand.side is :left and later_hand.side is :right)
+      or are_left_and_right(first, earlier_hand, second, later_hand)
+      or are_left_and_right(second, later_hand, first, earlier_hand)
   } else {
     // It takes time for a hand to change its puppet, or for a puppet to change its hand.
-    first.taken_off_by <= second.put_on_from
+    is_off_in_time(first, second)
+      or is_off_in_time(second, first)
       or (first.puppet == second.puppet) == (earlier_hand == later_hand)
   }
+}
+
+// A performer's two puppets are next to each other, with the left hand's on the left.
+spec fn are_left_and_right(a: Appearance, a_hand: Hand, b: Appearance, b_hand: Hand) -> Bool {
+  b.place == a.place + 1 and a_hand.side is :left and b_hand.side is :right
+}
+
+pub spec fn is_off_in_time(before: Appearance, after: Appearance) -> Bool {
+  before.scene < after.scene and before.taken_off_by <= after.put_on_from
 }
 
 // Whether `later` is the next time that the character at `earlier` is on stage.
@@ -94,7 +104,13 @@ pub proof fn longer_needs_no_fewer(timeline: Timeline, start: Int, cut: Int, end
 }
 
 // What the rules ask of the hands for two appearances.
-pub type Constraint = free | other_performer | left_then_right | same_hand | other_hand
+pub type Constraint =
+  | free
+  | other_performer
+  | left_then_right
+  | right_then_left
+  | same_hand
+  | other_hand
 
 pub fn constraint(appearances: [Appearance], earlier: Size, later: Size) -> Constraint {
   claim result.says_when_pair_works(appearances, earlier, later)
@@ -102,8 +118,15 @@ pub fn constraint(appearances: [Appearance], earlier: Size, later: Size) -> Cons
   first = appearances[earlier]
   second = appearances[later]
   if first.scene == second.scene {
-    if later == earlier + 1 { :left_then_right } else { :other_performer }
-  } else if first.taken_off_by <= second.put_on_from {
+    return match second.place - first.place {
+      1 => :left_then_right
+      -1 => :right_then_left
+      else => :other_performer
+    }
+  }
+
+  (before, after) = if first.scene < second.scene { (first, second) } else { (second, first) }
+  if before.taken_off_by <= after.put_on_from {
     :free
   } else if first.puppet == second.puppet {
     :same_hand
@@ -118,6 +141,8 @@ pub fn Constraint.allows(self, first: Hand, second: Hand) -> Bool {
     :other_performer => first.performer != second.performer
     :left_then_right =>
       first.performer != second.performer or (first.side is :left and second.side is :right)
+    :right_then_left =>
+      first.performer != second.performer or (first.side is :right and second.side is :left)
     :same_hand => first == second
     :other_hand => first != second
   }
@@ -207,5 +232,7 @@ pub proof fn no_arms_cross(timeline: Timeline, hands: [Hand], a: Size, b: Size) 
   require hands[a].performer == hands[b].performer
 
   claim hands[a].side != hands[b].side
-  claim if hands[a].side is :left { b == a + 1 }
+  claim if hands[a].side is :left {
+    timeline.appearances[b].place == timeline.appearances[a].place + 1
+  }
 }

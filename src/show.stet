@@ -17,12 +17,14 @@ pub data Show { performers: List<Text>, puppets: List<Puppet>, scenes: List<Scen
 // One character in one scene. Its times are in seconds from the start of the show.
 pub data Appearance {
   scene: Size,
+  place: Size,  // This is its position in the scene's cast.
   puppet: Size,
   put_on_from: Int,   // This is the last moment at which a hand can start to put the puppet on.
   taken_off_by: Int,  // This is the first moment at which the puppet can be off again.
 }
 
-// All that planning needs to know. The appearances go scene by scene, and from left to right.
+// All that planning needs to know. In a show's own timeline the appearances go scene by scene, and
+// from left to right. The search takes them in another order (agenda.stet).
 pub data Timeline { performer_count: Size, appearances: List<Appearance> }
 
 pub fn Show.timeline(self) -> Timeline {
@@ -48,6 +50,7 @@ pub fn Show.timeline(self) -> Timeline {
 
       appearances.push(Appearance {
         scene: number,
+        place,
         puppet,
         put_on_from: start - @puppets[puppet].put_on,
         taken_off_by: start + scene.length + @puppets[puppet].take_off,
@@ -87,7 +90,8 @@ pub spec fn appearances_before(scenes: [Scene], number: Int) -> Int {
 
 spec fn is_placed_right(show: Show, at: Int, appearance: Appearance) -> Bool {
   scene = show.scenes.get(appearance.scene) else return false
-  scene.cast.get(at - appearances_before(show.scenes, appearance.scene)) == appearance.puppet
+  at == appearances_before(show.scenes, appearance.scene) + appearance.place
+    and scene.cast.get(appearance.place) == appearance.puppet
 }
 
 // A scene's appearances are a run of the timeline, in the order of its cast.

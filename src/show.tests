@@ -13,8 +13,8 @@ test "the timeline counts every scene and break, even a scene with nobody in it"
   }
 
   expect show.timeline().appearances == [
-    Appearance { scene: 0, puppet: 1, put_on_from: -7, taken_off_by: 62 },
-    Appearance { scene: 0, puppet: 0, put_on_from: -5, taken_off_by: 63 },
-    Appearance { scene: 2, puppet: 0, put_on_from: 86, taken_off_by: 124 },
+    Appearance { scene: 0, place: 0, puppet: 1, put_on_from: -7, taken_off_by: 62 },
+    Appearance { scene: 0, place: 1, puppet: 0, put_on_from: -5, taken_off_by: 63 },
+    Appearance { scene: 2, place: 0, puppet: 0, put_on_from: 86, taken_off_by: 124 },
   ]
 }

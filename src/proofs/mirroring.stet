@@ -7,9 +7,9 @@ spec fn ignores_sides(appearances: [Appearance], earlier: Int, later: Int) -> Bo
   first = appearances.get(earlier) else return false
   second = appearances.get(later) else return false
   if first.scene == second.scene {
-    later != earlier + 1
+    second.place != first.place + 1 and first.place != second.place + 1
   } else {
-    first.taken_off_by <= second.put_on_from
+    rules.is_off_in_time(first, second) or rules.is_off_in_time(second, first)
   }
 }
 
