@@ -30,3 +30,6 @@
   time. Such moves are left out where that's easy, with no promise that they're the fewest.
 - A performer with nothing on stage keeps their place in the line, even between two who are working.
   Nothing is done to keep changes of place few.
+- A scene's title may have commas and colons, so its length and cast are the last ones on the line.
+  Two scene lines that have been run together are read as one scene with a long title.
+- A bare carriage return or a word processor's line break ends a line too.

@@ -71,7 +71,8 @@ The search stops after about 30 seconds, or the `--time-limit` that you give, or
 partial plans at a time weren't enough. It then prints the plan that it has, doesn't call it the
 best, and says how few handovers might still be possible. With shuffled casts, 4 performers, 12
 characters and 20 scenes took from 1 to 15 seconds to settle. With 16 characters and 30 scenes it
-found plans but ran out of time to prove them the best, and used up to 1 GB of memory.
+found plans but ran out of time to prove them the best, and used up to 1 GB of memory. Checking and
+tidying the plan come on top of the limit, which only shows if there are thousands of scenes.
 
 | Exit code | Meaning |
 |-|-|
@@ -124,7 +125,8 @@ the first, by a plan that leads up to it. If either failed, the command would st
 print no answer. The proofs about a printed plan rest on this check.
 
 **Only tested:**
-- That the show that's read is the one in the file. Generated shows are written out and read back.
+- That the show that's read is the one in the file. Generated shows are written out and read back,
+  also with odd times, comments, line breaks and names.
 - The words, names and numbers on the page, and the exit codes. The tests read printed plans back,
   work out each handover line and hint from the tables alone, and act the plan out with a clock.
 - That the hints are enough: nobody is late in a company that only does what each page says.
