@@ -10,6 +10,8 @@ proof fn hands_are_read_in_order(places: [Place]) {
   last = places.last() else return
   others = places[..places.size - 1]
   hands_are_read_in_order(others)
+
+  // The last place's hands come after all the others.
   prove raised_hands(places)
     == raised_hands(others) + if_raised(last, :left) + if_raised(last, :right)
 
