@@ -107,7 +107,7 @@ time for every change. That's `can_be_played` in src/booth.stet, which is short 
 - A scene lists a handover for just those of its characters that somebody else played last, with
   that performer as the giver and the new one as the taker. The lists add up to the plan's number.
 - A hand's hint gives the next puppet that it raises, if there is one, and the scene for it, however
-  far ahead that is. If a scene before then still needs that puppet, it names the last such scene.
+  far ahead that is. If a scene in between needs that puppet, it names the last such scene.
   It says to take a puppet off just if the last one that it raised goes to another hand next, in a
   scene that's still to come.
 - If it's called the best, no way to play the show has fewer handovers. If the search stopped early,
