@@ -12,7 +12,12 @@ pub data Scene {
   break_after: Seconds = 0,
 }
 
-pub data Show { performers: List<Text>, puppets: List<Puppet>, scenes: List<Scene> }
+pub data Show {
+  performers: List<Text>,
+  puppets: List<Puppet>,
+  scenes: List<Scene>,
+  switch_time: Seconds? = none,  // Without this, changes of place are neither timed nor counted.
+}
 
 // One character in one scene. Its times are in seconds from the start of the show.
 pub data Appearance {
