@@ -32,6 +32,67 @@ pub fn answer(show: Show) -> Answer {
   :fewest_handovers(booths.values().min() else panic("there's always a booth"))
 }
 
+// The fewest handovers and then switches, for a show that times its switches.
+pub type TimedAnswer = fewest(handovers: Int, switches: Int) | first_unreachable(Int)
+
+pub fn timed_answer(show: Show) -> TimedAnswer {
+  listed = List.filled_by(show.performers.size, performer => Int(performer))
+  var states = Map.of_pairs([((empty_booth(show), listed), (0, 0))]), now = 0
+  for number, scene in show.scenes {
+    if number > 0 {
+      states = after_break(show, states, show.scenes[number - 1].break_after)
+    }
+
+    ways = Map.of(orders(listed.size), order => (copy order, dealings(order, scene.cast.size)))
+    var next = States()
+    for (booth, order), (so_far, switches) in states {
+      for hands in ways[order] {
+        (after, handovers) = play(show, booth, scene, hands, now) else continue
+        keep_best(edit next, after, order, (so_far + handovers, switches))
+      }
+    }
+
+    if next.is_empty() { return :first_unreachable(number) }
+    states = next
+    now += scene.length + scene.break_after
+  }
+
+  (handovers, switches) = states.values().min() else panic("there's always a state")
+  :fewest(handovers, switches)
+}
+
+// The best counts with which each booth can be reached, with the performers in each order.
+type States = Map<(Booth, List<Int>), (Int, Int)>
+
+fn keep_best(edit states: States, booth: Booth, order: List<Int>, counts: (Int, Int)) {
+  edit best = states.get_or_insert((booth, order), counts)
+  if counts < best { best = counts }
+}
+
+fn after_break(show: Show, states: States, pause: Int) -> States {
+  switch_time = show.switch_time else panic("the show has no switch line")
+  all_orders = orders(show.performers.size)
+  var next = States()
+  for (booth, before), (handovers, so_far) in states {
+    for after in all_orders {
+      switches = reversed_pairs(before, after)
+      if switches * switch_time <= pause {
+        keep_best(edit next, booth, after, (handovers, so_far + switches))
+      }
+    }
+  }
+
+  next
+}
+
+pub fn reversed_pairs(before: [Int], after: [Int]) -> Int {
+  before.sum(a => before.count(b => is_left_of(before, a, b) and is_left_of(after, b, a)))
+}
+
+fn is_left_of(order: [Int], a: Int, b: Int) -> Bool {
+  a != b and order.first_where(each => each == a or each == b) == a
+}
+
 // Acts out a plan, given as each scene's hands. Returns its handovers, or none if a hand is late.
 pub fn rehearse(show: Show, plan: [List<Int>]) -> Int? {
   var booth = empty_booth(show), now = 0, total = 0
@@ -76,15 +137,21 @@ fn play(show: Show, booth: Booth, scene: Scene, hands: [Int], start: Int) -> (Bo
 // Lists the hands that can hold up so many puppets, from left to right.
 fn stagings(performers: Int, puppets: Int) -> Set<List<Int>> {
   var found = Set<List<Int>>()
-  for order in orders(performers) {
-    for raised in 0..1 << (2 * performers) {
-      var hands = List<Int>()
-      for at in 0..2 * performers {
-        if (raised >> at) & 1 == 1 { hands.push(2 * order[at / 2] + at % 2) }
-      }
+  for order in orders(performers) { found.extend(dealings(order, puppets)) }
 
-      if hands.size == puppets { found.add(hands) }
+  found
+}
+
+// The same, for performers who stand in this order.
+fn dealings(order: [Int], puppets: Int) -> List<List<Int>> {
+  var found = List<List<Int>>()
+  for raised in 0..1 << (2 * order.size) {
+    var hands = List<Int>()
+    for at in 0..2 * order.size {
+      if (raised >> at) & 1 == 1 { hands.push(2 * order[at / 2] + at % 2) }
     }
+
+    if hands.size == puppets { found.push(hands) }
   }
 
   found
@@ -148,4 +215,9 @@ pub fn slow_show(seed: u64, performers: Size, puppets: Size, scenes: Size) -> Sh
   }
 
   show
+}
+
+// Gives a generated show a time for a switch, such that its breaks hold none, some or all of them.
+pub fn with_switch_time(show: Show, seed: u64) -> Show {
+  Show { ..show, switch_time: [0, 3, 5, 8][Int(seed % 4)] }
 }
