@@ -41,6 +41,26 @@ fn Choice.raised(self) -> Int { Int(@left) + Int(@right) }
 
 pub fn Position.is_end(self, course: Course) -> Bool { @scene == course.show.scenes.size }
 
+// Whether a scene is starting, and the ties already leave some appearance no hand. A slow puppet's
+// may be many scenes ahead, so it pays to look.
+pub fn Position.is_stuck(self, course: Course) -> Bool {
+  @place == 0 and @ties
+    .chunks_by(tie => tie.appearance)
+    .any(ties => { not leave_a_hand(ties, course.timeline.performer_count) })
+}
+
+fn leave_a_hand(ties: [Tie], performer_count: Size) -> Bool {
+  for place in 0..performer_count {
+    for side in Side.all {
+      if ties.all(tie => tie.wish is :same_performer or tie.wish.is_met(tie.place == place, side)) {
+        return true
+      }
+    }
+  }
+
+  false
+}
+
 pub fn Position.choice_count(self, course: Course) -> Int {
   4 * (course.timeline.performer_count - @place)
 }
