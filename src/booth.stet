@@ -6,9 +6,15 @@ import ./first_plan
 import ./lineup { Place, follows_plan, has_everyone_once, raised_puppets }
 import ./rules { Hand, Side, works }
 import ./show { Show, Timeline, appearances_before, scene_is_a_run, start_of }
+import ./switching
 
 // Whether the performers could play the show's first scenes like this, with a lineup for each.
 pub spec fn can_be_played(show: Show, lineups: [List<Place>]) -> Bool {
+  hands_can_play(show, lineups) and switching.moves_fit(show, lineups)
+}
+
+// The same, if changing places took no time.
+pub spec fn hands_can_play(show: Show, lineups: [List<Place>]) -> Bool {
   lineups.size <= show.scenes.size and every later, places in lineups {
     has_everyone_once(places, show.performers.size)
       and raised_puppets(places) == show.scenes[later].cast
@@ -62,7 +68,22 @@ pub proof fn working_plan_can_be_played(
       and follows_plan(places, timeline.appearances, hands, number)
   }
 
-  claim can_be_played(show, lineups)
+  claim hands_can_play(show, lineups)
+}
+
+// Whether the lineups are a way to play the whole show, with just these hands.
+pub spec fn play_the_plan(
+  show: Show,
+  timeline: Timeline,
+  hands: [Hand],
+  lineups: [List<Place>],
+) -> Bool {
+  hands.size == timeline.appearances.size
+    and lineups.size == show.scenes.size
+    and can_be_played(show, lineups)
+    and every number, places in lineups {
+      follows_plan(places, timeline.appearances, hands, number)
+    }
 }
 
 // The hands that are up, from left to right.

@@ -8,8 +8,15 @@ import ./show { Appearance, Show, Timeline, appearances_before, scene_is_a_run }
 // A performer, and the puppets that their hands have on stage.
 pub data Place { performer: Size, left: Size? = none, right: Size? = none }
 
-// Returns each scene's places from left to right.
-pub fn lineups(show: Show, timeline: Timeline, hands: [Hand]) -> List<List<Place>> {
+// Returns each scene's places from left to right. `orders` may have a line for each scene, which
+// says where those with nothing on stage stand.
+pub fn lineups(
+  show: Show,
+  timeline: Timeline,
+  hands: [Hand],
+  orders: [List<Place>] = [],
+) -> List<List<Place>> {
+  proved require every order in orders { has_everyone_once(order, show.performers.size) }
   proved require timeline.is_of(show)
   proved require hands.size == timeline.appearances.size, works(timeline, hands)
   claim never panics
@@ -19,10 +26,12 @@ pub fn lineups(show: Show, timeline: Timeline, hands: [Hand]) -> List<List<Place
   claim every number, places in result { follows_plan(places, timeline.appearances, hands, number) }
 
   // No hand is given a change that it hasn't time to make.
-  claim booth.can_be_played(show, result)
+  claim booth.hands_can_play(show, result)
 
-  // Someone with nothing on stage keeps their place.
-  claim every number in 1..result.size { idle_stay_put(result[number - 1], result[number]) }
+  // Without orders, someone with nothing on stage keeps their place.
+  claim if orders.is_empty() {
+    every number in 1..result.size { idle_stay_put(result[number - 1], result[number]) }
+  }
 
   var all = List<List<Place>>(), done = 0
   var places = List.filled_by(timeline.performer_count, performer => Place { performer })
@@ -32,7 +41,8 @@ pub fn lineups(show: Show, timeline: Timeline, hands: [Hand]) -> List<List<Place
     invariant number == 0 or all[number - 1] == places
 
     proof scene_is_a_run(show, timeline, number, done)
-    places = line_up(places, working_places(scene.cast, hands[done..done + scene.cast.size]))
+    working = working_places(scene.cast, hands[done..done + scene.cast.size])
+    places = line_up(orders.get(number) else places, working)
     all.push(copy places)
     done += scene.cast.size
   }

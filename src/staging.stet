@@ -1,0 +1,53 @@
+// Turns the search's choices into lineups, and checks and counts those without trusting the search.
+import ./booth
+import ./cost { Cost }
+import ./lineup { Place, has_everyone_once }
+import ./position { Choice }
+import ./rules { Hand, handovers_in }
+import ./show { Show, Timeline }
+import ./switching
+import ./tidy
+
+// A plan that also says where the resting performers stand.
+pub data Staging { hands: List<Hand>, lineups: List<List<Place>>, cost: Cost }
+
+pub spec fn Staging.is_whole_and_counted(self, show: Show, timeline: Timeline) -> Bool {
+  booth.play_the_plan(show, timeline, @hands, @lineups)
+    and @cost.handovers == handovers_in(timeline.appearances, @hands, 0, @hands.size)
+    and @cost.switches == switching.all_switches(@lineups)
+}
+
+pub fn Staging.new(show: Show, timeline: Timeline, choices: [Choice]) -> Staging {
+  proved require timeline.is_of(show)
+  claim result.is_whole_and_counted(show, timeline)
+
+  var hands = List<Hand>(), orders = List<List<Place>>()
+  var line = List.filled_by(show.performers.size, performer => Place { performer })
+  for scene_choices in choices.chunks(line.size) {
+    for place, choice in scene_choices {
+      mover = line.remove(choice.from)
+      line.insert(place, mover)
+      if choice.left { hands.push(Hand { performer: mover.performer, side: :left }) }
+      if choice.right {
+        hands.push(Hand { performer: mover.performer, side: :right })
+      }
+    }
+
+    orders.push(copy line)
+  }
+
+  tidy.keep_puppets_on_one_hand(timeline.appearances, edit hands)
+  if hands.size != timeline.appearances.size or not rules.is_workable(timeline, hands) {
+    panic("the search broke a rule")
+  }
+
+  lineups = lineup.lineups(show, timeline, hands, orders)
+  if not switching.has_time_for_moves(show, lineups) { panic("the search broke a rule") }
+
+  cost = Cost {
+    handovers: rules.count_handovers(timeline.appearances, hands),
+    switches: switching.count_switches(lineups),
+  }
+
+  Staging { hands, lineups, cost }
+}
