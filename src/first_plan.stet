@@ -25,17 +25,30 @@ pub fn find(timeline: Timeline, should_stop: fn() -> Bool) -> Outcome {
   }
 
   for width in sweep.widths {
-    hands = plan_for_first_scenes(timeline, width, should_stop) else break
-    if not rules.is_workable(timeline, hands) { panic("the search broke a rule") }
-    if hands.size == timeline.appearances.size { return :found(hands) }
-
-    scene = timeline.appearances[hands.size].scene
-    if start_of_trouble(timeline, scene, width, should_stop) is some(from_scene) {
-      return :impossible(DeadEnd { scene, from_scene, lead_up: hands })
-    }
+    outcome = find_at_width(timeline, width, should_stop) else break
+    if outcome is not :undecided { return outcome }
   }
 
   :undecided
+}
+
+// Returns none if it was told to stop.
+pub fn find_at_width(timeline: Timeline, width: Size, should_stop: fn() -> Bool) -> Outcome? {
+  claim if result is some(:found(hands)) {
+    hands.size == timeline.appearances.size and works(timeline, hands)
+  }
+
+  claim if result is some(:impossible(dead_end)) {
+    stops_every_plan(timeline, dead_end.scene) and dead_end.is_reached(timeline)
+  }
+
+  hands = try plan_for_first_scenes(timeline, width, should_stop)
+  if not rules.is_workable(timeline, hands) { panic("the search broke a rule") }
+  if hands.size == timeline.appearances.size { return :found(hands) }
+
+  scene = timeline.appearances[hands.size].scene
+  from_scene = start_of_trouble(timeline, scene, width, should_stop) else return :undecided
+  :impossible(DeadEnd { scene, from_scene, lead_up: hands })
 }
 
 // Returns a plan for as many scenes as a sweep this wide can manage, or none if it was told to

@@ -19,6 +19,9 @@ pub data Show {
   switch_time: Seconds? = none,  // Without this, changes of place are neither timed nor counted.
 }
 
+// The first scenes, as a show of their own.
+pub fn Show.opening(self, count: Size) -> Show { Show { ..self, scenes: copy @scenes[..count] } }
+
 // One character in one scene. Its times are in seconds from the start of the show.
 pub data Appearance {
   scene: Size,

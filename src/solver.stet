@@ -7,6 +7,7 @@
 import ./cost { Cost, out_of_reach }
 import ./course { Course }
 import ./position { Choice, Position, Tie }
+import ./show { Show }
 
 pub type Solver {
   pub readonly course: Course,
@@ -27,6 +28,11 @@ data Bounds { floor: Cost = Cost {}, ceiling: Cost = out_of_reach }
 
 pub fn Solver.new(take course: Course, max_bytes: Int = 1_000_000_000) -> Solver {
   Solver { course, max_bytes }
+}
+
+// How many steps the solver gets, when it takes turns with a search that keeps this many drafts.
+pub fn steps_for_turn(show: Show, width: Size) -> Int {
+  16 * width * show.scenes.size * show.performers.size
 }
 
 pub type Outcome = found(List<Choice>) | needs(floor: Cost) | stopped

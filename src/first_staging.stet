@@ -1,0 +1,101 @@
+// Finds some way to play a show that times its switches, or the first scene that none reaches.
+import ./booth { can_be_played, cannot_get_through }
+import ./cost { out_of_reach }
+import ./course { Course }
+import ./first_plan
+import ./lineup { Place }
+import ./position { Choice }
+import ./show { Show, Timeline }
+import ./solver { Solver }
+import ./staging { Staging }
+import ./sweep
+
+pub type Outcome = found(List<Choice>) | impossible(Impasse) | undecided
+
+// The lead-up has a lineup for every earlier scene, which shows that this one is the first.
+pub data Impasse { scene: Size, cause: Cause, lead_up: List<List<Place>> }
+
+pub type Cause = places | changes(from_scene: Size)
+
+pub spec fn Impasse.is_first(self, show: Show) -> Bool {
+  @scene < show.scenes.size
+    and cannot_get_through(show, @scene)
+    and @lead_up.size == @scene
+    and can_be_played(show, @lead_up)
+}
+
+pub fn find(show: Show, timeline: Timeline, should_stop: fn() -> Bool) -> Outcome {
+  proved require timeline.is_of(show)
+  claim if result is :impossible(impasse) { impasse.is_first(show) }
+
+  var progress = Progress { blocked: show.scenes.size }, gloves: first_plan.Outcome = :undecided
+
+  // Either search may be quick where the other would never end, so they take longer and longer
+  // turns.
+  for width in sweep.widths {
+    if gloves is :undecided {
+      gloves = first_plan.find_at_width(timeline, width, should_stop) else break
+    }
+
+    if gloves is :impossible(dead_end) {
+      proof booth.dead_end_holds(show, timeline, dead_end.scene)
+      progress.blocked = min(progress.blocked, dead_end.scene)
+    }
+
+    has_company = gloves is :undecided and width != sweep.widths.last()
+    var steps_left = solver.steps_for_turn(show, width)
+    progress.narrow(show, () => {
+      steps_left -= 1
+      (has_company and steps_left < 0) or should_stop()
+    })
+
+    if progress.reached == progress.blocked or should_stop() { break }
+  }
+
+  scene = progress.reached
+  if scene != progress.blocked { return :undecided }
+  if scene == show.scenes.size { return :found(progress.choices) }
+
+  opening = show.opening(scene)
+  :impossible(Impasse {
+    scene,
+    cause: cause_of(show, scene, gloves, should_stop),
+    lead_up: Staging(opening, opening.timeline(), progress.choices).lineups,
+  })
+}
+
+// The choices play the scenes before `reached`, and nothing gets through scene `blocked`.
+type Progress { reached: Size = 0, choices: List<Choice> = [], blocked: Size }
+
+// Tries all the scenes that might be playable, and then halves the gap until there's none.
+fn Progress.narrow(edit self, show: Show, should_stop: fn() -> Bool) {
+  var count = @blocked
+  while @reached < @blocked {
+    var search = Solver(Course(show.opening(count), counts_handovers: false))
+    match take search.plan_below(out_of_reach, should_stop) {
+      :found(choices) => (@reached, @choices) = (count, choices)
+      :needs(_) => @blocked = count - 1
+      :stopped => return
+    }
+
+    count = (@reached + @blocked + 1) / 2
+  }
+}
+
+// `gloves` is what's known about the whole show, if changing places took no time.
+fn cause_of(
+  show: Show,
+  scene: Size,
+  take gloves: first_plan.Outcome,
+  should_stop: fn() -> Bool,
+) -> Cause {
+  if gloves is :undecided {
+    gloves = first_plan.find(show.opening(scene + 1).timeline(), should_stop)
+  }
+
+  match gloves {
+    :impossible(dead_end) if dead_end.scene == scene => :changes(dead_end.from_scene)
+    :impossible(_) | :found(_) => :places
+    :undecided => :changes(0)
+  }
+}
