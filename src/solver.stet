@@ -119,10 +119,14 @@ type Lookup = known(Cost) | ask_first(Question)
 fn Solver.look_up(self, take position: Position, limit: Cost) -> Lookup {
   if position.is_end(@course) { return :known(Cost {}) }
 
-  by_ties = @known.get(point_of(position))
+  by_ties = @known.get(point_of(position)) else {
+    position.ties.clear()
+    return :ask_first(Question { position, limit })
+  }
+
   var count = position.ties.size, undecided = position.ties.size
   loop {
-    if by_ties?.get(position.ties[..count]) is some(bounds) {
+    if by_ties.get(position.ties[..count]) is some(bounds) {
       if not bounds.floor.is_below(limit) { return :known(bounds.floor) }
       if bounds.ceiling.is_below(limit) {
         if count == position.ties.size { return :known(bounds.ceiling) }
