@@ -88,6 +88,16 @@ pub fn Position.price(self, course: Course, choice: Choice) -> Cost? {
   Cost { handovers, switches: choice.from - @place }
 }
 
+pub fn cost_of(course: Course, choices: [Choice]) -> Cost {
+  var position = Position {}, total = Cost {}
+  for choice in choices {
+    total = total.plus(position.price(course, choice) else panic("the search broke a rule"))
+    position = position.after(course, choice)
+  }
+
+  total
+}
+
 // A tie is settled when its appearance gets a hand, or its performer gets a place in that scene.
 fn Tie.is_settled(self, choice: Choice, dealt: Int, end: Int) -> Bool {
   @appearance < dealt or (@appearance < end and @place == choice.from)

@@ -1,16 +1,5 @@
 import ./model
-import ./show { Show }
-
-fn cost_of(course: Course, choices: [Choice]) -> Cost {
-  var position = Position {}, total = Cost {}
-  for choice in choices {
-    total = total.plus(position.price(course, choice) else panic("a choice breaks a rule"))
-    position = position.after(course, choice)
-  }
-
-  expect position.is_end(course)
-  total
-}
+import ./position { cost_of }
 
 fn check_against_model(show: Show, max_bytes: Int) {
   var solver = Solver(Course(show, counts_handovers: true), max_bytes)
@@ -24,8 +13,10 @@ fn check_against_model(show: Show, max_bytes: Int) {
   just_above = Cost { handovers, switches: switches + 1 }
   for limit in [Cost { handovers: 1 }, out_of_reach, Cost {}, best, just_above, best] {
     match solver.plan_below(limit, () => false) {
-      :found(choices) =>
+      :found(choices) => {
+        expect choices.size == show.scenes.size * show.performers.size
         expect best.is_below(limit) and cost_of(solver.course, choices).is_below(limit)
+      }
       :needs(floor) => expect not floor.is_below(limit) and not best.is_below(floor)
       :stopped => panic("nothing stopped the search")
     }

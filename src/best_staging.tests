@@ -1,0 +1,83 @@
+import ./first_staging
+import ./model
+
+// Returns what the best plan costs, or none if there's no plan.
+fn check_against_model(show: Show) -> Cost? {
+  :fewest(handovers, switches) = model.timed_answer(show) else return none
+  best = Cost { handovers, switches }
+  timeline = show.timeline()
+  :found(first) = first_staging.find(show, timeline, () => false) else panic("the model has a plan")
+  (settled, last_floor) = improve(show, timeline, first, () => false)
+  expect (settled.cost, last_floor) == (best, best)
+
+  // Wherever the search is stopped, the true answer lies between what it says.
+  for allowed in [0, 20, 50, 100, 200] {
+    var steps = 0
+    (stopped, floor) = improve(show, timeline, copy first, () => {
+      steps += 1
+      steps > allowed
+    })
+
+    expect not best.is_below(floor) and not stopped.cost.is_below(best)
+  }
+
+  best
+}
+
+fn is_hard(cost: Cost?) -> Bool {
+  cost is some(both) and both.handovers > 0 and both.switches > 0
+}
+
+test "agrees with the model, for two performers" {
+  var hard_shows = 0
+  for seed in 0..300 {
+    made = model.random_show(u64(seed), performers: 2, puppets: 5, scenes: 7)
+    if is_hard(check_against_model(model.with_switch_time(made, u64(seed)))) { hard_shows += 1 }
+  }
+
+  expect hard_shows > 20
+}
+
+test "agrees with the model, for three performers" {
+  var hard_shows = 0
+  for seed in 0..60 {
+    made = model.random_show(u64(seed), performers: 3, puppets: 5, scenes: 4)
+    if is_hard(check_against_model(model.with_switch_time(made, u64(seed)))) { hard_shows += 1 }
+  }
+
+  expect hard_shows > 3
+}
+
+test "agrees with the model, for four performers" {
+  var busy_shows = 0
+  for seed in 0..12 {
+    made = model.slow_show(u64(seed), performers: 4, puppets: 5, scenes: 2)
+    cost = check_against_model(model.with_switch_time(made, u64(seed))) else continue
+    if cost.switches > 0 { busy_shows += 1 }
+  }
+
+  expect busy_shows > 1
+}
+
+test "agrees with the model on a show with slow puppets" (seed: u64) {
+  made = model.slow_show(seed, performers: 2, puppets: 5, scenes: 6)
+  _ = check_against_model(model.with_switch_time(made, seed))
+}
+
+test "however slow its puppets are, a small show is settled quickly" (seed: u64) {
+  show = model.with_switch_time(model.slow_show(seed, performers: 3, puppets: 5, scenes: 10), seed)
+  var steps = 0
+  outcome = first_staging.find(show, show.timeline(), () => {
+    steps += 1
+    steps > 200_000
+  })
+
+  expect outcome is not :undecided
+  :found(first) = outcome else return
+  (staging, floor) = improve(show, show.timeline(), first, () => {
+    steps += 1
+    steps > 200_000
+  })
+
+  expect staging.cost == floor
+}
