@@ -1,12 +1,15 @@
 // Works out all that the printed plan says, so that the report only has to put it into words.
+import ./booth
 import ./lineup { Place }
-import ./rules { Hand, handovers_in, is_handed_over, is_next_appearance, works }
+import ./rules { Hand, handovers_in, is_handed_over, is_next_appearance }
 import ./show { Appearance, Show, Timeline, are_in_order }
+import ./switching
 
 // What's printed for one scene. The rows go from left to right in the booth.
-pub data Page { handovers: List<Handover>, rows: List<Row> }
+pub data Page { handovers: List<Handover>, moves: List<Move>, rows: List<Row> }
 
 pub data Handover { puppet: Size, giver: Size, taker: Size }
+pub data Move { performer: Size, from: Size, to: Size }
 pub data Row { place: Place, left_hint: Hint, right_hint: Hint }
 
 // What a hand has to know about the later scenes.
@@ -18,25 +21,26 @@ pub data Hint {
 
 pub data Cue { scene: Size, puppet: Size }
 
-pub fn pages(show: Show, timeline: Timeline, hands: [Hand]) -> List<Page> {
+pub fn pages(show: Show, timeline: Timeline, hands: [Hand], lineups: [List<Place>]) -> List<Page> {
   proved require timeline.is_of(show)
-  proved require hands.size == timeline.appearances.size, works(timeline, hands)
+  proved require booth.play_the_plan(show, timeline, hands, lineups)
   claim never panics
   claim result.size == show.scenes.size
-  claim result.map(page => page.places()) == lineup.lineups(show, timeline, hands)
+  claim result.map(page => page.places()) == lineups
   claim every number, page in result { page.is_right(timeline.appearances, hands, number) }
+  claim every number, page in result { are_moves_for(page.moves, show, lineups, number) }
 
   // The handovers that are listed add up to the plan's number.
   claim result.sum(page => page.handovers.size)
     == handovers_in(timeline.appearances, hands, 0, hands.size)
 
   appearances = timeline.appearances
-  lineups = lineup.lineups(show, timeline, hands)
   var all = List<Page>()
   for number, places in lineups {
     invariant all.size == number
     invariant all.map(page => page.places()) == lineups[..number]
     invariant every past, page in all { page.is_right(appearances, hands, past) }
+    invariant every past, page in all { are_moves_for(page.moves, show, lineups, past) }
     invariant all.sum(page => page.handovers.size) == range_list(0, hands.size)
       .count(at => appearances[at].scene < number and is_handed_over(appearances, hands, 0, at))
 
@@ -50,7 +54,11 @@ pub fn pages(show: Show, timeline: Timeline, hands: [Hand]) -> List<Page> {
     })
 
     prove rows.map(row => row.place) == places
-    all.push(Page { handovers: handovers_for(appearances, hands, number), rows })
+    all.push(Page {
+      handovers: handovers_for(appearances, hands, number),
+      moves: moves_for(show, lineups, number),
+      rows,
+    })
   }
 
   all
@@ -104,6 +112,22 @@ spec fn are_handovers_for(
         }
     }
   }
+}
+
+// Whether these are just the performers whose place differs from the scene before, with both their
+// places, in order of the new one. A show that doesn't time its switches lists none.
+spec fn are_moves_for(listed: [Move], show: Show, lineups: [List<Place>], scene: Int) -> Bool {
+  if show.switch_time is none or not (0 < scene < lineups.size) { return listed.size == 0 }
+  (before, after) = (lineups[scene - 1], lineups[scene])
+  (every move in listed {
+    move.from != move.to
+      and before.get(move.from)?.performer == move.performer
+      and after.get(move.to)?.performer == move.performer
+  })
+    and (every at in 1..listed.size { listed[at - 1].to < listed[at].to })
+    and every to, place in after {
+      before.get(to)?.performer == place.performer or any move in listed { move.to == to }
+    }
 }
 
 // Whether the hand has that to do, however far ahead, and nothing sooner. None means nothing more.
@@ -191,6 +215,20 @@ fn handovers_for(appearances: [Appearance], hands: [Hand], scene: Size) -> List<
   }
 
   handovers
+}
+
+fn moves_for(show: Show, lineups: [List<Place>], scene: Size) -> List<Move> {
+  proved require booth.can_be_played(show, lineups), scene < lineups.size
+  claim are_moves_for(result, show, lineups, scene)
+
+  var moves = List<Move>()
+  if show.switch_time is none or scene == 0 { return moves }
+  for to, place in lineups[scene] {
+    from = switching.find_place(lineups[scene - 1], place.performer)
+    if from != to { moves.push(Move { performer: place.performer, from, to }) }
+  }
+
+  moves
 }
 
 fn hint_for(appearances: [Appearance], hands: [Hand], scene: Size, hand: Hand) -> Hint {

@@ -2,24 +2,43 @@
 import printf
 import unicode
 import ./best_plan { Plan }
+import ./best_staging
 import ./booth
-import ./cue_sheet { Handover, Hint, Row }
+import ./cost { Cost }
+import ./cue_sheet { Handover, Hint, Move, Page, Row }
 import ./first_plan { DeadEnd }
+import ./first_staging { Cause, Impasse }
+import ./lineup
 import ./show { Show, Timeline }
+import ./staging { Staging }
 
 pub fn plan_text(show: Show, timeline: Timeline, plan: Plan) -> Text {
   proved require timeline.is_of(show), plan.is_whole_and_counted(timeline)
-  proved require booth.needs_handovers(show, timeline, plan.floor)
+  proved require booth.needs_handovers(show, timeline, plan.floor), show.switch_time is none
 
+  pages = cue_sheet.pages(show, timeline, plan.hands, lineup.lineups(show, timeline, plan.hands))
+  printable(pages_text(show, pages) + verdict(plan))
+}
+
+pub fn staging_text(show: Show, timeline: Timeline, staging: Staging, floor: Cost) -> Text {
+  proved require timeline.is_of(show), staging.is_whole_and_counted(show, timeline)
+  proved require best_staging.nothing_beats(show, timeline, floor)
+
+  pages = cue_sheet.pages(show, timeline, staging.hands, staging.lineups)
+  printable(pages_text(show, pages) + verdict_on_both(staging.cost, floor))
+}
+
+fn pages_text(show: Show, pages: [Page]) -> Text {
   var text = ""
-  for number, page in cue_sheet.pages(show, timeline, plan.hands) {
+  for number, page in pages {
     text += "Scene {number + 1}: {show.scenes[number].title}\n"
     for handover in page.handovers { text += "  {handover_line(show, handover)}\n" }
+    for move in page.moves { text += "  {move_line(show, move)}\n" }
     for line in lineup_table(show, page.rows).lines() { text += "  {line}\n" }
     text += "\n"
   }
 
-  printable(text + verdict(plan))
+  text
 }
 
 fn verdict(plan: Plan) -> Text {
@@ -33,6 +52,35 @@ fn verdict(plan: Plan) -> Text {
   }
 
   "{count}. The search stopped early, so there may be a plan with as few as {plan.floor}.\n"
+}
+
+fn verdict_on_both(cost: Cost, floor: Cost) -> Text {
+  // A count is only said to be the fewest if it has come down to its floor.
+  claim cost.handovers <= floor.handovers or result.ends_with(doubt_about(floor.handovers))
+  claim cost.handovers > floor.handovers
+    or cost.switches <= floor.switches
+    or result.ends_with("so one may have fewer switches.\n")
+
+  assurance: Text = if floor.handovers < cost.handovers {
+    doubt_about(floor.handovers)
+  } else if floor.switches < cost.switches {
+    "No plan has fewer handovers, but the search stopped early, so one may have fewer switches.\n"
+  } else {
+    "This plan is proved the best: none has fewer handovers, or as many with fewer switches.\n"
+  }
+
+  handovers = cost.handovers.with_noun("handover", "handovers")
+  "{handovers}, {cost.switches.with_noun("switch", "switches")}. {assurance}"
+}
+
+fn doubt_about(fewest_handovers: Int) -> Text {
+  count = fewest_handovers.with_noun("handover", "handovers")
+  "The search stopped early, so there may be a plan with as few as {count}.\n"
+}
+
+fn move_line(show: Show, move: Move) -> Text {
+  name = show.performers[move.performer]
+  "Move: {name} goes from place {move.from + 1} to place {move.to + 1}."
 }
 
 fn handover_line(show: Show, handover: Handover) -> Text {
@@ -74,13 +122,26 @@ pub fn dead_end_text(show: Show, timeline: Timeline, dead_end: DeadEnd) -> Text 
   proved require timeline.is_of(show), dead_end.is_reached(timeline)
   proved require booth.cannot_get_through(show, dead_end.scene)
 
-  scene = show.scenes[dead_end.scene]
-  (first, last) = (dead_end.from_scene + 1, dead_end.scene + 1)
+  no_plan_text(show, dead_end.scene, :changes(dead_end.from_scene))
+}
+
+pub fn impasse_text(show: Show, impasse: Impasse) -> Text {
+  proved require impasse.is_first(show)
+
+  no_plan_text(show, impasse.scene, impasse.cause)
+}
+
+fn no_plan_text(show: Show, number: Size, cause: Cause) -> Text {
+  (scene, last) = (show.scenes[number], number + 1)
   hand_count = 2 * show.performers.size
-  reason = if scene.cast.size > hand_count {
-    "It has {scene.cast.size} characters, and there are only {hand_count} hands."
-  } else {
-    "Whoever plays what, there's too little time for the changes from scene {first} to {last}."
+  reason: Text = match cause {
+    :places => "The gloves could be changed in time, but the performers can't get to their places."
+    :changes(_) if scene.cast.size > hand_count =>
+      "It has {scene.cast.size} characters, and there are only {hand_count} hands."
+    :changes(from_scene) => {
+      first = from_scene + 1
+      "Whoever plays what, there's too little time for the changes from scene {first} to {last}."
+    }
   }
 
   heading = "No plan works. The first scene that can't be reached is scene {last}: {scene.title}"

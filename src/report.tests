@@ -1,3 +1,4 @@
+import ./position
 import ./rules { Hand }
 import ./show_file
 
@@ -69,4 +70,48 @@ test verdict_on {
   1, 1 => "1 handover. This plan is proved the best: none has fewer.\n"
   3, 2 => "3 handovers. The search stopped early, so there may be a plan with as few as 2.\n"
   9, 4 => "9 handovers. The search stopped early, so there may be a plan with as few as 4.\n"
+}
+
+fn last_line(cost: (Int, Int), floor: (Int, Int)) -> Text {
+  verdict_on_both(
+    Cost { handovers: cost.0, switches: cost.1 },
+    Cost { handovers: floor.0, switches: floor.1 },
+  )
+}
+
+test "the last line says which of the two counts are proved" {
+  expect last_line((2, 1), (2, 1))
+    == "2 handovers, 1 switch. This plan is proved the best: "
+      + "none has fewer handovers, or as many with fewer switches.\n"
+  expect last_line((1, 3), (1, 2))
+    == "1 handover, 3 switches. No plan has fewer handovers, "
+      + "but the search stopped early, so one may have fewer switches.\n"
+  expect last_line((2, 3), (1, each(0, 3, 9)))
+    == "2 handovers, 3 switches. The search stopped "
+      + "early, so there may be a plan with as few as 1 handover.\n"
+  expect last_line((1, 0), (0, 0)).ends_with("as few as 0 handovers.\n")
+}
+
+test "the moves come after the handovers, in order of new place, and leave out who stays" {
+  parsed = show_file.parse("""
+    performers Ann, Ben, Cal
+    puppet Punch: on 0s, off 0s
+    scene Home, 1m: Punch
+    scene Away, 1m: Punch
+    """)
+  show = Show { ..parsed, switch_time: 0 }
+  choices = [(0, true), (1, false), (2, false), (2, true), (2, false), (2, false)].map(
+    ((from, left)) => position.Choice { from, left, right: false }
+  )
+  staging = Staging(show, show.timeline(), choices)
+  expect staging_text(show, show.timeline(), staging, Cost {}).split_text("\n\n")[1] == """
+    Scene 2: Away
+      Handover: Punch passes from Ann to Cal.
+      Move: Cal goes from place 3 to place 1.
+      Move: Ann goes from place 1 to place 3.
+      Place  Performer  Left hand  Right hand
+      1      Cal        Punch      -
+      2      Ben        -          -
+      3      Ann        -          -
+    """
 }
