@@ -5,8 +5,10 @@ import cli
 import io
 import system
 import ./best_plan
+import ./best_staging
 import ./booth
 import ./first_plan
+import ./first_staging
 import ./report
 import ./show { Show }
 import ./show_file
@@ -33,6 +35,8 @@ fn report_mistake(file: cli.File, mistake: show_file.Mistake) -> u8 {
 
 // Returns what to print, and the exit code.
 fn answer(show: Show, should_stop: fn() -> Bool) -> (Text, u8) {
+  if show.switch_time is not none { return answer_with_switches(show, should_stop) }
+
   timeline = show.timeline()
   match first_plan.find(timeline, should_stop) {
     :found(hands) => {
@@ -44,8 +48,19 @@ fn answer(show: Show, should_stop: fn() -> Bool) -> (Text, u8) {
       proof booth.dead_end_holds(show, timeline, dead_end.scene)
       (report.dead_end_text(show, timeline, dead_end), exit_no_plan)
     }
-    :undecided =>
-      ("The search stopped before it could tell whether any plan works.\n", exit_undecided)
+    :undecided => (report.undecided_text, exit_undecided)
+  }
+}
+
+fn answer_with_switches(show: Show, should_stop: fn() -> Bool) -> (Text, u8) {
+  timeline = show.timeline()
+  match first_staging.find(show, timeline, should_stop) {
+    :found(choices) => {
+      (staging, floor) = best_staging.improve(show, timeline, choices, should_stop)
+      (report.staging_text(show, timeline, staging, floor), 0)
+    }
+    :impossible(impasse) => (report.impasse_text(show, impasse), exit_no_plan)
+    :undecided => (report.undecided_text, exit_undecided)
   }
 }
 

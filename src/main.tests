@@ -284,3 +284,290 @@ test "wherever the search is stopped, the model agrees with what's printed" {
 
   expect dead_ends > 100 and best_plans > 50 and floors_above_zero > 20
 }
+
+// Runs the command on a show whose puppets all take these times.
+fn run_with_puppets(times: Str, rest: Str) -> CommandResult {
+  names = ["Punch", "Judy", "Baby", "Clown", "Doctor", "Ghost"].filter(name => rest.contains(name))
+  write_file("a.show", names.map(name => "puppet {name}: {times}\n").join("") + rest)
+  run_command("a.show")
+}
+
+test "a switch that just fits its break saves the handovers" with scenarios {
+  text = """
+    performers Ann, Ben
+    switch 5s
+    scene Morning, 60s: Punch, Judy, Baby, Clown
+    break 5s
+    scene Evening, 60s: Baby, Clown, Punch, Judy
+    """
+  with_tool(() => {
+    expect run_with_puppets("on 2s, off 2s", text) == CommandResult {
+      stdout: """
+        Scene 1: Morning
+          Place  Performer  Left hand  Right hand
+          1      Ann        Punch      Judy
+          2      Ben        Baby       Clown
+
+        Scene 2: Evening
+          Move: Ben goes from place 2 to place 1.
+          Move: Ann goes from place 1 to place 2.
+          Place  Performer  Left hand  Right hand
+          1      Ben        Baby       Clown
+          2      Ann        Punch      Judy
+
+        0 handovers, 1 switch. This plan is proved the best: none has fewer handovers, or as many with fewer switches.
+
+        """,
+    }
+  })
+}
+
+test "with a second too little for the switch, the puppets are handed over" with scenarios {
+  text = """
+    performers Ann, Ben
+    switch 5s
+    scene Morning, 60s: Punch, Judy, Baby, Clown
+    break 4s
+    scene Evening, 60s: Baby, Clown, Punch, Judy
+    """
+  with_tool(() => {
+    expect run_with_puppets("on 2s, off 2s", text) == CommandResult {
+      stdout: """
+        Scene 1: Morning
+          Place  Performer  Left hand  Right hand
+          1      Ann        Punch      Judy
+          2      Ben        Baby       Clown
+
+        Scene 2: Evening
+          Handover: Baby passes from Ben to Ann.
+          Handover: Clown passes from Ben to Ann.
+          Handover: Punch passes from Ann to Ben.
+          Handover: Judy passes from Ann to Ben.
+          Place  Performer  Left hand  Right hand
+          1      Ann        Baby       Clown
+          2      Ben        Punch      Judy
+
+        4 handovers, 0 switches. This plan is proved the best: none has fewer handovers, or as many with fewer switches.
+
+        """,
+    }
+  })
+}
+
+test "short breaks don't add up to a switch, and an empty scene is no help" with scenarios {
+  text = """
+    performers Ann, Ben
+    switch 5s
+    scene Morning, 60s: Punch, Judy, Baby, Clown
+    break 4s
+    scene Music, 60s:
+    break 4s
+    scene Evening, 60s: Baby, Clown, Punch, Judy
+    """
+  with_tool(() => {
+    expect run_with_puppets("on 50s, off 30s", text) == CommandResult {
+      exit_code: 1,
+      stdout: """
+        No plan works. The first scene that can't be reached is scene 3: Evening
+        The gloves could be changed in time, but the performers can't get to their places.
+
+        """,
+    }
+  })
+}
+
+test "a resting performer moves early, to be ready for a later scene" with scenarios {
+  text = """
+    performers Ann, Ben, Cy
+    switch 5s
+    scene Morning, 60s: Punch, Judy, Baby, Clown, Doctor, Ghost
+    break 5s
+    scene Noon, 60s: Baby, Clown, Doctor, Ghost
+    break 5s
+    scene Evening, 60s: Baby, Clown, Doctor, Ghost, Punch, Judy
+    """
+  with_tool(() => {
+    expect run_with_puppets("on 6s, off 3s", text) == CommandResult {
+      stdout: """
+        Scene 1: Morning
+          Place  Performer  Left hand  Right hand
+          1      Ann        Punch      Judy
+          2      Ben        Baby       Clown
+          3      Cy         Doctor     Ghost
+
+        Scene 2: Noon
+          Move: Ben goes from place 2 to place 1.
+          Move: Ann goes from place 1 to place 2.
+          Place  Performer  Left hand       Right hand
+          1      Ben        Baby            Clown
+          2      Ann        - (Punch in 3)  - (Judy in 3)
+          3      Cy         Doctor          Ghost
+
+        Scene 3: Evening
+          Move: Cy goes from place 3 to place 2.
+          Move: Ann goes from place 2 to place 3.
+          Place  Performer  Left hand  Right hand
+          1      Ben        Baby       Clown
+          2      Cy         Doctor     Ghost
+          3      Ann        Punch      Judy
+
+        0 handovers, 2 switches. This plan is proved the best: none has fewer handovers, or as many with fewer switches.
+
+        """,
+    }
+  })
+}
+
+test "trading the two ends of three takes three switches" with scenarios {
+  text = """
+    performers Ann, Ben, Cy
+    switch 5s
+    scene Morning, 60s: Punch, Judy, Baby, Clown, Doctor, Ghost
+    break 14s
+    scene Evening, 60s: Doctor, Ghost, Baby, Clown, Punch, Judy
+    """
+  with_tool(() => {
+    expect run_with_puppets("on 6s, off 3s", text) == CommandResult {
+      stdout: """
+        Scene 1: Morning
+          Place  Performer  Left hand  Right hand
+          1      Ann        Punch      Judy
+          2      Ben        Baby       Clown
+          3      Cy         Doctor     Ghost
+
+        Scene 2: Evening
+          Handover: Doctor passes from Cy to Ann.
+          Handover: Ghost passes from Cy to Ann.
+          Handover: Punch passes from Ann to Cy.
+          Handover: Judy passes from Ann to Cy.
+          Place  Performer  Left hand  Right hand
+          1      Ann        Doctor     Ghost
+          2      Ben        Baby       Clown
+          3      Cy         Punch      Judy
+
+        4 handovers, 0 switches. This plan is proved the best: none has fewer handovers, or as many with fewer switches.
+
+        """,
+    }
+  })
+}
+
+test "switches that take no time need no break, and are still counted" with scenarios {
+  text = """
+    performers Ann, Ben, Cy
+    switch 0s
+    scene Morning, 60s: Punch, Judy, Baby, Clown, Doctor, Ghost
+    scene Evening, 60s: Doctor, Ghost, Baby, Clown, Punch, Judy
+    """
+  with_tool(() => {
+    expect run_with_puppets("on 6s, off 3s", text) == CommandResult {
+      stdout: """
+        Scene 1: Morning
+          Place  Performer  Left hand  Right hand
+          1      Ann        Punch      Judy
+          2      Ben        Baby       Clown
+          3      Cy         Doctor     Ghost
+
+        Scene 2: Evening
+          Move: Cy goes from place 3 to place 1.
+          Move: Ann goes from place 1 to place 3.
+          Place  Performer  Left hand  Right hand
+          1      Cy         Doctor     Ghost
+          2      Ben        Baby       Clown
+          3      Ann        Punch      Judy
+
+        0 handovers, 3 switches. This plan is proved the best: none has fewer handovers, or as many with fewer switches.
+
+        """,
+    }
+  })
+}
+
+test "a dead end that no switch would mend is worded as before" with scenarios {
+  text = """
+    performers Ann, Ben
+    switch 5s
+    scene Morning, 60s: Punch, Judy, Baby, Clown
+    break 5s
+    scene Evening, 60s: Judy, Punch, Baby, Clown
+    """
+  with_tool(() => {
+    expect run_with_puppets("on 6s, off 3s", text) == CommandResult {
+      exit_code: 1,
+      stdout: """
+        No plan works. The first scene that can't be reached is scene 2: Evening
+        Whoever plays what, there's too little time for the changes from scene 1 to 2.
+
+        """,
+    }
+  })
+}
+
+test "a second switch line is refused" with scenarios {
+  text = """
+    performers Ann, Ben
+    switch 5s
+    scene Morning, 1m: Punch
+    switch 5s
+    """
+  with_tool(() => {
+    expect run_with_puppets("on 6s, off 3s", text)
+      == CommandResult { exit_code: 2, stderr: "hands: a.show:5: there's already a switch line\n" }
+  })
+}
+
+test "a printed plan has time for its switches, and its Move lines follow from the tables" {
+  var handovers = 0, switches = 0
+  for seed in 0..300 {
+    made = model.slow_show(u64(seed), performers: 1 + seed / 4 % 4, puppets: 6, scenes: 7)
+    show = model.with_switch_time(made, u64(seed))
+    (output, exit_code) = answer(show, () => false)
+    if exit_code == exit_no_plan { continue }
+    reading = printout.check(show, output)
+    expect reading.verdict.contains("proved the best")
+    handovers += reading.handovers
+    switches += reading.switches
+  }
+
+  expect handovers > 50 and switches > 200
+}
+
+test "with switch 0s, the handovers or the dead end are the same as with no line" (seed: u64) {
+  untimed = model.random_show(seed, performers: 3, puppets: 6, scenes: 6)
+  timed = Show { ..untimed, switch_time: 0 }
+  (before, after) = (answer(untimed, () => false), answer(timed, () => false))
+  if before.1 == exit_no_plan {
+    expect after == before
+  } else {
+    expect printout.check(timed, after.0).handovers == printout.check(untimed, before.0).handovers
+  }
+}
+
+test "wherever a search with switches is stopped, the model agrees with the last line" {
+  var both_proved = 0, handovers_proved = 0, floors_above_zero = 0
+  for seed in 0..200 {
+    made = model.random_show(u64(seed), performers: 2, puppets: 5, scenes: 7)
+    show = model.with_switch_time(made, u64(seed))
+    :fewest(handovers, switches) = model.timed_answer(show) else continue
+    for allowed in 0..600 by 20 {
+      (output, exit_code) = answer_within(show, allowed)
+      if exit_code == exit_undecided and allowed < 500 { continue }
+      expect exit_code == 0
+      reading = printout.check(show, output)
+      if reading.verdict.contains("proved the best") {
+        expect (reading.handovers, reading.switches) == (handovers, switches)
+        both_proved += 1
+      } else if reading.verdict.contains("No plan has fewer handovers") {
+        expect reading.handovers == handovers
+        handovers_proved += 1
+      } else {
+        floor = reading.verdict.cut_text("as few as ").1?.cut(' ').0.to_int()
+          else panic("there's no floor")
+        expect floor <= handovers and floor < reading.handovers
+        if floor > 0 { floors_above_zero += 1 }
+      }
+    }
+  }
+
+  expect both_proved > 50 and handovers_proved > 10 and floors_above_zero > 20
+}

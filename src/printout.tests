@@ -5,12 +5,19 @@ import ./show { Show }
 
 pub data Reading {
   handovers: Int,
+  switches: Int,
   distant_hints: Int,  // This many hints look further ahead than the next scene.
   verdict: Text,
 }
 
 // The cells are by hand, as the model numbers them, and `raised` is the hands from left to right.
-data Page { heading: Text, notices: List<Text>, cells: Map<Int, Text>, raised: List<Int> }
+data Page {
+  heading: Text,
+  notices: List<Text>,
+  cells: Map<Int, Text>,
+  raised: List<Int>,
+  order: List<Int>,
+}
 
 pub fn check(show: Show, output: Str) -> Reading {
   parts = output.split_text("\n\n").list()
@@ -23,7 +30,8 @@ pub fn check(show: Show, output: Str) -> Reading {
     expect page.heading == "Scene {number + 1}: {scene.title}"
     expect page.raised.map(hand => page.cells[hand])
       == scene.cast.map(puppet => show.puppets[puppet].name)
-    expect page.notices == handover_notices(show, pages[..number], page)
+    expect page.notices
+      == handover_notices(show, pages[..number], page) + move_notices(show, pages[..number], page)
 
     for hand, cell in page.cells {
       if page.raised.has(hand) { continue }
@@ -37,9 +45,25 @@ pub fn check(show: Show, output: Str) -> Reading {
   follow_page_by_page(show, pages)
   handovers = model.rehearse(show, pages.map(page => page.raised)) else panic("a hand is late")
   verdict = parts[show.scenes.size]
-  expect pages.sum(page => page.notices.size) == handovers
+  expect pages.sum(page => page.notices.count(line => line.starts_with("  Handover"))) == handovers
   expect verdict.starts_with("{handovers} handover")
-  Reading { handovers, distant_hints, verdict }
+  switches = time_the_switches(show, pages)
+  expect verdict.contains(", {switches} switch") == (show.switch_time is not none)
+  Reading { handovers, switches, distant_hints, verdict }
+}
+
+// Returns how many there are, or 0 if the show doesn't count them.
+fn time_the_switches(show: Show, pages: [Page]) -> Int {
+  switch_time = show.switch_time else return 0
+  expect pages[0].order.is_sorted()
+  var total = 0
+  for number in 1..pages.size {
+    switches = model.reversed_pairs(pages[number - 1].order, pages[number].order)
+    expect switches * switch_time <= show.scenes[number - 1].break_after
+    total += switches
+  }
+
+  total
 }
 
 fn read_page(show: Show, text: Str) -> Page {
@@ -49,10 +73,12 @@ fn read_page(show: Show, text: Str) -> Page {
   }) else panic("a scene has no table")
 
   var cells = Map<Int, Text>(), raised = List<Int>(), standing = List<Text>()
+  var order = List<Int>()
   for line in lines[header + 1..] {
     [place, name, left, right] = cells_of(line) else panic("a row doesn't have four cells")
     performer = show.performers.find_where(each => each == name) else panic("a stranger stands")
     standing.push(name)
+    order.push(performer)
     expect place == "{standing.size}"
     for side, cell in [left, right] {
       cells[2 * performer + side] = cell
@@ -61,7 +87,7 @@ fn read_page(show: Show, text: Str) -> Page {
   }
 
   expect standing.sorted() == show.performers.sorted()
-  Page { heading: lines[0], notices: lines[1..header].map(line => "{line}"), cells, raised }
+  Page { heading: lines[0], notices: lines[1..header].map(line => "{line}"), cells, raised, order }
 }
 
 fn cells_of(line: Str) -> List<Text> {
@@ -100,6 +126,20 @@ fn handover_notices(show: Show, earlier: [Page], page: Page) -> List<Text> {
     if last_player == hand / 2 { continue }
     (giver, taker) = (show.performers[last_player], show.performers[hand / 2])
     notices.push("  Handover: {character} passes from {giver} to {taker}.")
+  }
+
+  notices
+}
+
+fn move_notices(show: Show, earlier: [Page], page: Page) -> List<Text> {
+  if show.switch_time is none { return [] }
+  before = earlier.last() else return []
+  var notices = List<Text>()
+  for to, performer in page.order {
+    from = before.order.find(performer) else panic("a performer was missing")
+    if from == to { continue }
+    name = show.performers[performer]
+    notices.push("  Move: {name} goes from place {from + 1} to place {to + 1}.")
   }
 
   notices

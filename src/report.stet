@@ -12,6 +12,8 @@ import ./lineup
 import ./show { Show, Timeline }
 import ./staging { Staging }
 
+pub const undecided_text = "The search stopped before it could tell whether any plan works.\n"
+
 pub fn plan_text(show: Show, timeline: Timeline, plan: Plan) -> Text {
   proved require timeline.is_of(show), plan.is_whole_and_counted(timeline)
   proved require booth.needs_handovers(show, timeline, plan.floor), show.switch_time is none

@@ -84,6 +84,7 @@ fn Reader.read_line(edit self, line: Str, line_number: Int) {
     "puppet" => @read_puppet(rest)
     "scene" => @read_scene(rest)
     "break" => @read_break(rest, line_number)
+    "switch" => @read_switch(rest)
     else => fail BadLine {
       message: "expected performers, puppet, scene or break, but found \"{keyword}\"",
     }
@@ -181,6 +182,11 @@ fn Reader.read_break(edit self, text: Str, line_number: Int) {
   @add_running_time(length)
   @show.scenes[@show.scenes.size - 1].break_after = length
   @open_break_line = line_number
+}
+
+fn Reader.read_switch(edit self, text: Str) {
+  if @show.switch_time is not none { fail BadLine { message: "there's already a switch line" } }
+  @show.switch_time = parse_time(text)
 }
 
 fn Reader.add_running_time(edit self, length: Seconds) {

@@ -177,6 +177,25 @@ test "a break goes between two scenes" {
   expect complaint("scene A, 1s:\nbreak 1s\nbreak 1s\nscene B, 1s:") == "5: {misplaced_break}"
 }
 
+test "a switch line may stand anywhere, and changes nothing else" {
+  var lines = sample.lines().map(line => "{line}")
+  seconds = each(0, 65)
+  lines.insert(each(0..10), "Switch {written_time(seconds)}")
+  expect parse(lines.join("\n")) == Show { ..parse(sample), switch_time: seconds }
+}
+
+test "there's one switch line at most, with a time" {
+  expect complaint("switch 0s\nswitch 0s") == "4: there's already a switch line"
+  time = each("", "5", "-5s", "1,5s")
+  expect complaint("switch {time}")
+    == "3: expected a time like 45s, 2m or 1m30s, but found \"{time}\""
+}
+
+test "a switch line doesn't count as a scene between two breaks" {
+  expect complaint("scene A, 1s:\nbreak 1s\nswitch 1s\nbreak 1s\nscene B, 1s:")
+    == "6: {misplaced_break}"
+}
+
 test "a show needs performers and scenes" {
   expect parse("") fails Mistake { line: none, message: "there are no performers" }
   expect parse("performers Ann") fails Mistake { line: none, message: "there are no scenes" }
