@@ -1,29 +1,16 @@
 // Improves a way to play a show that times its switches, until it's shown to be the best or the
 // search has to stop.
-import ./booth { can_be_played, plan_of }
+import ./booth { nothing_beats }
 import ./cost { Cost }
 import ./course { Course }
-import ./lineup { Place }
 import ./position { Choice, cost_of }
-import ./rules { handovers_in }
 import ./scout
 import ./show { Show, Timeline }
 import ./solver { Solver }
 import ./staging { Staging }
-import ./switching { all_switches }
 
 // A wider scout seldom finds a better plan, and takes time from the solver.
 const widest_scout = 4096
-
-// Whether no way to play the whole show has fewer handovers, or as many with fewer switches.
-pub spec fn nothing_beats(show: Show, timeline: Timeline, floor: Cost) -> Bool {
-  every rival: List<List<Place>> {
-    handovers = handovers_in(timeline.appearances, plan_of(rival), 0, timeline.appearances.size)
-    not (can_be_played(show, rival) and rival.size == show.scenes.size)
-      or floor.handovers < handovers
-      or (floor.handovers == handovers and floor.switches <= all_switches(rival))
-  }
-}
 
 // Returns the best that it found, and a floor.
 pub fn improve(
@@ -32,13 +19,16 @@ pub fn improve(
   take choices: List<Choice>,
   should_stop: fn() -> Bool,
 ) -> (Staging, Cost) {
-  proved require timeline.is_of(show)
+  proved require timeline == show.timeline()
   claim result.0.is_whole_and_counted(show, timeline)
   claim nothing_beats(show, timeline, result.1)
 
   var search = Solver(Course(show, counts_handovers: true))
   var best = cost_of(search.course, choices), floor = Cost {}, width: Size = 1
   while floor.is_below(best) and not should_stop() {
+    invariant search.course.show == show and search.course.timeline == timeline
+    invariant nothing_beats(show, timeline, floor)
+
     if width <= widest_scout
         and scout.plan_below(search.course, best, width, should_stop) is some(cheaper) {
       (choices, best) = (cheaper, cost_of(search.course, cheaper))
@@ -46,6 +36,9 @@ pub fn improve(
 
     var steps_left = solver.steps_for_turn(show, width)
     while floor.is_below(best) {
+      invariant search.course.show == show and search.course.timeline == timeline
+      invariant nothing_beats(show, timeline, floor)
+
       outcome = search.plan_below(next_limit(floor, best), () => {
         steps_left -= 1
         steps_left < 0 or should_stop()

@@ -2,6 +2,7 @@
 // with timelines and pairs of appearances instead, and this file ties the two together.
 part proofs/reading
 
+import ./cost { Cost }
 import ./first_plan
 import ./lineup { Place, follows_plan, has_everyone_once, raised_puppets }
 import ./rules { Hand, Side, works }
@@ -152,6 +153,21 @@ pub proof fn floor_holds(show: Show, timeline: Timeline, floor: Int) {
   }
 }
 
+// Whether no way to play the whole show has fewer handovers, or as many with fewer switches.
+pub spec fn nothing_beats(show: Show, timeline: Timeline, floor: Cost) -> Bool {
+  every rival: List<List<Place>> {
+    not (can_be_played(show, rival) and rival.size == show.scenes.size)
+      or costs_at_least(timeline, rival, floor)
+  }
+}
+
+pub spec fn costs_at_least(timeline: Timeline, lineups: [List<Place>], floor: Cost) -> Bool {
+  floor.is_at_most(
+    rules.handovers_in(timeline.appearances, plan_of(lineups), 0, timeline.appearances.size),
+    switching.all_switches(lineups),
+  )
+}
+
 pub spec fn cannot_get_through(show: Show, scene: Int) -> Bool {
   every rival: List<List<Place>> { not can_be_played(show, rival) or rival.size <= scene }
 }
@@ -164,5 +180,20 @@ pub proof fn dead_end_holds(show: Show, timeline: Timeline, scene: Int) {
     if can_be_played(show, rival) { rival.size <= scene }
   } by {
     whatever_can_be_played_works(show, timeline, rival)
+  }
+}
+
+pub proof fn impasse_holds(show: Show, opening: Show, timeline: Timeline, floor: Cost) {
+  require opening.is_opening_of(show), nothing_beats(opening, timeline, floor)
+  require floor.handovers > timeline.appearances.size
+  claim cannot_get_through(show, opening.scenes.size - 1)
+
+  prove every rival: List<List<Place>> {
+    if can_be_played(show, rival) { rival.size < opening.scenes.size }
+  } by {
+    if rival.size >= opening.scenes.size {
+      opening_plays_alike(show, opening, rival)
+      prove not costs_at_least(timeline, rival[..opening.scenes.size], floor)
+    }
   }
 }

@@ -8,6 +8,10 @@ pub fn Cost.is_below(self, other: Cost) -> Bool {
   @handovers < other.handovers or (@handovers == other.handovers and @switches < other.switches)
 }
 
+pub spec fn Cost.is_at_most(self, handovers: Int, switches: Int) -> Bool {
+  @handovers < handovers or (@handovers == handovers and @switches <= switches)
+}
+
 pub fn Cost.plus(self, other: Cost) -> Cost {
   Cost { handovers: @handovers + other.handovers, switches: @switches + other.switches }
 }

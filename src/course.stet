@@ -1,12 +1,26 @@
 // What the search for lineups needs to know about a show, worked out once.
-import ./rules
-import ./show { Show, Timeline }
+import ./booth
+import ./lineup { Place }
+import ./rules { Constraint }
+import ./show { Appearance, Show, Timeline, appearances_before }
 
 pub type Course {
   pub readonly show: Show,
   pub readonly timeline: Timeline,
   pub readonly scene_ends: List<Size>,   // This is where each scene's appearances end.
   pub readonly bearings: List<Bearing>,  // There's one for each appearance.
+}
+  claim @timeline.is_of(@show) and @timeline.performer_count > 0
+  claim @scene_ends.size == @show.scenes.size and @bearings.size == @timeline.appearances.size
+  claim every scene, end in @scene_ends { end == appearances_before(@show.scenes, scene + 1) }
+  claim every at, bearing in @bearings { bearing.is_true_of(@timeline.appearances, at) }
+
+pub spec fn Course.is_played_by(self, lineups: [List<Place>]) -> Bool {
+  opaque
+
+  claim if result { lineups.size == @show.scenes.size }
+
+  booth.can_be_played(@show, lineups) and lineups.size == @show.scenes.size
 }
 
 // How an appearance bears on those in later scenes.
@@ -16,7 +30,30 @@ pub data Bearing {
   successor: Size? = none,  // This is the character's next appearance, if handovers are counted.
 }
 
+pub spec fn Bearing.is_true_of(self, appearances: [Appearance], at: Int) -> Bool {
+  opaque
+  (every later in @same_hand { is_bound(appearances, at, later, :same_hand) })
+    and (every later in @other_hand { is_bound(appearances, at, later, :other_hand) })
+    and if @successor is some(later) {
+      is_in_later_scene(appearances, at, later) and rules.is_next_appearance(appearances, at, later)
+    } else {
+      true
+    }
+}
+
+spec fn is_bound(appearances: [Appearance], at: Int, later: Int, constraint: Constraint) -> Bool {
+  is_in_later_scene(appearances, at, later)
+    and constraint.says_when_pair_works(appearances, at, later)
+}
+
+spec fn is_in_later_scene(appearances: [Appearance], at: Int, later: Int) -> Bool {
+  0 <= at < later < appearances.size and appearances[at].scene != appearances[later].scene
+}
+
 pub fn Course.new(show: Show, counts_handovers: Bool) -> Course {
+  require show.performers.size > 0
+  claim result.show == show and result.timeline == show.timeline()
+
   timeline = show.timeline()
   slowest = show.puppets.map(puppet => puppet.put_on).max() else 0
   bearings = List.filled_by(timeline.appearances.size, at => {
@@ -24,7 +61,10 @@ pub fn Course.new(show: Show, counts_handovers: Bool) -> Course {
   })
 
   var scene_ends = List<Size>(), end: Size = 0
-  for scene in show.scenes {
+  for number, scene in show.scenes {
+    invariant scene_ends.size == number and end == appearances_before(show.scenes, number)
+    invariant every done, each in scene_ends { each == appearances_before(show.scenes, done + 1) }
+
     end += scene.cast.size
     scene_ends.push(end)
   }
@@ -33,10 +73,16 @@ pub fn Course.new(show: Show, counts_handovers: Bool) -> Course {
 }
 
 fn bearing_of(timeline: Timeline, at: Size, slowest: Int, counts_handovers: Bool) -> Bearing {
+  claim result.is_true_of(timeline.appearances, at)
+
   appearances = timeline.appearances
   own = appearances[at]
   var bearing = Bearing {}
   for later in at + 1..appearances.size {
+    invariant bearing.successor is none
+    invariant every each in bearing.same_hand { is_bound(appearances, at, each, :same_hand) }
+    invariant every each in bearing.other_hand { is_bound(appearances, at, each, :other_hand) }
+
     // From here on, even the slowest puppet can wait until this one is off.
     if appearances[later].put_on_from - slowest >= own.taken_off_by { break }
 
@@ -46,7 +92,8 @@ fn bearing_of(timeline: Timeline, at: Size, slowest: Int, counts_handovers: Bool
   }
 
   if counts_handovers
-      and appearances[at + 1..].find_where(each => each.puppet == own.puppet) is some(distance) {
+      and appearances[at + 1..].find_where(each => each.puppet == own.puppet) is some(distance)
+      and appearances[at + 1 + distance].scene != own.scene {
     bearing.successor = at + 1 + distance
   }
 
@@ -55,12 +102,20 @@ fn bearing_of(timeline: Timeline, at: Size, slowest: Int, counts_handovers: Bool
 
 // How many switches there's time for between this scene and the next.
 pub fn Course.room_after(self, scene: Size) -> Int {
+  claim result >= 0 and not @has_time_for(scene, result + 1)
+
   most = most_switches(@timeline.performer_count)
   if @show.switch_time is some(time) and time > 0 {
     min(@show.scenes[scene].break_after / time, most)
   } else {
     most
   }
+}
+
+pub spec fn Course.has_time_for(self, scene: Int, switches: Int) -> Bool {
+  before = @show.scenes.get(scene) else return false
+  2 * switches <= @timeline.performer_count * (@timeline.performer_count - 1)
+    and switches * (@show.switch_time else 0) <= before.break_after
 }
 
 // Even reversing a line takes only one switch for each pair.

@@ -114,11 +114,15 @@ spec fn are_handovers_for(
   }
 }
 
-// Whether these are just the performers whose place differs from the scene before, with both their
-// places, in order of the new one. A show that doesn't time its switches lists none.
+// A show that doesn't time its switches lists no moves.
 spec fn are_moves_for(listed: [Move], show: Show, lineups: [List<Place>], scene: Int) -> Bool {
   if show.switch_time is none or not (0 < scene < lineups.size) { return listed.size == 0 }
-  (before, after) = (lineups[scene - 1], lineups[scene])
+  are_moves_between(listed, lineups[scene - 1], lineups[scene])
+}
+
+// Whether these are just the performers whose place differs, with both their places, in order of
+// the new one.
+spec fn are_moves_between(listed: [Move], before: [Place], after: [Place]) -> Bool {
   (every move in listed {
     move.from != move.to
       and before.get(move.from)?.performer == move.performer
@@ -223,8 +227,13 @@ fn moves_for(show: Show, lineups: [List<Place>], scene: Size) -> List<Move> {
 
   var moves = List<Move>()
   if show.switch_time is none or scene == 0 { return moves }
-  for to, place in lineups[scene] {
-    from = switching.find_place(lineups[scene - 1], place.performer)
+  (before, after) = (lineups[scene - 1], lineups[scene])
+  proof switching.everyone_is_found(before, show.performers.size)
+  proof switching.everyone_is_found(after, show.performers.size)
+  for to, place in after {
+    invariant are_moves_between(moves, before, after[..to])
+
+    from = switching.find_place(before, place.performer)
     if from != to { moves.push(Move { performer: place.performer, from, to }) }
   }
 

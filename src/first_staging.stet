@@ -33,6 +33,11 @@ pub fn find(show: Show, timeline: Timeline, should_stop: fn() -> Bool) -> Outcom
   // Either search may be quick where the other would never end, so they take longer and longer
   // turns.
   for width in sweep.widths {
+    invariant progress.is_sound(show)
+    invariant if gloves is :impossible(dead_end) {
+      first_plan.stops_every_plan(timeline, dead_end.scene)
+    }
+
     if gloves is :undecided {
       gloves = first_plan.find_at_width(timeline, width, should_stop) else break
     }
@@ -57,24 +62,35 @@ pub fn find(show: Show, timeline: Timeline, should_stop: fn() -> Bool) -> Outcom
   if scene == show.scenes.size { return :found(progress.choices) }
 
   opening = show.opening(scene)
-  :impossible(Impasse {
-    scene,
-    cause: cause_of(show, scene, gloves, should_stop),
-    lead_up: Staging(opening, opening.timeline(), progress.choices).lineups,
-  })
+  lead_up = Staging(opening, opening.timeline(), progress.choices).lineups
+  proof booth.opening_plays_alike(show, opening, lead_up)
+  :impossible(Impasse { scene, cause: cause_of(show, scene, gloves, should_stop), lead_up })
 }
 
 // The choices play the scenes before `reached`, and nothing gets through scene `blocked`.
 type Progress { reached: Size = 0, choices: List<Choice> = [], blocked: Size }
 
+spec fn Progress.is_sound(self, show: Show) -> Bool {
+  @blocked <= show.scenes.size and cannot_get_through(show, @blocked)
+}
+
 // Tries all the scenes that might be playable, and then halves the gap until there's none.
 fn Progress.narrow(edit self, show: Show, should_stop: fn() -> Bool) {
+  proved require @is_sound(show)
+  claim @is_sound(show)
+
   var count = @blocked
   while @reached < @blocked {
-    var search = Solver(Course(show.opening(count), counts_handovers: false))
+    invariant @is_sound(show)
+
+    opening = show.opening(count)
+    var search = Solver(Course(opening, counts_handovers: false))
     match take search.plan_below(out_of_reach, should_stop) {
       :found(choices) => (@reached, @choices) = (count, choices)
-      :needs(_) => @blocked = count - 1
+      :needs(floor) => {
+        proof booth.impasse_holds(show, opening, search.course.timeline, floor)
+        @blocked = count - 1
+      }
       :stopped => return
     }
 

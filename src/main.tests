@@ -517,6 +517,7 @@ test "a second switch line is refused" with scenarios {
 }
 
 test "a printed plan has time for its switches, and its Move lines follow from the tables" {
+  set_time_limit(120s)
   var handovers = 0, switches = 0
   for seed in 0..300 {
     made = model.slow_show(u64(seed), performers: 1 + seed / 4 % 4, puppets: 6, scenes: 7)

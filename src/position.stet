@@ -4,9 +4,15 @@
 // It knows the performers only by where they stand just then. Those who have been placed are on the
 // left, and the others follow in the order that they had in the scene before. So partial plans that
 // differ only in who is who reach the same position.
+part proofs/following, proofs/tying
+
+import ./booth { plan_of }
 import ./cost { Cost }
-import ./course { Course, most_switches }
-import ./rules { Side }
+import ./course { Bearing, Course, most_switches }
+import ./lineup { Place }
+import ./rules { Hand, Side, handovers_in }
+import ./show
+import ./switching { passed_by, place_meanwhile, switches_left }
 
 pub data Position {
   scene: Size = 0,
@@ -44,21 +50,49 @@ pub fn Position.is_end(self, course: Course) -> Bool { @scene == course.show.sce
 // Whether a scene is starting, and the ties already leave some appearance no hand. A slow puppet's
 // may be many scenes ahead, so it pays to look.
 pub fn Position.is_stuck(self, course: Course) -> Bool {
-  @place == 0 and @ties
-    .chunks_by(tie => tie.appearance)
-    .any(ties => { not leave_a_hand(ties, course.timeline.performer_count) })
+  claim every rival: List<List<Place>> {
+    if @fits(course, rival) { not result }
+  } by {
+    everyone_stands_somewhere(self, course, rival)
+  }
+
+  @place == 0 and not leave_each_a_hand(@ties, course.timeline.performer_count)
+}
+
+fn leave_each_a_hand(ties: [Tie], performer_count: Size) -> Bool {
+  claim result or cannot_be_kept(ties, performer_count)
+
+  var start: Size = 0
+  for at, tie in ties {
+    invariant start <= at and every other in start..min(at + 1, ties.size) {
+      ties[other].appearance == ties[start].appearance
+    }
+
+    if ties.get(at + 1)?.appearance == tie.appearance { continue }
+    if not leave_a_hand(ties[start..at + 1], performer_count) { return false }
+    start = at + 1
+  }
+
+  true
 }
 
 fn leave_a_hand(ties: [Tie], performer_count: Size) -> Bool {
+  proved require ties.size > 0, every tie in ties { tie.appearance == ties[0].appearance }
+  claim result or cannot_be_kept(ties, performer_count)
+
   for place in 0..performer_count {
-    for side in Side.all {
-      if ties.all(tie => tie.wish is :same_performer or tie.wish.is_met(tie.place == place, side)) {
-        return true
-      }
+    invariant every view: View {
+      if are_kept(ties, view) { not (0 <= view.spots[ties[0].appearance].place < place) }
     }
+
+    if allow(ties, place, :left) or allow(ties, place, :right) { return true }
   }
 
   false
+}
+
+fn allow(ties: [Tie], place: Size, side: Side) -> Bool {
+  ties.all(tie => tie.wish is :same_performer or tie.wish.is_met(tie.place == place, side))
 }
 
 pub fn Position.choice_count(self, course: Course) -> Int {
@@ -72,12 +106,42 @@ pub fn Position.choice(self, number: Size) -> Choice {
 
 // Returns what the choice adds to a plan's cost, or none if it breaks a rule.
 pub fn Position.price(self, course: Course, choice: Choice) -> Cost? {
+  claim every rival: List<List<Place>> {
+    if @is_left_by(course, rival, choice) {
+      result is some(price)
+        and price.handovers == @handovers_now(course, rival, choice)
+        and price.switches == choice.from - @place
+        and @leaves_at_least(course, rival, price)
+    }
+  } by {
+    choice_is_allowed(self, course, rival, choice)
+    switches_are_spent(self, course, rival, choice)
+  }
+
   (dealt, end) = (@next + choice.raised(), course.scene_ends[@scene])
   hands_left = 2 * (course.timeline.performer_count - @place - 1)
   if choice.from - @place > @room or not (0 <= end - dealt <= hands_left) { return none }
+  Cost { handovers: try @handovers_for(choice, end), switches: choice.from - @place }
+}
 
+// Counts the ties that the choice breaks, or returns none if there's no time to break one.
+fn Position.handovers_for(self, choice: Choice, end: Size) -> Int? {
+  claim every view: View {
+    if @deals_like(choice, view, end) and are_kept(@ties, view) {
+      result is some(count)
+        and count == count_settled(@ties, view, choice, @next + choice.raised(), end)
+    }
+  }
+
+  dealt = @next + choice.raised()
   var handovers = 0
-  for tie in @ties {
+  for at, tie in @ties {
+    invariant every view: View {
+      if @deals_like(choice, view, end) and are_kept(@ties, view) {
+        handovers == count_settled(@ties[..at], view, choice, dealt, end)
+      }
+    }
+
     if not tie.is_settled(choice, dealt, end) { continue }
     is_theirs = tie.appearance < dealt and tie.place == choice.from
     if tie.wish.is_met(is_theirs, @side_for(choice, tie.appearance)) { continue }
@@ -85,7 +149,7 @@ pub fn Position.price(self, course: Course, choice: Choice) -> Cost? {
     handovers += 1
   }
 
-  Cost { handovers, switches: choice.from - @place }
+  handovers
 }
 
 pub fn cost_of(course: Course, choices: [Choice]) -> Cost {
@@ -108,26 +172,64 @@ fn Position.side_for(self, choice: Choice, appearance: Int) -> Side {
 }
 
 pub fn Position.after(self, course: Course, choice: Choice) -> Position {
-  (dealt, end) = (@next + choice.raised(), course.scene_ends[@scene])
+  claim every rival: List<List<Place>> {
+    if @is_left_by(course, rival, choice) { @leads_to(course, rival, choice, result) }
+  } by {
+    if result.place == 0 {
+      next_scene_fits(self, course, rival, choice, result)
+    } else {
+      next_place_fits(self, course, rival, choice, result)
+    }
+  }
+
+  (next, ties) = (@next + choice.raised(), @ties_after(course, choice))
+  unplaced = course.timeline.performer_count - @place - 1
+  if unplaced == 0 {
+    return Position { scene: @scene + 1, next, room: course.room_after(@scene), ties }
+  }
+
+  room = min(@room - (choice.from - @place), most_switches(unplaced))
+  Position { scene: @scene, place: @place + 1, next, room, ties }
+}
+
+fn Position.ties_after(self, course: Course, choice: Choice) -> List<Tie> {
+  claim every rival: List<List<Place>> {
+    if @is_left_by(course, rival, choice) { @passes_on(course, rival, choice, result) }
+  } by {
+    choice_is_allowed(self, course, rival, choice)
+    view_shifts(self, course, rival, choice)
+    if choice.raised() > 0 { new_ties_are_fair(self, course, rival, choice, @next) }
+    if choice.raised() > 1 { new_ties_are_fair(self, course, rival, choice, @next + 1) }
+  }
+
+  dealt = @next + choice.raised()
+  var ties = @unsettled_ties(choice, dealt, course.scene_ends[@scene])
+  if choice.left {
+    add_ties_from(edit ties, course.bearings[@next], u32(@place), :left)
+  }
+
+  if choice.right {
+    add_ties_from(edit ties, course.bearings[dealt - 1], u32(@place), :right)
+  }
+
+  ties
+}
+
+// The ties that outlast a choice follow their performers to their new places.
+fn Position.unsettled_ties(self, choice: Choice, dealt: Int, end: Int) -> List<Tie> {
+  claim every view: View { @carries(@ties, result, view, choice, dealt, end) }
+
   var ties = List<Tie>()
   ties.reserve(@ties.size + 2)
-  for tie in @ties {
+  for at, tie in @ties {
+    invariant every view: View { @carries(@ties[..at], ties, view, choice, dealt, end) }
+
     if not tie.is_settled(choice, dealt, end) {
       add_tie(edit ties, Tie { ..tie, place: u32(@place_after(choice, tie.place)) })
     }
   }
 
-  for at in @next..dealt {
-    add_ties_from(edit ties, course, at, u32(@place), @side_for(choice, at))
-  }
-
-  unplaced = course.timeline.performer_count - @place - 1
-  if unplaced == 0 {
-    return Position { scene: @scene + 1, next: dealt, room: course.room_after(@scene), ties }
-  }
-
-  room = min(@room - (choice.from - @place), most_switches(unplaced))
-  Position { scene: @scene, place: @place + 1, next: dealt, room, ties }
+  ties
 }
 
 fn Position.place_after(self, choice: Choice, place: Int) -> Int {
@@ -140,16 +242,29 @@ fn Position.place_after(self, choice: Choice, place: Int) -> Int {
   }
 }
 
-// Adds the ties that come of giving this appearance this hand.
-fn add_ties_from(edit ties: List<Tie>, course: Course, at: Size, place: u32, side: Side) {
-  bearing = course.bearings[at]
+// Adds the ties that come of giving an appearance this hand.
+fn add_ties_from(edit ties: List<Tie>, bearing: Bearing, place: u32, side: Side) {
+  claim every view: View {
+    if keeps_bearing(bearing, view, place, side) {
+      grows_by(old ties, ties, view, Int(gives_away(bearing, view, place)))
+    }
+  }
+
   same: Wish = if side is :left { :left } else { :right }
   other: Wish = if side is :left { :not_left } else { :not_right }
   for later in bearing.same_hand {
+    invariant every view: View {
+      if keeps_bearing(bearing, view, place, side) { grows_by(old ties, ties, view, 0) }
+    }
+
     add_tie(edit ties, Tie { appearance: u32(later), place, wish: same })
   }
 
   for later in bearing.other_hand {
+    invariant every view: View {
+      if keeps_bearing(bearing, view, place, side) { grows_by(old ties, ties, view, 0) }
+    }
+
     add_tie(edit ties, Tie { appearance: u32(later), place, wish: other })
   }
 
@@ -159,6 +274,11 @@ fn add_ties_from(edit ties: List<Tie>, course: Course, at: Size, place: u32, sid
 }
 
 fn add_tie(edit ties: List<Tie>, tie: Tie) {
+  claim every each in ties { each == tie or (old ties).has(each) }
+  claim every view: View {
+    count_broken(ties, view) <= count_broken(old ties, view) + Int(not tie.holds(view))
+  }
+
   var at = ties.size
   while at > 0 and tie.comes_before(ties[at - 1]) { at -= 1 }
 

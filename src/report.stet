@@ -2,7 +2,6 @@
 import printf
 import unicode
 import ./best_plan { Plan }
-import ./best_staging
 import ./booth
 import ./cost { Cost }
 import ./cue_sheet { Handover, Hint, Move, Page, Row }
@@ -24,7 +23,7 @@ pub fn plan_text(show: Show, timeline: Timeline, plan: Plan) -> Text {
 
 pub fn staging_text(show: Show, timeline: Timeline, staging: Staging, floor: Cost) -> Text {
   proved require timeline.is_of(show), staging.is_whole_and_counted(show, timeline)
-  proved require best_staging.nothing_beats(show, timeline, floor)
+  proved require booth.nothing_beats(show, timeline, floor)
 
   pages = cue_sheet.pages(show, timeline, staging.hands, staging.lineups)
   printable(pages_text(show, pages) + verdict_on_both(staging.cost, floor))

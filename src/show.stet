@@ -20,7 +20,15 @@ pub data Show {
 }
 
 // The first scenes, as a show of their own.
-pub fn Show.opening(self, count: Size) -> Show { Show { ..self, scenes: copy @scenes[..count] } }
+pub fn Show.opening(self, count: Size) -> Show {
+  claim result.is_opening_of(self) and result.scenes.size == count
+
+  Show { ..self, scenes: copy @scenes[..count] }
+}
+
+pub spec fn Show.is_opening_of(self, whole: Show) -> Bool {
+  self == Show { ..whole, scenes: @scenes } and @scenes.is_prefix_of(whole.scenes)
+}
 
 // One character in one scene. Its times are in seconds from the start of the show.
 pub data Appearance {

@@ -4,9 +4,13 @@
 // Before it searches a position, it asks the same question without the ties to the furthest scene.
 // Dropping ties can only make the rest cheaper, so a no settles it, along with every other position
 // that differs only in those. That's what makes the search quick enough.
+import ./booth
 import ./cost { Cost, out_of_reach }
 import ./course { Course }
-import ./position { Choice, Position, Tie }
+import ./lineup { Place }
+import ./position {
+  Choice, Position, Tie, fewer_ties_ask_less, rival_has_a_choice, start_has_floor,
+}
 import ./show { Show }
 
 pub type Solver {
@@ -15,9 +19,16 @@ pub type Solver {
   bytes: Int = 0,  // This is roughly how much memory that takes.
   max_bytes: Int,
 }
+  claim every point, by_ties in @known {
+    every ties, bounds in by_ties { point.with_ties(ties).has_floor(@course, bounds.floor) }
+  }
 
 // A position, apart from its ties.
 data Point { scene: Size, place: Size, next: Size, room: Int }
+
+spec fn Point.with_ties(self, ties: List<Tie>) -> Position {
+  Position { scene: @scene, place: @place, next: @next, room: @room, ties }
+}
 
 fn point_of(position: Position) -> Point {
   Point { scene: position.scene, place: position.place, next: position.next, room: position.room }
@@ -27,6 +38,8 @@ fn point_of(position: Position) -> Point {
 data Bounds { floor: Cost = Cost {}, ceiling: Cost = out_of_reach }
 
 pub fn Solver.new(take course: Course, max_bytes: Int = 1_000_000_000) -> Solver {
+  claim result.course == course
+
   Solver { course, max_bytes }
 }
 
@@ -39,13 +52,24 @@ pub type Outcome = found(List<Choice>) | needs(floor: Cost) | stopped
 
 // Looks for a plan for the whole course that costs less than the limit.
 pub fn Solver.plan_below(edit self, limit: Cost, should_stop: fn() -> Bool) -> Outcome {
+  claim @course == old @course
+  claim if result is :needs(floor) {
+    not floor.is_below(limit) and booth.nothing_beats(@course.show, @course.timeline, floor)
+  }
+
   answer = @ask(Position {}, limit, should_stop) else return :stopped
-  if not answer.is_below(limit) { return :needs(answer) }
+  if not answer.is_below(limit) {
+    proof start_has_floor(@course, answer)
+    return :needs(answer)
+  }
+
   :found(@retrace(limit, should_stop) else return :stopped)
 }
 
 // Lists the choices of a plan that's known to exist.
 fn Solver.retrace(edit self, limit: Cost, should_stop: fn() -> Bool) -> List<Choice>? {
+  claim @course == old @course
+
   var choices = List<Choice>(), position = Position {}, left = limit, number: Size = 0
   while not position.is_end(@course) {
     if number == position.choice_count(@course) { panic("the search lost its plan") }
@@ -65,11 +89,30 @@ fn Solver.retrace(edit self, limit: Cost, should_stop: fn() -> Bool) -> List<Cho
 // A position that's being searched. `lowest` is the best answer of the choices that were tried.
 data Question { position: Position, limit: Cost, tried: Size = 0, lowest: Cost = out_of_reach }
 
+// Whether it has found a way below its limit, or else `lowest` is a floor for the choices so far.
+spec fn Question.is_sound(self, course: Course) -> Bool {
+  @position.scene != course.show.scenes.size
+    and (@lowest.is_below(@limit) or every rival: List<List<Place>> {
+      not (@position.fits(course, rival) and @position.number_of(rival) < @tried)
+        or @position.leaves_at_least(course, rival, @lowest)
+    })
+}
+
+spec fn is_answer(answer: Cost, course: Course, position: Position, limit: Cost) -> Bool {
+  answer.is_below(limit) or position.has_floor(course, answer)
+}
+
 // An answer that's below the limit is a ceiling, and any other is a floor. None means it was
 // stopped. This keeps its own stack, since a long show would be too deep for recursion.
 fn Solver.ask(edit self, position: Position, limit: Cost, should_stop: fn() -> Bool) -> Cost? {
+  claim @course == old @course
+  claim if result is some(answer) { is_answer(answer, @course, position, limit) }
+
   var open = List<Question>()
   loop {
+    invariant @course == old @course
+    invariant every question in open { question.is_sound(@course) }
+
     if open.pop() is some(latest) {
       if should_stop() { return none }
       var question = latest
@@ -90,22 +133,32 @@ fn Solver.ask(edit self, position: Position, limit: Cost, should_stop: fn() -> B
 
 // Goes on until the question is answered, or returns another that has to be answered first.
 fn Solver.try_choices(self, edit question: Question) -> Question? {
+  proved require question.is_sound(@course)
+  claim question.is_sound(@course)
+  claim if result is some(deeper) {
+    deeper.is_sound(@course)
+  } else {
+    is_answer(question.lowest, @course, question.position, question.limit)
+  }
+
+  spec here = question.position
+  prove every rival: List<List<Place>> {
+    if here.fits(@course, rival) {
+      here.number_of(rival) < 4 * (@course.timeline.performer_count - here.place)
+    }
+  } by {
+    rival_has_a_choice(here, @course, rival)
+  }
+
   if question.tried == 0 and question.position.is_stuck(@course) { return none }
 
   while question.tried < question.position.choice_count(@course)
       and not question.lowest.is_below(question.limit) {
-    choice = question.position.choice(question.tried)
-    if question.position.price(@course, choice) is some(price) {
-      left = question.limit.minus(price)
-      var total = price
-      if Cost {}.is_below(left) {
-        match take @look_up(question.position.after(@course, choice), left) {
-          :known(rest) => total = price.plus(rest)
-          :ask_first(deeper) => return deeper
-        }
-      }
+    invariant question.position == here and question.is_sound(@course)
 
-      if total.is_below(question.lowest) { question.lowest = total }
+    match take @answer_with(question.position, question.tried, question.limit) {
+      :known(total) => if total.is_below(question.lowest) { question.lowest = total }
+      :ask_first(deeper) => return deeper
     }
 
     question.tried += 1
@@ -114,9 +167,42 @@ fn Solver.try_choices(self, edit question: Question) -> Question? {
   none
 }
 
+// Answers a question for just the ways to finish that begin with one choice.
+fn Solver.answer_with(self, position: Position, number: Size, limit: Cost) -> Lookup {
+  proved require position.scene != @course.show.scenes.size
+  claim match result {
+    :known(total) => total.is_below(limit) or every rival: List<List<Place>> {
+      not (position.fits(@course, rival) and position.number_of(rival) == number)
+        or position.leaves_at_least(@course, rival, total)
+    }
+    :ask_first(question) => question.is_sound(@course)
+  }
+
+  choice = position.choice(number)
+  prove every rival: List<List<Place>> {
+    if position.fits(@course, rival) and position.number_of(rival) == number {
+      position.is_left_by(@course, rival, choice)
+    }
+  } by {
+    rival_has_a_choice(position, @course, rival)
+  }
+
+  price = position.price(@course, choice) else return :known(out_of_reach)
+  if not price.is_below(limit) { return :known(price) }
+  match take @look_up(position.after(@course, choice), limit.minus(price)) {
+    :known(rest) => :known(price.plus(rest))
+    :ask_first(question) => :ask_first(question)
+  }
+}
+
 type Lookup = known(Cost) | ask_first(Question)
 
 fn Solver.look_up(self, take position: Position, limit: Cost) -> Lookup {
+  claim match result {
+    :known(answer) => is_answer(answer, @course, old position, limit)
+    :ask_first(question) => question.is_sound(@course)
+  }
+
   if position.is_end(@course) { return :known(Cost {}) }
 
   by_ties = @known.get(point_of(position)) else {
@@ -127,6 +213,12 @@ fn Solver.look_up(self, take position: Position, limit: Cost) -> Lookup {
   var count = position.ties.size, undecided = position.ties.size
   loop {
     if by_ties.get(position.ties[..count]) is some(bounds) {
+      proof fewer_ties_ask_less(
+        position,
+        point_of(position).with_ties(position.ties[..count]),
+        @course,
+        bounds.floor,
+      )
       if not bounds.floor.is_below(limit) { return :known(bounds.floor) }
       if bounds.ceiling.is_below(limit) {
         if count == position.ties.size { return :known(bounds.ceiling) }
@@ -151,6 +243,8 @@ fn Solver.count_nearer(self, ties: [Tie]) -> Size {
 }
 
 fn Solver.remember(edit self, question: Question) {
+  proved require is_answer(question.lowest, @course, question.position, question.limit)
+
   if @bytes > @max_bytes { @forget_some() }
 
   edit by_ties = @known.get_or_insert(point_of(question.position), Map())

@@ -1,4 +1,7 @@
 // The rules for changing places, which apply to a show that says how long a switch takes.
+part proofs/passing
+
+import ./booth
 import ./lineup { Place }
 import ./show { Show }
 
@@ -23,6 +26,8 @@ pub spec fn switches_after(lineups: [List<Place>], scene: Int) -> Int {
 
 // There's one switch for each pair of performers whose order is reversed.
 pub spec fn switches(before: [Place], after: [Place]) -> Int {
+  claim result >= 0
+
   range_list(0, after.size).sum(at => passed_by(before, after, at))
 }
 

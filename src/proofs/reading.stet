@@ -19,7 +19,7 @@ proof fn hands_are_read_in_order(places: [Place]) {
   prove every hand in raised_hands(others) { hand.performer != last.performer }
 }
 
-proof fn nobody_stands_twice(places: [Place], count: Int) {
+pub proof fn nobody_stands_twice(places: [Place], count: Int) {
   require has_everyone_once(places, count)
   claim every place in places { place.performer < count }
   claim lineup.are_distinct(places)
@@ -99,4 +99,104 @@ proof fn change_has_time(
     lineups[second.scene],
     time_between(show, first.scene, second.scene),
   )
+}
+
+// How many appearances come before those of this place in this scene.
+pub spec fn raised_before(show: Show, lineups: [List<Place>], scene: Int, place: Int) -> Int {
+  if 0 <= scene < lineups.size <= show.scenes.size and 0 <= place <= lineups[scene].size {
+    appearances_before(show.scenes, scene) + raised_hands(lineups[scene][..place]).size
+  } else {
+    appearances_before(show.scenes, show.scenes.size)
+  }
+}
+
+// Whether this place's hands are those in next..dealt, and none of those in dealt..end.
+pub spec fn has_just(place: Place, hands: [Hand], next: Int, dealt: Int, end: Int) -> Bool {
+  0 <= next
+    and dealt == next + Int(place.left is not none) + Int(place.right is not none)
+    and dealt <= end <= hands.size
+    and (every at in next..dealt {
+      hands[at].performer == place.performer
+        and (hands[at].side is :left) == (place.left is not none and at == next)
+    })
+    and every at in dealt..end { hands[at].performer != place.performer }
+}
+
+pub proof fn place_is_read_off(
+  show: Show,
+  timeline: Timeline,
+  lineups: [List<Place>],
+  scene: Int,
+  place: Int,
+) {
+  require timeline.is_of(show), can_be_played(show, lineups)
+  require 0 <= scene < lineups.size, 0 <= place < lineups[scene].size
+
+  spec next = raised_before(show, lineups, scene, place)
+  spec dealt = raised_before(show, lineups, scene, place + 1)
+  spec end = appearances_before(show.scenes, scene + 1)
+
+  claim has_just(lineups[scene][place], plan_of(lineups), next, dealt, end)
+  claim end - dealt <= 2 * (lineups[scene].size - place - 1)
+
+  plan_is_read_off(show, timeline, lineups, scene)
+  plan_is_read_off(show, timeline, lineups, scene + 1)
+  nobody_stands_twice(lineups[scene], show.performers.size)
+  plan_splits_at(lineups, scene)
+  line_splits_at(plan_of(lineups[..scene]), lineups[scene], place, plan_of(lineups[scene + 1..]))
+}
+
+proof fn plan_splits_at(lineups: [List<Place>], scene: Int) {
+  require 0 <= scene < lineups.size
+  claim plan_of(lineups[..scene + 1]) == plan_of(lineups[..scene]) + raised_hands(lineups[scene])
+  claim plan_of(lineups)
+    == plan_of(lineups[..scene]) + raised_hands(lineups[scene]) + plan_of(lineups[scene + 1..])
+
+  prove lineups == lineups[..scene + 1] + lineups[scene + 1..]
+}
+
+proof fn line_splits_at(earlier: [Hand], places: [Place], at: Int, later: [Hand]) {
+  require lineup.are_distinct(places), 0 <= at < places.size
+
+  spec next = earlier.size + raised_hands(places[..at]).size
+  spec dealt = earlier.size + raised_hands(places[..at + 1]).size
+  spec end = earlier.size + raised_hands(places).size
+
+  claim has_just(places[at], earlier + raised_hands(places) + later, next, dealt, end)
+  claim end - dealt <= 2 * (places.size - at - 1)
+
+  others = places[at + 1..]
+  prove places == places[..at + 1] + others
+  prove raised_hands(places) == raised_hands(places[..at + 1]) + raised_hands(others)
+  prove raised_hands(places[..at + 1])
+    == raised_hands(places[..at]) + if_raised(places[at], :left) + if_raised(places[at], :right)
+  others_raise_their_own(others, places[at].performer)
+}
+
+proof fn others_raise_their_own(others: [Place], performer: Int) {
+  require every other in others { other.performer != performer }
+  claim raised_hands(others).size <= 2 * others.size
+  claim every hand in raised_hands(others) { hand.performer != performer }
+}
+
+// The scenes that come later make no difference to whether the first ones can be played.
+pub proof fn opening_plays_alike(show: Show, opening: Show, lineups: [List<Place>]) {
+  require opening.is_opening_of(show), opening.scenes.size <= lineups.size
+
+  spec count = opening.scenes.size
+
+  claim if can_be_played(show, lineups) { can_be_played(opening, lineups[..count]) }
+  claim if can_be_played(opening, lineups) { can_be_played(show, lineups) }
+
+  prove every number in 0..count {
+    start_of(opening.scenes, number) == start_of(show.scenes, number)
+  } by {
+    prove opening.scenes[..number] == show.scenes[..number]
+  }
+
+  prove every later in 0..count {
+    every earlier in 0..later {
+      time_between(opening, earlier, later) == time_between(show, earlier, later)
+    }
+  }
 }
