@@ -75,3 +75,53 @@ scene Battle, 1m: C1, C2, C3, C4, C5, C6, C7, C8, C9, C10, C11, C12
 scene Peace, 1m: C13
 END
 expect 1 "The first scene that can't be reached is scene 62: Peace" --time-limit 5m epic.show
+
+# Writes a show that times its switches, with so many performers, characters and scenes. A scene has
+# two to five characters, and each stays for the next at the toss of a coin.
+write_timed_show() {
+  seed=$4
+  echo "switch 5s"
+  for n in $(seq "$1"); do echo "performers P$n"; done
+  for n in $(seq "$2"); do echo "puppet C$n: on $((3 + n % 7))s, off $((2 + n % 3))s"; done
+  cast=
+  for scene in $(seq "$3"); do
+    draw 4
+    size=$((drawn + 1))
+    previous=$cast
+    cast=
+    count=0
+    for name in $previous; do
+      draw 2
+      if [ $drawn = 1 ] && [ $count -lt $size ]; then enter "${name%,}"; fi
+    done
+    while [ $count -lt $size ]; do
+      draw "$2"
+      case $previous$cast in *C$drawn,*) continue ;; esac
+      enter C$drawn
+    done
+    draw 4
+    if [ "$scene" -gt 1 ]; then echo "break $((10 + 5 * drawn))s"; fi
+    echo "scene S$scene, 2m: ${cast%, }"
+  done
+}
+
+# Adds a character at one end of the cast or the other.
+enter() {
+  draw 2
+  if [ $drawn = 1 ]; then cast="$1, $cast"; else cast="$cast$1, "; fi
+  count=$((count + 1))
+}
+
+# These should take seconds. The limit leaves room for a slow machine.
+for first_seed in 1 2 3; do
+  write_timed_show 4 14 24 $first_seed > booth.show
+  expect 0 'none has fewer handovers, or as many with fewer switches' --time-limit 2m booth.show
+done
+
+write_timed_show 4 14 1000 1 > marathon.show
+expect 0 'there may be a plan with as few as' --time-limit 2s marathon.show
+expect 3 'stopped before it could tell' --time-limit 1us marathon.show
+
+# A company with far too many orders to try still gets a plan in time.
+write_timed_show 30 14 24 1 > crowd.show
+expect 0 'there may be a plan with as few as' --time-limit 2s crowd.show
