@@ -2,7 +2,8 @@
 
 Plans a glove puppet show: who stands where in the booth, and which puppet is on which hand, in
 each scene. It looks for the plan with the fewest *handovers*, where a character passes from one
-performer to another.
+performer to another. If you say how long it takes to change places, it allows for that too, and
+keeps those moves few.
 
     stet build
     tmp/main examples/punch.show
@@ -31,6 +32,7 @@ performer to another.
 - A `scene` line gives a title, a length and the characters from left to right. Left is the
   performers' left as they face the audience. A scene may have no characters.
 - A `break` goes between two scenes. Without one, the second follows at once.
+- One `switch` line, such as `switch 5s`, may stand anywhere. See "Changing places", below.
 - Times are whole numbers with units, such as `45s`, `1m30s` or `1h`. They have no commas.
 - Names may have spaces, but no commas or colons, and a puppet's can't start with `-`. Their case,
   extra spaces and invisible characters don't matter.
@@ -82,6 +84,37 @@ tidying the plan come on top of the limit, which only shows if there are thousan
 | 3 | The search stopped before it could tell whether any plan works |
 | 4 | The output couldn't be written |
 
+## Changing places
+
+Without a `switch` line, changing places takes no time and isn't counted. `switch 5s` says that two
+neighbors need five seconds to switch places, and `switch 0s` counts the switches without timing
+them. With either:
+
+- In scene 1 the performers stand as they're listed.
+- From one scene to the next there's one switch for each pair whose order is reversed, whether or
+  not they have anything on stage. Someone who's resting may move, to be ready for a later scene.
+- Switches happen one at a time, and all have to fit in the break just before the scene. Gloves are
+  changed meanwhile.
+- The best plan has the fewest handovers, and among those the fewest switches.
+
+Each performer whose place has changed gets a line above the scene's table:
+
+    Move: Ben goes from place 2 to place 1.
+
+The last line says whether both counts are proved, only the handovers are, or those aren't:
+
+    2 handovers, 1 switch. This plan is proved the best: none has fewer handovers, or as many with fewer switches.
+    2 handovers, 3 switches. No plan has fewer handovers, but the search stopped early, so one may have fewer switches.
+    2 handovers, 3 switches. The search stopped early, so there may be a plan with as few as 1 handover.
+
+If a scene can't be reached, but could be with `switch 0s`, the reason is that the performers can't
+get to their places.
+
+The one time limit covers all of the searching. Of 48 generated shows with 4 performers, 14 puppets
+and 24 scenes of two to five characters, most were settled in under 5 seconds, and the slowest in 22.
+Several puppets that take minutes to put on can make that longer than the limit. This search forgets
+some of what it has learned to stay near 1 GB of memory, so it only stops early at the time limit.
+
 ## How it searches
 
 It gives hands to the characters one at a time, taking a slow puppet along with the scene in which
@@ -92,26 +125,38 @@ have been (src/sweep.stet). It keeps more on each pass, first until it has any p
 (src/best_plan.stet). The rules that it uses are in src/rules.stet. The plan then becomes lineups
 (src/lineup.stet), handovers and hints (src/cue_sheet.stet), and then words (src/report.stet).
 
+With a `switch` line, each partial plan would come in every order of the performers, which is too
+many to sweep. So a second search fills one place at a time (src/position.stet), depth first, and
+remembers how much the rest of the show must cost from each position (src/solver.stet). It finds any
+plan or the first dead end (src/first_staging.stet), where the first search tells whether gloves
+alone are to blame. Then it settles the handovers and the switches (src/best_staging.stet), taking
+turns with a quick search for good plans (src/scout.stet).
+
 ## How sure you can be
 
 The proofs start at the show as it was read, and stop at the contents of each scene's page, just
 before those are put into words. By *a way to play* a show they mean a lineup for each scene, in
 which every performer has one place, the raised hands show the cast from left to right, and there's
-time for every change. That's `can_be_played` in src/booth.stet, which is short enough to read.
+time for every change of glove. With a `switch` line, the performers also start as they're listed,
+and each break holds its switches, while those who rest may stand anywhere. That's `can_be_played` in
+src/booth.stet and `moves_fit` in src/switching.stet, which are short enough to read.
 
 **Proved, of any plan that's printed:**
 - Its lineups are a way to play the show. So nobody crosses their arms or reaches past a neighbor,
-  and no hand or puppet is rushed, at the times that the scenes and breaks add up to.
+  and no hand, puppet or switch is rushed, at the times that the scenes and breaks add up to.
 - Each puppet is on the performer and the hand that the checked plan gave it, and nothing else is
-  raised. Someone with nothing on stage keeps their place.
+  raised. Without a `switch` line, someone with nothing on stage keeps their place.
 - A scene lists a handover for just those of its characters that somebody else played last, with
   that performer as the giver and the new one as the taker. The lists add up to the plan's number.
+- With a `switch` line, a scene lists a move for just those whose place has changed, with both
+  places, in order of the new one. The number of switches is the lineups' own.
 - A hand's hint gives the next puppet that it raises, if there is one, and the scene for it, however
   far ahead that is. If a scene in between needs that puppet, it names the last such scene.
   It says to take a puppet off just if the last one that it raised goes to another hand next, in a
   scene that's still to come.
-- If it's called the best, no way to play the show has fewer handovers. If the search stopped early,
-  none has fewer than the number that's said to be possible.
+- If it's called the best, no way to play the show has fewer handovers or, with a `switch` line, as
+  many with fewer switches. If the search stopped early, none has fewer handovers than are said to
+  be possible.
 
 **Also proved:**
 - When a scene is found to be unreachable, there's no way to play the show through that scene.
@@ -120,18 +165,19 @@ time for every change. That's `can_be_played` in src/booth.stet, which is short 
 - A file that's accepted has no character in a scene twice, and no two performers with exactly the
   same name.
 
-**Checked on every run:** that the search's plan passes that check, and that an unreachable scene is
-the first, by a plan that leads up to it. If either failed, the command would stop with a panic and
-print no answer. The proofs about a printed plan rest on this check.
+**Checked on every run:** that the search's plan passes that check and keeps the rules for changing
+places, and that an unreachable scene is the first, by a plan that leads up to it. If any of those
+failed, the command would stop with a panic and print no answer. The proofs about a printed plan rest
+on these checks.
 
 **Only tested:**
 - That the show that's read is the one in the file. Generated shows are written out and read back,
   also with odd times, comments, line breaks and names.
 - The words, names and numbers on the page, and the exit codes. The tests read printed plans back,
-  work out each handover line and hint from the tables alone, and act the plan out with a clock.
+  work out each handover, move and hint from the tables alone, and act the plan out with a clock.
 - That the hints are enough: nobody is late in a company that only does what each page says.
 - That the search reaches an answer at all, and stops at its time limit. On small shows, what's
   printed is compared with a separate planner that tries everything, also when the search is cut
   short or a puppet takes the whole show to put on.
-- The reason that's given for a dead end, and avoiding needless swaps between a performer's own
-  hands.
+- The reason that's given for a dead end, including whether places are to blame, and avoiding
+  needless swaps between a performer's own hands.
