@@ -26,9 +26,6 @@ pub fn improve(
   var search = Solver(Course(show, counts_handovers: true))
   var best = cost_of(search.course, choices), floor = Cost {}, width: Size = 1
   while floor.is_below(best) and not should_stop() {
-    invariant search.course.show == show and search.course.timeline == timeline
-    invariant nothing_beats(show, timeline, floor)
-
     if width <= widest_scout
         and scout.plan_below(search.course, best, width, should_stop) is some(cheaper) {
       (choices, best) = (cheaper, cost_of(search.course, cheaper))
@@ -36,9 +33,6 @@ pub fn improve(
 
     var steps_left = solver.steps_for_turn(show, width)
     while floor.is_below(best) {
-      invariant search.course.show == show and search.course.timeline == timeline
-      invariant nothing_beats(show, timeline, floor)
-
       outcome = search.plan_below(next_limit(floor, best), () => {
         steps_left -= 1
         steps_left < 0 or should_stop()

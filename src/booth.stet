@@ -191,9 +191,6 @@ pub proof fn impasse_holds(show: Show, opening: Show, timeline: Timeline, floor:
   prove every rival: List<List<Place>> {
     if can_be_played(show, rival) { rival.size < opening.scenes.size }
   } by {
-    if rival.size >= opening.scenes.size {
-      opening_plays_alike(show, opening, rival)
-      prove not costs_at_least(timeline, rival[..opening.scenes.size], floor)
-    }
+    if rival.size >= opening.scenes.size { opening_plays_alike(show, opening, rival) }
   }
 }

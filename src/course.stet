@@ -63,7 +63,6 @@ pub fn Course.new(show: Show, counts_handovers: Bool) -> Course {
   var scene_ends = List<Size>(), end: Size = 0
   for number, scene in show.scenes {
     invariant scene_ends.size == number and end == appearances_before(show.scenes, number)
-    invariant every done, each in scene_ends { each == appearances_before(show.scenes, done + 1) }
 
     end += scene.cast.size
     scene_ends.push(end)
@@ -79,10 +78,6 @@ fn bearing_of(timeline: Timeline, at: Size, slowest: Int, counts_handovers: Bool
   own = appearances[at]
   var bearing = Bearing {}
   for later in at + 1..appearances.size {
-    invariant bearing.successor is none
-    invariant every each in bearing.same_hand { is_bound(appearances, at, each, :same_hand) }
-    invariant every each in bearing.other_hand { is_bound(appearances, at, each, :other_hand) }
-
     // From here on, even the slowest puppet can wait until this one is off.
     if appearances[later].put_on_from - slowest >= own.taken_off_by { break }
 

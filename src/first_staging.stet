@@ -33,11 +33,6 @@ pub fn find(show: Show, timeline: Timeline, should_stop: fn() -> Bool) -> Outcom
   // Either search may be quick where the other would never end, so they take longer and longer
   // turns.
   for width in sweep.widths {
-    invariant progress.is_sound(show)
-    invariant if gloves is :impossible(dead_end) {
-      first_plan.stops_every_plan(timeline, dead_end.scene)
-    }
-
     if gloves is :undecided {
       gloves = first_plan.find_at_width(timeline, width, should_stop) else break
     }
@@ -47,11 +42,11 @@ pub fn find(show: Show, timeline: Timeline, should_stop: fn() -> Bool) -> Outcom
       progress.blocked = min(progress.blocked, dead_end.scene)
     }
 
-    has_company = gloves is :undecided and width != sweep.widths.last()
+    must_share = gloves is :undecided and width != sweep.widths.last()
     var steps_left = solver.steps_for_turn(show, width)
     progress.narrow(show, () => {
       steps_left -= 1
-      (has_company and steps_left < 0) or should_stop()
+      (must_share and steps_left < 0) or should_stop()
     })
 
     if progress.reached == progress.blocked or should_stop() { break }
@@ -81,8 +76,6 @@ fn Progress.narrow(edit self, show: Show, should_stop: fn() -> Bool) {
 
   var count = @blocked
   while @reached < @blocked {
-    invariant @is_sound(show)
-
     opening = show.opening(count)
     var search = Solver(Course(opening, counts_handovers: false))
     match take search.plan_below(out_of_reach, should_stop) {

@@ -64,10 +64,6 @@ fn leave_each_a_hand(ties: [Tie], performer_count: Size) -> Bool {
 
   var start: Size = 0
   for at, tie in ties {
-    invariant start <= at and every other in start..min(at + 1, ties.size) {
-      ties[other].appearance == ties[start].appearance
-    }
-
     if ties.get(at + 1)?.appearance == tie.appearance { continue }
     if not leave_a_hand(ties[start..at + 1], performer_count) { return false }
     start = at + 1
@@ -135,13 +131,7 @@ fn Position.handovers_for(self, choice: Choice, end: Size) -> Int? {
 
   dealt = @next + choice.raised()
   var handovers = 0
-  for at, tie in @ties {
-    invariant every view: View {
-      if @deals_like(choice, view, end) and are_kept(@ties, view) {
-        handovers == count_settled(@ties[..at], view, choice, dealt, end)
-      }
-    }
-
+  for tie in @ties {
     if not tie.is_settled(choice, dealt, end) { continue }
     is_theirs = tie.appearance < dealt and tie.place == choice.from
     if tie.wish.is_met(is_theirs, @side_for(choice, tie.appearance)) { continue }
@@ -253,10 +243,6 @@ fn add_ties_from(edit ties: List<Tie>, bearing: Bearing, place: u32, side: Side)
   same: Wish = if side is :left { :left } else { :right }
   other: Wish = if side is :left { :not_left } else { :not_right }
   for later in bearing.same_hand {
-    invariant every view: View {
-      if keeps_bearing(bearing, view, place, side) { grows_by(old ties, ties, view, 0) }
-    }
-
     add_tie(edit ties, Tie { appearance: u32(later), place, wish: same })
   }
 

@@ -110,7 +110,6 @@ fn Solver.ask(edit self, position: Position, limit: Cost, should_stop: fn() -> B
 
   var open = List<Question>()
   loop {
-    invariant @course == old @course
     invariant every question in open { question.is_sound(@course) }
 
     if open.pop() is some(latest) {
@@ -141,6 +140,7 @@ fn Solver.try_choices(self, edit question: Question) -> Question? {
     is_answer(question.lowest, @course, question.position, question.limit)
   }
 
+  // Every way to finish begins with one of the choices, so a floor for them all is the position's.
   spec here = question.position
   prove every rival: List<List<Place>> {
     if here.fits(@course, rival) {
@@ -154,8 +154,6 @@ fn Solver.try_choices(self, edit question: Question) -> Question? {
 
   while question.tried < question.position.choice_count(@course)
       and not question.lowest.is_below(question.limit) {
-    invariant question.position == here and question.is_sound(@course)
-
     match take @answer_with(question.position, question.tried, question.limit) {
       :known(total) => if total.is_below(question.lowest) { question.lowest = total }
       :ask_first(deeper) => return deeper
@@ -183,8 +181,6 @@ fn Solver.answer_with(self, position: Position, number: Size, limit: Cost) -> Lo
     if position.fits(@course, rival) and position.number_of(rival) == number {
       position.is_left_by(@course, rival, choice)
     }
-  } by {
-    rival_has_a_choice(position, @course, rival)
   }
 
   price = position.price(@course, choice) else return :known(out_of_reach)

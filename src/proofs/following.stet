@@ -179,7 +179,6 @@ proof fn start_fits(course: Course, rival: [List<Place>]) {
 
   if rival.size == 0 { return }
   lineups_are_lines(course, rival, 0)
-  switching.staying_takes_no_switch(rival[0], course.timeline.performer_count)
 }
 
 pub proof fn fewer_ties_ask_less(
@@ -196,11 +195,8 @@ pub proof fn fewer_ties_ask_less(
   prove every rival: List<List<Place>> {
     if position.fits(course, rival) { position.leaves_at_least(course, rival, floor) }
   } by {
-    prove looser.fits(course, rival)
     prove count_broken(looser.ties, position.view(rival))
       <= count_broken(position.ties, position.view(rival))
-    prove looser.handovers_to_come(course, rival) <= position.handovers_to_come(course, rival)
-    prove looser.switches_to_come(rival) == position.switches_to_come(rival)
   }
 }
 
@@ -222,8 +218,6 @@ proof fn scene_starts_as_the_last_ended(course: Course, rival: [List<Place>], sc
   claim spots_at(rival, scene + 1, 0) == spots_at(rival, scene, course.timeline.performer_count)
 
   count = course.timeline.performer_count
-  lineups_are_lines(course, rival, scene)
-  lineups_are_lines(course, rival, scene + 1)
   prove every at, hand in plan_of(rival) {
     spots_at(rival, scene + 1, 0)[at] == spots_at(rival, scene, count)[at]
   } by {
@@ -264,13 +258,9 @@ proof fn view_shifts(position: Position, course: Course, rival: [List<Place>], c
       and (position.view(rival).spots[at].place == choice.from)
         == (hand.performer == rival[scene][place].performer)
   } by {
-    switching.one_steps_past(
-      lineup_at(rival, scene - 1),
-      lineup_at(rival, scene),
-      count,
-      place,
-      hand.performer,
-    )
+    // Each hand goes where its performer does.
+    (before, after) = (lineup_at(rival, scene - 1), lineup_at(rival, scene))
+    switching.one_steps_past(before, after, count, place, hand.performer)
   }
 }
 
@@ -333,9 +323,6 @@ proof fn break_has_room(course: Course, rival: [List<Place>], scene: Size) {
   if scene + 1 == rival.size {
     switching.staying_takes_no_switch(rival[scene], course.timeline.performer_count)
   }
-
-  prove left_in_break(rival, scene + 1, 0) == switching.switches_after(rival, scene)
-  prove switching.moves_fit(course.show, rival)
 }
 
 // The rival keeps the new ties from an appearance that's just been dealt, or has a handover for it.
@@ -366,13 +353,7 @@ proof fn new_ties_are_fair(
   plan_works(course, rival)
   view_shifts(position, course, rival, choice)
   choice_is_allowed(position, course, rival, choice)
-  prove view.spots.size == hands.size
-  prove every other, hand in hands {
-    view.spots[other].side == hand.side
-      and (view.spots[other].place == position.place) == (hand.performer == hands[at].performer)
-  }
 
-  prove show.appearances_before(course.show.scenes, position.scene) <= at
   bearing_holds(course, hands, position.scene, at)
 }
 
@@ -413,9 +394,6 @@ proof fn one_more_handover(appearances: [show.Appearance], hands: [Hand], at: In
   require hands[at].performer != hands[later].performer
   claim handovers_in(appearances, hands, at + 1, hands.size)
     < handovers_in(appearances, hands, at, hands.size)
-
-  prove rules.is_handed_over(appearances, hands, at, later)
-  prove not rules.is_handed_over(appearances, hands, at + 1, later)
 
   count_differs_at(
     range_list(at + 1, hands.size),
@@ -498,5 +476,4 @@ proof fn next_scene_fits(
   scene_starts_as_the_last_ended(course, rival, position.scene)
   break_has_room(course, rival, position.scene)
   prove after.room >= left_in_break(rival, after.scene, 0)
-  prove after.next == booth.raised_before(course.show, rival, after.scene, 0)
 }

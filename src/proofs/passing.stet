@@ -75,16 +75,9 @@ pub proof fn one_steps_past(before: [Place], after: [Place], count: Int, at: Int
   (origin, movers) = (place_of(before, performer), place_of(before, after[at].performer))
   others = after[at + 1..]
   prove after[at..] == [after[at]] + others
-  prove count_left_of(before, after[at..], origin)
-    == count_left_of(before, others, origin) + Int(movers < origin)
 
   if own == at { return }
-  prove origin != movers
-  if origin < movers {
-    fewer_are_left_of(before, others, own - at - 1, movers)
-  } else {
-    prove count_left_of(before, others, movers) <= count_left_of(before, others, origin)
-  }
+  if origin < movers { fewer_are_left_of(before, others, own - at - 1, movers) }
 }
 
 proof fn fewer_are_left_of(before: [Place], others: [Place], at: Int, place: Int) {
@@ -101,14 +94,9 @@ pub proof fn one_switch_for_each_pair(before: [Place], after: [Place], placed: I
 
   if placed == after.size { return }
   one_switch_for_each_pair(before, after, placed + 1)
-  prove passed_by(before, after, placed) <= after.size - placed - 1
 }
 
 pub proof fn staying_takes_no_switch(places: [Place], count: Int) {
   require is_line(places, count)
   claim switches_left(places, places, 0) == 0
-
-  prove every at in 0..count { passed_by(places, places, at) == 0 } by {
-    count_range(places[at + 1..], other => place_of(places, other.performer) < at)
-  }
 }

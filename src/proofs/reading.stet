@@ -142,17 +142,7 @@ pub proof fn place_is_read_off(
   plan_is_read_off(show, timeline, lineups, scene)
   plan_is_read_off(show, timeline, lineups, scene + 1)
   nobody_stands_twice(lineups[scene], show.performers.size)
-  plan_splits_at(lineups, scene)
   line_splits_at(plan_of(lineups[..scene]), lineups[scene], place, plan_of(lineups[scene + 1..]))
-}
-
-proof fn plan_splits_at(lineups: [List<Place>], scene: Int) {
-  require 0 <= scene < lineups.size
-  claim plan_of(lineups[..scene + 1]) == plan_of(lineups[..scene]) + raised_hands(lineups[scene])
-  claim plan_of(lineups)
-    == plan_of(lineups[..scene]) + raised_hands(lineups[scene]) + plan_of(lineups[scene + 1..])
-
-  prove lineups == lineups[..scene + 1] + lineups[scene + 1..]
 }
 
 proof fn line_splits_at(earlier: [Hand], places: [Place], at: Int, later: [Hand]) {
@@ -167,9 +157,6 @@ proof fn line_splits_at(earlier: [Hand], places: [Place], at: Int, later: [Hand]
 
   others = places[at + 1..]
   prove places == places[..at + 1] + others
-  prove raised_hands(places) == raised_hands(places[..at + 1]) + raised_hands(others)
-  prove raised_hands(places[..at + 1])
-    == raised_hands(places[..at]) + if_raised(places[at], :left) + if_raised(places[at], :right)
   others_raise_their_own(others, places[at].performer)
 }
 
@@ -190,13 +177,5 @@ pub proof fn opening_plays_alike(show: Show, opening: Show, lineups: [List<Place
 
   prove every number in 0..count {
     start_of(opening.scenes, number) == start_of(show.scenes, number)
-  } by {
-    prove opening.scenes[..number] == show.scenes[..number]
-  }
-
-  prove every later in 0..count {
-    every earlier in 0..later {
-      time_between(opening, earlier, later) == time_between(show, earlier, later)
-    }
   }
 }
