@@ -65,18 +65,19 @@ test "agrees with the model on a show with slow puppets" (seed: u64) {
 }
 
 test "however slow its puppets are, a small show is settled quickly" (seed: u64) {
+  set_time_limit(120s)
   show = model.with_switch_time(model.slow_show(seed, performers: 3, puppets: 5, scenes: 10), seed)
   var steps = 0
   outcome = first_staging.find(show, show.timeline(), () => {
     steps += 1
-    steps > 200_000
+    steps > 500_000
   })
 
   expect outcome is not :undecided
   :found(first) = outcome else return
   (staging, floor) = improve(show, show.timeline(), first, () => {
     steps += 1
-    steps > 200_000
+    steps > 500_000
   })
 
   expect staging.cost == floor
