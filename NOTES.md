@@ -1,7 +1,11 @@
 # Notes
 
 ## Open questions about the spec
-None.
+- Does a performer "just rest" in a scene where they have to start changing gloves? Leaving every
+  such scene off their card would make people late (rule 8). So it's left off only if the change fits
+  in the break just before the scene that it's for. README.md has the details, under "Cards".
+- Should a hint say "after 2" in scene 2 itself? It reads `Judy in 3` even while someone else plays
+  Judy. The table shows that she's in use, but a card, which has to use the same words, doesn't.
 
 ## Rules that must always hold
 1. Every character in a scene is on one hand, and no hand wears two puppets.
@@ -14,12 +18,16 @@ None.
    the scene that's named is the first that can't be reached under all of the rules.
 7. The page agrees with itself: each performer has one place, each handover names who last played
    the character and who plays it now, and a resting hand is told the next thing that it has to do.
-8. Nobody is late who does just what each scene's page says, without reading ahead.
+8. Nobody is late who does just what each scene's page says, without reading ahead. The same goes
+   for those who work from their cards, and do nothing in the scenes that are left out.
 9. With a `switch` line, nobody is given a change of place that there isn't time for. Scene 1 has
    the performers as they're listed. After that, each pair whose order is reversed is one switch,
    and the break just before the scene has to hold them all, one at a time.
 10. With a `switch` line, a scene has a Move line for just those whose place differs from the scene
     before, in order of new place.
+11. Every line under a card's scene agrees with the plan above it. A card has every scene in which
+    its performer has a puppet on stage, gives or takes one, or has a Move line.
+12. `--cards` only adds cards after a plan. It changes nothing else that's printed, and no exit code.
 
 ## Other rules
 - A hand may change gloves while its partner plays or changes, and while its performer moves.
