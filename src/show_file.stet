@@ -86,7 +86,7 @@ fn Reader.read_line(edit self, line: Str, line_number: Int) {
     "break" => @read_break(rest, line_number)
     "switch" => @read_switch(rest)
     else => fail BadLine {
-      message: "expected performers, puppet, scene or break, but found \"{keyword}\"",
+      message: "expected performers, puppet, scene, break or switch, but found \"{keyword}\"",
     }
   }
 }

@@ -104,7 +104,10 @@ fn complaint(lines: Str) -> Text {
 }
 
 test "a mistake is reported with its line" {
-  expect complaint("act 1") == "3: expected performers, puppet, scene or break, but found \"act\""
+  expect complaint("act 1")
+    == "3: expected performers, puppet, scene, break or switch, but found \"act\""
+  expect complaint("swich 5s")
+    == "3: expected performers, puppet, scene, break or switch, but found \"swich\""
   expect complaint("performers ann") == "3: there's already a performer called ann"
   expect complaint("performers Ben,") == "3: a name is missing"
   expect complaint("puppet punch: on 1s, off 1s") == "3: there's already a puppet called punch"
