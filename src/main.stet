@@ -1,4 +1,4 @@
-// hands [--time-limit TIME] FILE
+// hands [--time-limit TIME] [--cards] FILE
 //
 // The command itself. This is the only module that reads or writes anything.
 import cli
@@ -22,6 +22,7 @@ const exit_output_lost: u8 = 4
 data Options {
   file: cli.File,
   time_limit: TimeLimit = 30s,  // stop searching after about this long
+  cards: Bool,                  // print a card for each performer after the plan
 }
 
 type TimeLimit = Duration where it > 0s, "has to be more than 0s"
@@ -34,15 +35,15 @@ fn report_mistake(file: cli.File, mistake: show_file.Mistake) -> u8 {
 }
 
 // Returns what to print, and the exit code.
-fn answer(show: Show, should_stop: fn() -> Bool) -> (Text, u8) {
-  if show.switch_time is not none { return answer_with_switches(show, should_stop) }
+fn answer(show: Show, should_stop: fn() -> Bool, with_cards: Bool = false) -> (Text, u8) {
+  if show.switch_time is not none { return answer_with_switches(show, should_stop, with_cards) }
 
   timeline = show.timeline()
   match first_plan.find(timeline, should_stop) {
     :found(hands) => {
       plan = best_plan.improve(timeline, hands, should_stop)
       proof booth.floor_holds(show, timeline, plan.floor)
-      (report.plan_text(show, timeline, plan), 0)
+      (report.plan_text(show, timeline, plan, with_cards), 0)
     }
     :impossible(dead_end) => {
       proof booth.dead_end_holds(show, timeline, dead_end.scene)
@@ -52,12 +53,12 @@ fn answer(show: Show, should_stop: fn() -> Bool) -> (Text, u8) {
   }
 }
 
-fn answer_with_switches(show: Show, should_stop: fn() -> Bool) -> (Text, u8) {
+fn answer_with_switches(show: Show, should_stop: fn() -> Bool, with_cards: Bool) -> (Text, u8) {
   timeline = show.timeline()
   match first_staging.find(show, timeline, should_stop) {
     :found(choices) => {
       (staging, floor) = best_staging.improve(show, timeline, choices, should_stop)
-      (report.staging_text(show, timeline, staging, floor), 0)
+      (report.staging_text(show, timeline, staging, floor, with_cards), 0)
     }
     :impossible(impasse) => (report.impasse_text(show, impasse), exit_no_plan)
     :undecided => (report.undecided_text, exit_undecided)
@@ -73,7 +74,8 @@ fn main() -> u8 {
   show = show_file.parse(text) catch mistake { return report_mistake(options.file, mistake) }
 
   started = Clock.monotonic()
-  (output, exit_code) = answer(show, () => Clock.monotonic() - started >= options.time_limit)
+  (output, exit_code) =
+    answer(show, () => Clock.monotonic() - started >= options.time_limit, options.cards)
   io.write_stdout(output) catch e { return io.report(exit_output_lost, "hands: {e}") }
   exit_code
 }

@@ -209,3 +209,44 @@ fn follow_page_by_page(show: Show, pages: [Page]) {
     curtain = now + scene.break_after
   }
 }
+
+// Checks a plan and the cards after it, and returns how many scenes the cards leave out.
+pub fn check_cards(show: Show, output: Str) -> Int {
+  parts = output.trim_suffix("\n").split_text("\n\n").list()
+  (plan, cards) = (parts[..show.scenes.size + 1], parts[show.scenes.size + 1..])
+  _ = check(show, plan.join("\n\n") + "\n")
+  expect cards.size == show.performers.size
+
+  pages = List.filled_by(show.scenes.size, number => read_page(show, plan[number]))
+  var left_out = 0
+  for performer, name in show.performers {
+    var lines = List<Text>()
+    for page in pages {
+      notices = page.notices_for(name)
+      if notices.is_empty() and not page.raised.any(hand => hand / 2 == performer) {
+        left_out += 1
+        continue
+      }
+
+      lines += ["{page.heading}"] + notices + [page.row_for(performer)]
+    }
+
+    if lines.is_empty() { lines.push("Nothing to do.") }
+    expect cards[performer] == "Card for {name}\n  {lines.join("\n  ")}"
+  }
+
+  left_out
+}
+
+fn Page.notices_for(self, name: Str) -> List<Text> {
+  @notices.filter(line => {
+    line.contains(" from {name} to ")
+      or line.ends_with(" to {name}.")
+      or line.starts_with("  Move: {name} goes")
+  })
+}
+
+fn Page.row_for(self, performer: Int) -> Text {
+  place = @order.find(performer) else panic("a performer is missing")
+  "  Place {place + 1}. Left: {@cells[2 * performer]}. Right: {@cells[2 * performer + 1]}."
+}

@@ -3,6 +3,7 @@ import printf
 import unicode
 import ./best_plan { Plan }
 import ./booth
+import ./card { Entry }
 import ./cost { Cost }
 import ./cue_sheet { Handover, Hint, Move, Page, Row }
 import ./first_plan { DeadEnd }
@@ -13,30 +14,62 @@ import ./staging { Staging }
 
 pub const undecided_text = "The search stopped before it could tell whether any plan works.\n"
 
-pub fn plan_text(show: Show, timeline: Timeline, plan: Plan) -> Text {
+pub fn plan_text(show: Show, timeline: Timeline, plan: Plan, with_cards: Bool = false) -> Text {
   proved require timeline.is_of(show), plan.is_whole_and_counted(timeline)
   proved require booth.needs_handovers(show, timeline, plan.floor), show.switch_time is none
 
   pages = cue_sheet.pages(show, timeline, plan.hands, lineup.lineups(show, timeline, plan.hands))
-  printable(pages_text(show, pages) + verdict(plan))
+  whole_text(show, pages, verdict(plan), with_cards)
 }
 
-pub fn staging_text(show: Show, timeline: Timeline, staging: Staging, floor: Cost) -> Text {
+pub fn staging_text(
+  show: Show,
+  timeline: Timeline,
+  staging: Staging,
+  floor: Cost,
+  with_cards: Bool = false,
+) -> Text {
   proved require timeline.is_of(show), staging.is_whole_and_counted(show, timeline)
   proved require booth.nothing_beats(show, timeline, floor)
 
   pages = cue_sheet.pages(show, timeline, staging.hands, staging.lineups)
-  printable(pages_text(show, pages) + verdict_on_both(staging.cost, floor))
+  whole_text(show, pages, verdict_on_both(staging.cost, floor), with_cards)
+}
+
+fn whole_text(show: Show, pages: [Page], last_line: Str, with_cards: Bool) -> Text {
+  var text = pages_text(show, pages) + last_line
+  if with_cards {
+    for performer, name in show.performers {
+      text += "\nCard for {name}\n{entries_text(show, card.entries(pages, performer))}"
+    }
+  }
+
+  printable(text)
 }
 
 fn pages_text(show: Show, pages: [Page]) -> Text {
   var text = ""
   for number, page in pages {
-    text += "Scene {number + 1}: {show.scenes[number].title}\n"
+    text += "{scene_heading(show, number)}\n"
     for handover in page.handovers { text += "  {handover_line(show, handover)}\n" }
     for move in page.moves { text += "  {move_line(show, move)}\n" }
     for line in lineup_table(show, page.rows).lines() { text += "  {line}\n" }
     text += "\n"
+  }
+
+  text
+}
+
+fn entries_text(show: Show, entries: [Entry]) -> Text {
+  if entries.is_empty() { return "  Nothing to do.\n" }
+  var text = ""
+  for entry in entries {
+    text += "  {scene_heading(show, entry.scene)}\n"
+    for handover in entry.handovers { text += "    {handover_line(show, handover)}\n" }
+    for move in entry.moves { text += "    {move_line(show, move)}\n" }
+    left = hand_cell(show, entry.row.place.left, entry.row.left_hint)
+    right = hand_cell(show, entry.row.place.right, entry.row.right_hint)
+    text += "    Place {entry.place + 1}. Left: {left}. Right: {right}.\n"
   }
 
   text
@@ -77,6 +110,10 @@ fn verdict_on_both(cost: Cost, floor: Cost) -> Text {
 fn doubt_about(fewest_handovers: Int) -> Text {
   count = fewest_handovers.with_noun("handover", "handovers")
   "The search stopped early, so there may be a plan with as few as {count}.\n"
+}
+
+fn scene_heading(show: Show, number: Size) -> Text {
+  "Scene {number + 1}: {show.scenes[number].title}"
 }
 
 fn move_line(show: Show, move: Move) -> Text {
