@@ -809,11 +809,66 @@ test "wherever the search is stopped, cards come just with a plan, and follow fr
         }
 
         expect output.starts_with(plain + "\nCard for ")
-        left_out += printout.check_cards(show, output)
+        left_out += printout.check_cards(show, output).left_out
         if plain.contains("stopped early") { unproved_plans += 1 }
       }
     }
   }
 
   expect exit_codes.size == 3 and unproved_plans > 20 and left_out > 100
+}
+
+test "a card keeps a scene that its performer needs for changing gloves" with scenarios {
+  text = """
+    performers Ann
+    puppet Crocodile: on 20s, off 10s
+    scene The quarrel, 60s: Punch, Judy
+    scene Music, 15s:
+    scene More music, 15s:
+    scene Sausages, 60s: Punch, Crocodile
+    """
+  with_tool(() => {
+    expect cards_for(text) == """
+      Card for Ann
+        Scene 1: The quarrel
+          Place 1. Left: Punch. Right: Judy.
+        Scene 2: Music
+          Place 1. Left: - (Punch in 4). Right: - (Crocodile in 4).
+        Scene 4: Sausages
+          Place 1. Left: Punch. Right: Crocodile.
+
+      """
+  })
+}
+
+// Makes a show with so few on stage that the performers often rest.
+fn quiet_show(seed: u64) -> Show {
+  var show = model.random_show(seed, performers: 2 + Int(seed % 2), puppets: 6, scenes: 9)
+  for edit scene in show.scenes { scene.cast.truncate(scene.cast.size % 4) }
+
+  show.puppets[0].put_on += Int(seed % 17)
+  show.puppets[1].take_off += Int(seed % 13)
+  if seed % 3 == 0 { model.with_switch_time(show, seed / 2) } else { show }
+}
+
+test "nobody is late who works from their card alone" {
+  set_time_limit(120s)
+  var kept = 0, left_out = 0
+  for seed in 0..400 {
+    show = quiet_show(u64(seed))
+    (output, exit_code) = answer(show, () => false, with_cards: true)
+    if exit_code == exit_no_plan { continue }
+    rests = printout.check_cards(show, output)
+    kept += rests.kept
+    left_out += rests.left_out
+  }
+
+  expect kept > 300 and left_out > 1000
+}
+
+test "if every change fits in a break, a card keeps no rests" (seed: u64) {
+  var show = quiet_show(seed)
+  for edit scene in show.scenes { scene.break_after = 60 }
+
+  expect printout.check_cards(show, answer(show, () => false, with_cards: true).0).kept == 0
 }

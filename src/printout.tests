@@ -42,7 +42,7 @@ pub fn check(show: Show, output: Str) -> Reading {
     }
   }
 
-  follow_page_by_page(show, pages)
+  _ = follow_page_by_page(show, pages, unseen: [])
   handovers = model.rehearse(show, pages.map(page => page.raised)) else panic("a hand is late")
   verdict = parts[show.scenes.size]
   expect pages.sum(page => page.notices.count(line => line.starts_with("  Handover"))) == handovers
@@ -170,35 +170,44 @@ fn puppet_called(show: Show, name: Str) -> Size {
   show.puppets.find_where(puppet => puppet.name == name) else panic("a strange puppet")
 }
 
+data Turn { scene: Int, performer: Int }
+
 // Nobody is late in a company that never reads ahead. As each scene ends they turn the page, and do
-// at once what it says and nothing else.
-fn follow_page_by_page(show: Show, pages: [Page]) {
+// at once what it says and nothing else. Whoever doesn't see a page does nothing. Returns when
+// someone starts to take a puppet off or to put one on.
+fn follow_page_by_page(show: Show, pages: [Page], unseen: [Turn]) -> Set<Turn> {
   long_ago = -(1 << 60)
   hand_count = 2 * show.performers.size
   var wearing: List<Size?> = List.filled(hand_count, none)
   var hand_ready = List.filled(hand_count, long_ago)
   var puppet_ready = List.filled(show.puppets.size, long_ago)
-  var now = long_ago, curtain = 0
+  var now = long_ago, curtain = 0, changes = Set<Turn>()
   for number, page in pages {
     scene = show.scenes[number]
     orders = List.filled_by(hand_count, hand => page.orders_for(show, hand))
     for hand, order in orders {
+      turn = Turn { scene: number, performer: hand / 2 }
+      if unseen.has(turn) { continue }
       worn = wearing[hand] else continue
       is_needed_elsewhere = scene.cast.has(worn) and not page.raised.has(hand)
       if is_needed_elsewhere or order.take_off == worn or (order.wear else worn) != worn {
         hand_ready[hand] = max(now, hand_ready[hand]) + show.puppets[worn].take_off
         puppet_ready[worn] = hand_ready[hand]
         wearing[hand] = none
+        changes.add(turn)
       }
     }
 
     for hand, order in orders {
+      turn = Turn { scene: number, performer: hand / 2 }
+      if unseen.has(turn) { continue }
       wanted = order.wear else continue
       is_on_stage_elsewhere = scene.cast.has(wanted) and not page.raised.has(hand)
       if order.must_wait or is_on_stage_elsewhere or wearing.has(wanted) { continue }
       start = max(now, max(hand_ready[hand], puppet_ready[wanted]))
       hand_ready[hand] = start + show.puppets[wanted].put_on
       wearing[hand] = wanted
+      changes.add(turn)
     }
 
     for hand in page.raised {
@@ -208,24 +217,33 @@ fn follow_page_by_page(show: Show, pages: [Page]) {
     now = curtain + scene.length
     curtain = now + scene.break_after
   }
+
+  changes
 }
 
-// Checks a plan and the cards after it, and returns how many scenes the cards leave out.
-pub fn check_cards(show: Show, output: Str) -> Int {
+// These count the scenes in which a performer has nothing on stage, no handover and no move.
+pub data Rests { kept: Int, left_out: Int }
+
+// Checks a plan and the cards after it, and acts the show out from the cards.
+pub fn check_cards(show: Show, output: Str) -> Rests {
   parts = output.trim_suffix("\n").split_text("\n\n").list()
   (plan, cards) = (parts[..show.scenes.size + 1], parts[show.scenes.size + 1..])
   _ = check(show, plan.join("\n\n") + "\n")
   expect cards.size == show.performers.size
 
   pages = List.filled_by(show.scenes.size, number => read_page(show, plan[number]))
-  var left_out = 0
+  var kept = List<Turn>(), left_out = List<Turn>()
   for performer, name in show.performers {
     var lines = List<Text>()
-    for page in pages {
+    for scene, page in pages {
       notices = page.notices_for(name)
       if notices.is_empty() and not page.raised.any(hand => hand / 2 == performer) {
-        left_out += 1
-        continue
+        if not cards[performer].contains("\n  {page.heading}\n") {
+          left_out.push(Turn { scene, performer })
+          continue
+        }
+
+        kept.push(Turn { scene, performer })
       }
 
       lines += ["{page.heading}"] + notices + [page.row_for(performer)]
@@ -235,7 +253,10 @@ pub fn check_cards(show: Show, output: Str) -> Int {
     expect cards[performer] == "Card for {name}\n  {lines.join("\n  ")}"
   }
 
-  left_out
+  // A rest is only kept if the performer starts to change a glove in it.
+  changes = follow_page_by_page(show, pages, unseen: left_out)
+  expect kept.all(turn => changes.has(turn))
+  Rests { kept: kept.size, left_out: left_out.size }
 }
 
 fn Page.notices_for(self, name: Str) -> List<Text> {

@@ -40,7 +40,7 @@ fn whole_text(show: Show, pages: [Page], last_line: Str, with_cards: Bool) -> Te
   var text = pages_text(show, pages) + last_line
   if with_cards {
     for performer, name in show.performers {
-      text += "\nCard for {name}\n{entries_text(show, card.entries(pages, performer))}"
+      text += "\nCard for {name}\n{entries_text(show, card.entries(show, pages, performer))}"
     }
   }
 
