@@ -7,17 +7,91 @@ import ./show { Show }
 pub data Entry { scene: Size, handovers: List<Handover>, moves: List<Move>, place: Size, row: Row }
 
 pub fn entries(show: Show, pages: [Page], performer: Size) -> List<Entry> {
+  proved require every page in pages { page.has_one_row_each() }
+  claim every entry in result { entry.agrees_with(pages, performer) }
+  claim every at in 1..result.size { result[at - 1].scene < result[at].scene }
+  claim every scene in 0..pages.size {
+    has_scene(result, scene) == belongs_on_card(show, pages, scene, performer)
+  }
+
   var card = List<Entry>(), before = Place { performer }
   for scene, page in pages {
+    invariant every each in card { each.scene < scene and each.agrees_with(pages, performer) }
+    invariant every at in 1..card.size { card[at - 1].scene < card[at].scene }
+    invariant before == (row_of(pages, scene - 1, performer)?.place else Place { performer })
+    invariant every past in 0..scene {
+      has_scene(card, past) == belongs_on_card(show, pages, past, performer)
+    }
+
     entry = entry_for(page, scene, performer)
     has_work = entry.has_a_part()
       or starts_slow_change(show, scene, before.left, entry.row.left_hint)
       or starts_slow_change(show, scene, before.right, entry.row.right_hint)
+    prove has_work == belongs_on_card(show, pages, scene, performer)
     before = entry.row.place
     if has_work { card.push(entry) }
   }
 
   card
+}
+
+spec fn has_scene(card: [Entry], scene: Int) -> Bool {
+  any entry in card { entry.scene == scene }
+}
+
+spec fn Entry.agrees_with(self, pages: [Page], performer: Int) -> Bool {
+  page = pages.get(@scene) else return false
+  @row.place.performer == performer
+    and page.rows.get(@place) == @row
+    and @handovers
+      == page.handovers.filter(each => each.giver == performer or each.taker == performer)
+    and @moves == page.moves.filter(move => move.performer == performer)
+}
+
+spec fn gives_a_part(page: Page, performer: Int) -> Bool {
+  (any row in page.rows {
+    row.place.performer == performer and (row.place.left is not none or row.place.right is not none)
+  })
+    or (any each in page.handovers { each.giver == performer or each.taker == performer })
+    or any move in page.moves { move.performer == performer }
+}
+
+spec fn belongs_on_card(show: Show, pages: [Page], scene: Int, performer: Int) -> Bool {
+  row = row_of(pages, scene, performer) else return false
+  before = row_of(pages, scene - 1, performer)
+  gives_a_part(pages[scene], performer)
+    or cannot_wait(show, scene, before?.place.left, row.left_hint)
+    or cannot_wait(show, scene, before?.place.right, row.right_hint)
+}
+
+spec fn cannot_wait(show: Show, scene: Int, just_raised: Size?, hint: Hint) -> Bool {
+  if just_raised is some(worn) {
+    (hint.give_up is some(cue) and overruns_break(show, worn, cue))
+      or (hint.next is some(cue) and cue.puppet != worn and overruns_break(show, worn, cue))
+  } else {
+    hint.next is some(cue)
+      and overruns_break(show, none, cue)
+      and hint.wait_for is none
+      and not is_on_stage(show, scene, cue.puppet)
+      and (scene == 0 or is_on_stage(show, scene - 1, cue.puppet))
+  }
+}
+
+// Whether the break before the cue is too short for a change to its puppet. None is a bare hand.
+spec fn overruns_break(show: Show, worn: Size?, cue: Cue) -> Bool {
+  pause = show.scenes.get(cue.scene - 1)?.break_after else return false
+  put_on = show.puppets.get(cue.puppet)?.put_on else return false
+  puppet = worn else return put_on > pause
+  show.puppets.get(puppet) is some(first) and first.take_off + put_on > pause
+}
+
+spec fn is_on_stage(show: Show, scene: Int, puppet: Size) -> Bool {
+  show.scenes.get(scene) is some(it) and it.cast.has(puppet)
+}
+
+spec fn row_of(pages: [Page], scene: Int, performer: Int) -> Row? {
+  page = try pages.get(scene)
+  page.rows.first_where(row => row.place.performer == performer)
 }
 
 fn entry_for(page: Page, scene: Size, performer: Size) -> Entry {
@@ -43,6 +117,8 @@ fn Entry.has_a_part(self) -> Bool {
 // Whether a hand that sits this scene out starts on a change that can't be left to the last break.
 // Someone who works from their card would be late if it didn't tell them.
 fn starts_slow_change(show: Show, scene: Size, just_raised: Size?, hint: Hint) -> Bool {
+  claim result == cannot_wait(show, scene, just_raised, hint)
+
   if just_raised is some(worn) {
     take_off = show.puppets[worn].take_off
     if hint.give_up is some(cue) and take_off > time_to_spare(show, cue) { return true }

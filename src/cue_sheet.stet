@@ -27,6 +27,7 @@ pub fn pages(show: Show, timeline: Timeline, hands: [Hand], lineups: [List<Place
   claim never panics
   claim result.size == show.scenes.size
   claim result.map(page => page.places()) == lineups
+  claim every page in result { page.has_one_row_each() }
   claim every number, page in result { page.is_right(timeline.appearances, hands, number) }
   claim every number, page in result { are_moves_for(page.moves, show, lineups, number) }
 
@@ -39,6 +40,7 @@ pub fn pages(show: Show, timeline: Timeline, hands: [Hand], lineups: [List<Place
   for number, places in lineups {
     invariant all.size == number
     invariant all.map(page => page.places()) == lineups[..number]
+    invariant every page in all { page.has_one_row_each() }
     invariant every past, page in all { page.is_right(appearances, hands, past) }
     invariant every past, page in all { are_moves_for(page.moves, show, lineups, past) }
     invariant all.sum(page => page.handovers.size) == range_list(0, hands.size)
@@ -53,6 +55,7 @@ pub fn pages(show: Show, timeline: Timeline, hands: [Hand], lineups: [List<Place
       }
     })
 
+    proof booth.nobody_stands_twice(places, show.performers.size)
     prove rows.map(row => row.place) == places
     all.push(Page {
       handovers: handovers_for(appearances, hands, number),
@@ -65,6 +68,12 @@ pub fn pages(show: Show, timeline: Timeline, hands: [Hand], lineups: [List<Place
 }
 
 spec fn Page.places(self) -> [Place] { @rows.map(row => row.place) }
+
+pub spec fn Page.has_one_row_each(self) -> Bool {
+  every later, row in @rows {
+    every earlier in 0..later { @rows[earlier].place.performer != row.place.performer }
+  }
+}
 
 spec fn Page.is_right(self, appearances: [Appearance], hands: [Hand], scene: Int) -> Bool {
   are_handovers_for(@handovers, appearances, hands, scene)

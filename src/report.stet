@@ -37,6 +37,8 @@ pub fn staging_text(
 }
 
 fn whole_text(show: Show, pages: [Page], last_line: Str, with_cards: Bool) -> Text {
+  proved require every page in pages { page.has_one_row_each() }
+
   var text = pages_text(show, pages) + last_line
   if with_cards {
     for performer, name in show.performers {
