@@ -1,7 +1,12 @@
 // Picks one performer's part out of the plan's pages.
+part proofs/warning
+
+import ./booth
 import ./cue_sheet { Cue, Handover, Hint, Move, Page, Row }
 import ./lineup { Place }
-import ./show { Show }
+import ./rules { Hand, is_next_appearance }
+import ./show { Appearance, Show, Timeline, appearances_before, scene_is_a_run }
+import ./switching
 
 // What a card says under one scene's heading.
 pub data Entry { scene: Size, handovers: List<Handover>, moves: List<Move>, place: Size, row: Row }

@@ -67,7 +67,7 @@ pub fn pages(show: Show, timeline: Timeline, hands: [Hand], lineups: [List<Place
   all
 }
 
-spec fn Page.places(self) -> [Place] { @rows.map(row => row.place) }
+pub spec fn Page.places(self) -> [Place] { @rows.map(row => row.place) }
 
 pub spec fn Page.has_one_row_each(self) -> Bool {
   every later, row in @rows {
@@ -75,7 +75,7 @@ pub spec fn Page.has_one_row_each(self) -> Bool {
   }
 }
 
-spec fn Page.is_right(self, appearances: [Appearance], hands: [Hand], scene: Int) -> Bool {
+pub spec fn Page.is_right(self, appearances: [Appearance], hands: [Hand], scene: Int) -> Bool {
   are_handovers_for(@handovers, appearances, hands, scene)
     and every row in @rows { row.has_right_hints(appearances, hands, scene) }
 }
@@ -86,7 +86,7 @@ spec fn Row.has_right_hints(self, appearances: [Appearance], hands: [Hand], scen
     and @right_hint.is_right(appearances, hands, scene, Hand { performer, side: :right })
 }
 
-spec fn Hint.is_right(
+pub spec fn Hint.is_right(
   self,
   appearances: [Appearance],
   hands: [Hand],
