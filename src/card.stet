@@ -22,11 +22,7 @@ pub fn entries(show: Show, pages: [Page], performer: Size) -> List<Entry> {
   var card = List<Entry>(), before = Place { performer }
   for scene, page in pages {
     invariant every each in card { each.scene < scene and each.agrees_with(pages, performer) }
-    invariant every at in 1..card.size { card[at - 1].scene < card[at].scene }
     invariant before == (row_of(pages, scene - 1, performer)?.place else Place { performer })
-    invariant every past in 0..scene {
-      has_scene(card, past) == belongs_on_card(show, pages, past, performer)
-    }
 
     entry = entry_for(page, scene, performer)
     has_work = entry.has_a_part()

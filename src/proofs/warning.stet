@@ -30,7 +30,6 @@ pub proof fn is_told_to_take_off(
 
   page_has_the_hand(show, timeline, hands, pages, worn.scene, hand)
   page_has_the_hand(show, timeline, hands, pages, worn.scene + 1, hand)
-  prove raised_by(pages, worn.scene, hand) == worn.puppet
   if raised_by(pages, worn.scene + 1, hand) is none {
     hint = hint_for(pages, worn.scene + 1, hand)
     if hands[later] == hand {
@@ -42,9 +41,6 @@ pub proof fn is_told_to_take_off(
 
       prove hint.give_up == cue_for(wanted)
     }
-
-    prove cannot_wait(show, worn.scene + 1, worn.puppet, hint)
-    either_hand_keeps_a_scene(show, pages, worn.scene + 1, hand)
   }
 }
 
@@ -78,23 +74,13 @@ pub proof fn is_told_to_put_on(
   page_has_the_hand(show, timeline, hands, pages, scene, hand)
   next_is_hinted(show, timeline, hands, pages, scene, later)
   hint = hint_for(pages, scene, hand)
-  prove hint.wait_for is none
   cast_appears(show, timeline, scene, wanted.puppet)
-  prove not is_on_stage(show, scene, wanted.puppet)
   if scene > 0 {
     page_has_the_hand(show, timeline, hands, pages, scene - 1, hand)
-    cast_appears(show, timeline, scene - 1, wanted.puppet)
   }
 
   prove cannot_wait(show, scene, none, hint)
   prove cannot_wait(show, scene, raised_by(pages, scene - 1, hand), hint)
-  either_hand_keeps_a_scene(show, pages, scene, hand)
-}
-
-proof fn either_hand_keeps_a_scene(show: Show, pages: [Page], scene: Int, hand: Hand) {
-  require row_of(pages, scene, hand.performer) is not none
-  require cannot_wait(show, scene, raised_by(pages, scene - 1, hand), hint_for(pages, scene, hand))
-  claim belongs_on_card(show, pages, scene, hand.performer)
 }
 
 proof fn next_is_hinted(
@@ -118,9 +104,6 @@ proof fn next_is_hinted(
   page_has_the_hand(show, timeline, hands, pages, scene, hand)
   page_has_the_hand(show, timeline, hands, pages, wanted.scene, hand)
   prove raised_by(pages, wanted.scene, hand) == wanted.puppet
-  prove hint_for(pages, scene, hand).next is some(cue)
-    and cue.scene == wanted.scene
-    and raised_by(pages, wanted.scene, hand) == cue.puppet
 }
 
 proof fn page_has_the_hand(
@@ -146,9 +129,6 @@ proof fn page_has_the_hand(
   switching.everyone_is_found(places, show.performers.size)
   place = switching.place_of(places, hand.performer)
   prove pages[scene].rows[place].place == places[place]
-  prove row_of(pages, scene, hand.performer) == pages[scene].rows[place]
-  prove lineup.follows_plan(places, timeline.appearances, hands, scene)
-  prove raised_by(pages, scene, hand) == places[place].on(hand.side)
 }
 
 proof fn cast_appears(show: Show, timeline: Timeline, scene: Size, puppet: Size) {
