@@ -125,3 +125,8 @@ expect 3 'stopped before it could tell' --time-limit 1us marathon.show
 # A company with far too many orders to try still gets a plan in time.
 write_timed_show 30 14 24 1 > crowd.show
 expect 0 'there may be a plan with as few as' --time-limit 2s crowd.show
+
+# Cards follow a plan of any size, whether or not it's proved the best.
+expect 0 'Card for Ben' "$sample" --cards
+expect 0 'Card for P4' --cards --time-limit 2s marathon.show
+expect 0 'Card for P30' --cards --time-limit 2s crowd.show
