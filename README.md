@@ -8,6 +8,7 @@ keeps those moves few.
     stet build
     tmp/main examples/punch.show
     tmp/main --time-limit 5m examples/punch.show
+    tmp/main --cards examples/punch.show
 
 ## The show file
 
@@ -115,6 +116,32 @@ and 24 scenes of two to five characters, most were settled in under 5 seconds, a
 Several puppets that take minutes to put on can make that longer than the limit. This search forgets
 some of what it has learned to stay near 1 GB of memory, so it only stops early at the time limit.
 
+## Cards
+
+With `--cards`, any plan that's printed is followed by a card for each performer, to pin up in the
+booth. Each scene has the handovers that they give or take, their Move line, and their row of the
+table:
+
+    Card for Ben
+      Scene 1: The quarrel
+        Place 2. Left: Baby. Right: Judy.
+      Scene 2: The arrest
+        Handover: Judy passes from Ben to Ann.
+        Move: Ben goes from place 2 to place 1.
+        Place 1. Left: Baby. Right: - (Ghost in 3).
+
+As with the plan, start on a scene's lines as soon as the show's previous scene is over. A hint may
+name a puppet that someone else plays in that very scene, which has to be left to them until it ends.
+
+A card leaves out the scenes in which its performer just rests, and says `Nothing to do.` if that's
+all of them. Someone with nothing on stage isn't just resting if they:
+
+- hand a puppet over, or change places, or
+- start on a glove change that wouldn't fit in the break just before the scene that it's for. That
+  keeps the scene after the hand was last on stage, if it has a puppet to take off. If putting the new
+  puppet on is too slow by itself, it also keeps the first scene in which both the hand and that
+  puppet are free, which may be scene 1.
+
 ## How it searches
 
 It gives hands to the characters one at a time, taking a slow puppet along with the scene in which
@@ -123,7 +150,8 @@ it has to start going on (src/agenda.stet), and merges partial plans that have t
 have been (src/sweep.stet). It keeps more on each pass, first until it has any plan
 (src/first_plan.stet), and then until nothing that was dropped could beat the plan that it has
 (src/best_plan.stet). The rules that it uses are in src/rules.stet. The plan then becomes lineups
-(src/lineup.stet), handovers and hints (src/cue_sheet.stet), and then words (src/report.stet).
+(src/lineup.stet), handovers and hints (src/cue_sheet.stet), any cards (src/card.stet), and then words
+(src/report.stet).
 
 With a `switch` line, each partial plan would come in every order of the performers, which is too
 many to sweep. So a second search fills one place at a time (src/position.stet), depth first, and
@@ -158,6 +186,15 @@ src/booth.stet and `moves_fit` in src/switching.stet, which are short enough to 
   many with fewer switches. If the search stopped early, none has fewer handovers than are said to
   be possible.
 
+**Proved, of what goes on a card:**
+- Its scenes are in order. Each has that performer's place, hands and hints from the plan's page, and
+  just their own handovers and move, in the page's order.
+- It has every scene in which they have a puppet on stage, a handover or a move. It has any other
+  scene just if a slow change starts there, as "Cards" describes.
+- If a change is too slow for the break just before it's needed, the hand that takes the puppet off
+  has the scene after it last played it. If putting on alone is too slow, the hand that does it has
+  the first scene in which it can start.
+
 **Also proved:**
 - When a scene is found to be unreachable, there's no way to play the show through that scene.
 - The check on plans accepts just those that keep the search's rules, and those rules refuse no way
@@ -176,6 +213,8 @@ on these checks.
 - The words, names and numbers on the page, and the exit codes. The tests read printed plans back,
   work out each handover, move and hint from the tables alone, and act the plan out with a clock.
 - That the hints are enough: nobody is late in a company that only does what each page says.
+- The cards' wording, and that `--cards` changes nothing else. That nobody is late who works from
+  their card alone, so long as they leave a puppet to whoever plays it in the current scene.
 - That the search reaches an answer at all, and stops at its time limit. On small shows, what's
   printed is compared with a separate planner that tries everything, also when the search is cut
   short or a puppet takes the whole show to put on.
