@@ -169,19 +169,25 @@ time for every change of glove. With a `switch` line, the performers also start 
 and each break holds its switches, while those who rest may stand anywhere. That's `can_be_played` in
 src/booth.stet and `moves_fit` in src/switching.stet, which are short enough to read.
 
-**Proved, of any plan that's printed:**
-- Its lineups are a way to play the show. So nobody crosses their arms or reaches past a neighbor,
-  and no hand, puppet or switch is rushed, at the times that the scenes and breaks add up to.
+**Checked on every run,** by checks that are themselves proved. If one failed, the command would
+stop with a panic and print no answer.
+- A plan that's printed is a way to play the show. So nobody crosses their arms or reaches past a
+  neighbor, and there's time for every change of glove and, with a `switch` line, of place.
+- A scene that's named as unreachable is the first such scene: there's a way to play all the earlier
+  ones.
+
+**Proved, of any plan that's been checked and printed:**
 - Each puppet is on the performer and the hand that the checked plan gave it, and nothing else is
   raised. Without a `switch` line, someone with nothing on stage keeps their place.
 - A scene lists a handover for just those of its characters that somebody else played last, with
   that performer as the giver and the new one as the taker. The lists add up to the plan's number.
 - With a `switch` line, a scene lists a move for just those whose place has changed, with both
   places, in order of the new one. The number of switches is the lineups' own.
-- A hand's hint gives the next puppet that it raises, if there is one, and the scene for it, however
-  far ahead that is. If a scene in between needs that puppet, it names the last such scene.
-  It says to take a puppet off just if the last one that it raised goes to another hand next, in a
-  scene that's still to come.
+- A resting hand's hint gives the next puppet that it raises, if there is one, and the scene for it,
+  however far ahead that is. "After" names the last scene in between that needs that puppet. It never
+  names the current scene, even if someone else is playing the puppet in it.
+- A hint says to take a puppet off just if the last one that the hand raised goes to another hand
+  next, in a scene that's still to come.
 - If it's called the best, no way to play the show has fewer handovers or, with a `switch` line, as
   many with fewer switches. If the search stopped early, none has fewer handovers than are said to
   be possible.
@@ -191,21 +197,15 @@ src/booth.stet and `moves_fit` in src/switching.stet, which are short enough to 
   just their own handovers and move, in the page's order.
 - It has every scene in which they have a puppet on stage, a handover or a move. It has any other
   scene just if a slow change starts there, as "Cards" describes.
-- If a change is too slow for the break just before it's needed, the hand that takes the puppet off
-  has the scene after it last played it. If putting on alone is too slow, the hand that does it has
-  the first scene in which it can start.
+- If a change is too slow for the break just before it's needed, the card of whoever takes the puppet
+  off has the scene after they last played it. If putting on alone is too slow, the card of whoever
+  does that has the first scene in which they can start.
 
 **Also proved:**
 - When a scene is found to be unreachable, there's no way to play the show through that scene.
-- The check on plans accepts just those that keep the search's rules, and those rules refuse no way
-  to play the show.
+- The check on plans is no stricter than the rules: it refuses no way to play the show.
 - A file that's accepted has no character in a scene twice, and no two performers with exactly the
   same name.
-
-**Checked on every run:** that the search's plan passes that check and keeps the rules for changing
-places, and that an unreachable scene is the first, by a plan that leads up to it. If any of those
-failed, the command would stop with a panic and print no answer. The proofs about a printed plan rest
-on these checks.
 
 **Only tested:**
 - That the show that's read is the one in the file. Generated shows are written out and read back,
@@ -213,8 +213,10 @@ on these checks.
 - The words, names and numbers on the page, and the exit codes. The tests read printed plans back,
   work out each handover, move and hint from the tables alone, and act the plan out with a clock.
 - That the hints are enough: nobody is late in a company that only does what each page says.
-- The cards' wording, and that `--cards` changes nothing else. That nobody is late who works from
-  their card alone, so long as they leave a puppet to whoever plays it in the current scene.
+- That each performer gets their own card, in the listed order and in the right words, and that
+  `--cards` changes nothing else.
+- That nobody is late who works from their card alone, so long as they leave a puppet to whoever
+  plays it in the current scene. The card doesn't tell them when that's so.
 - That the search reaches an answer at all, and stops at its time limit. On small shows, what's
   printed is compared with a separate planner that tries everything, also when the search is cut
   short or a puppet takes the whole show to put on.
