@@ -872,3 +872,47 @@ test "if every change fits in a break, a card keeps no rests" (seed: u64) {
 
   expect printout.check_cards(show, answer(show, () => false, with_cards: true).0).kept == 0
 }
+
+// Every cast keeps the ten puppets in the same order, and the first takes five minutes to put on.
+fn easy_show() -> Text {
+  casts = """
+    023468 0134579 0123456789 012369 1234589 023456789 012345679 1245689 0123456789 02346789
+    035789 01245789 012345679 0123456789 012345679 023457 0123456789 013456789 012345679 0124589
+    """
+  var text = "performers Ann, Ben, Cy, Di, Ed\nswitch 5s\npuppet C0: on 300s, off 30s\n"
+  for puppet in 1..=10 { text += "puppet C{puppet}: on 5s, off 3s\n" }
+  for at, cast in casts.words().list() {
+    text += "scene S{at + 1}, 20s: {cast.char_list().map(digit => "C{digit}").join(", ")}\n"
+  }
+
+  text
+}
+
+const nothing_to_improve = "0 handovers, 0 switches. This plan is proved the best"
+
+test "one slow puppet doesn't leave an easy show without a plan" {
+  show = show_file.parse(easy_show())
+  (output, exit_code) = answer_within(show, 20_000)
+  expect exit_code == 0
+  expect printout.check(show, output).verdict.starts_with(nothing_to_improve)
+  expect output.split_text("\n\n")[19] == """
+    Scene 20: S20
+      Place  Performer  Left hand  Right hand
+      1      Ann        C0         C1
+      2      Ben        C2         -
+      3      Cy         C4         C5
+      4      Di         -          -
+      5      Ed         C8         C9
+    """
+}
+
+test "one slow puppet doesn't hide a dead end" {
+  crowd = "scene S21, 20s: C0, C1, C2, C3, C4, C5, C6, C7, C8, C9, C10"
+  (output, exit_code) = answer_within(show_file.parse(easy_show() + crowd), 20_000)
+  expect exit_code == exit_no_plan
+  expect output == """
+    No plan works. The first scene that can't be reached is scene 21: S21
+    It has 11 characters, and there are only 10 hands.
+
+    """
+}
