@@ -4,6 +4,7 @@ import unicode
 import server/scenarios { CommandResult, run_command, write_file }
 import ./model
 import ./printout
+import ./show { Puppet, Scene }
 
 fn with_tool(steps: fn()) { scenarios.run(main, autostart: false, steps) }
 
@@ -915,4 +916,33 @@ test "one slow puppet doesn't hide a dead end" {
     It has 11 characters, and there are only 10 hands.
 
     """
+}
+
+test "a show in which nobody need change a glove or move is settled at once" (seed: u64) {
+  var show = model.with_switch_time(model.steady_show(seed, scenes: 20), seed)
+  (output, exit_code) = answer_within(show, 20_000)
+  expect exit_code == 0
+  expect printout.check(show, output).verdict.starts_with(nothing_to_improve)
+
+  // So is a dead end after it.
+  while show.puppets.size <= 2 * show.performers.size {
+    show.puppets.push(Puppet { name: "C{show.puppets.size}", put_on: 5, take_off: 3 })
+  }
+
+  everyone = List.filled_by(show.puppets.size, puppet => Size(puppet))
+  show.scenes.push(Scene { title: "Crowd", cast: everyone, length: 20 })
+  expect answer_within(show, 20_000).0.contains("can't be reached is scene 21: Crowd\nIt has")
+}
+
+test "a slow puppet that stays on doesn't hold up a show in which gloves do change" {
+  // In an encore, C10 takes over from C9.
+  encore = "break 8s\nscene Encore, 20s: C0, C1, C2, C3, C4, C5, C6, C7, C8, C10"
+  var show = show_file.parse(easy_show() + encore)
+  for slow in each([0, 0], [0, 4], [2, 7]) {
+    show.puppets[slow] = Puppet { name: "C{slow}", put_on: 600, take_off: 30 }
+  }
+
+  (output, exit_code) = answer_within(show, 20_000)
+  expect exit_code == 0
+  expect printout.check(show, output).verdict.starts_with(nothing_to_improve)
 }

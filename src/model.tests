@@ -221,3 +221,26 @@ pub fn slow_show(seed: u64, performers: Size, puppets: Size, scenes: Size) -> Sh
 pub fn with_switch_time(show: Show, seed: u64) -> Show {
   Show { ..show, switch_time: [0, 3, 5, 8][Int(seed % 4)] }
 }
+
+// Makes a show that four or five performers can play with nobody changing a glove or moving, since
+// every cast keeps to one order. One or two puppets take minutes, and may be seen often or seldom.
+pub fn steady_show(seed: u64, scenes: Size) -> Show {
+  var rng = random.new(seed)
+  performers = 4 + rng.below(2)
+  var show = random_show(seed, performers, 2 * performers - rng.below(2), scenes)
+  var order = List.filled_by(show.puppets.size, puppet => Size(puppet))
+  var chances = List.filled(order.size, 4 + rng.below(6))
+  rng.shuffle(edit order)
+  for slow in 0..1 + rng.below(2) {
+    show.puppets[slow].put_on += 120 + rng.below(480)
+    show.puppets[slow].take_off += rng.below(60)
+    chances[slow] = 1 + rng.below(9)
+  }
+
+  for edit scene in show.scenes {
+    scene.cast = order.filter(puppet => rng.below(10) < chances[puppet])
+    scene.length += 20
+  }
+
+  show
+}
