@@ -23,7 +23,8 @@ pub spec fn Course.is_played_by(self, lineups: [List<Place>]) -> Bool {
   booth.can_be_played(@show, lineups) and lineups.size == @show.scenes.size
 }
 
-// How an appearance bears on those in later scenes.
+// How an appearance bears on those in later scenes. It leaves out what follows from the bearings of
+// others, or a slow puppet would make positions remember every scene that it takes to put on.
 pub data Bearing {
   same_hand: List<Size> = [],
   other_hand: List<Size> = [],
@@ -82,8 +83,16 @@ fn bearing_of(timeline: Timeline, at: Size, slowest: Int, counts_handovers: Bool
     if appearances[later].put_on_from - slowest >= own.taken_off_by { break }
 
     constraint = rules.constraint(appearances, at, later)
-    if constraint is :same_hand { bearing.same_hand.push(later) }
-    if constraint is :other_hand { bearing.other_hand.push(later) }
+    if constraint is :same_hand {
+      // The puppet stays on until then, so that appearance speaks for this one from its scene on.
+      bearing.same_hand.push(later)
+      bearing.other_hand.retain(each => appearances[each].scene < appearances[later].scene)
+      break
+    }
+
+    if constraint is :other_hand and not stays_on_since(appearances, own.scene, later) {
+      bearing.other_hand.push(later)
+    }
   }
 
   if counts_handovers
@@ -93,6 +102,14 @@ fn bearing_of(timeline: Timeline, at: Size, slowest: Int, counts_handovers: Bool
   }
 
   bearing
+}
+
+// Whether the puppet has to stay on the hand that last raised it, in this scene or a later one.
+// Whatever keeps off that hand then keeps off this appearance's too.
+fn stays_on_since(appearances: [Appearance], scene: Size, later: Size) -> Bool {
+  earlier = rules.previous_appearance(appearances, later) else return false
+  appearances[earlier].scene >= scene
+    and rules.constraint(appearances, earlier, later) is :same_hand
 }
 
 // How many switches there's time for between this scene and the next.
