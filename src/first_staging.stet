@@ -5,9 +5,11 @@ import ./course { Course }
 import ./first_plan
 import ./lineup { Place }
 import ./position { Choice }
+import ./rules { Hand }
 import ./show { Show, Timeline }
 import ./solver { Solver }
 import ./staging { Staging }
+import ./steady
 import ./sweep
 
 pub type Outcome = found(List<Choice>) | impossible(Impasse) | undecided
@@ -29,6 +31,7 @@ pub fn find(show: Show, timeline: Timeline, should_stop: fn() -> Bool) -> Outcom
   claim if result is :impossible(impasse) { impasse.is_first(show) }
 
   var progress = Progress { blocked: show.scenes.size }, gloves: first_plan.Outcome = :undecided
+  progress.adopt(show, timeline, steady.hands(timeline))
 
   // Either search may be quick where the other would never end, so they take longer and longer
   // turns.
@@ -67,6 +70,16 @@ type Progress { reached: Size = 0, choices: List<Choice> = [], blocked: Size }
 
 spec fn Progress.is_sound(self, show: Show) -> Bool {
   @blocked <= show.scenes.size and cannot_get_through(show, @blocked)
+}
+
+// Takes over a plan for the first scenes, if it gets further. Its moves have to fit their breaks.
+fn Progress.adopt(edit self, show: Show, timeline: Timeline, hands: [Hand]) {
+  claim @blocked == old @blocked
+
+  count = timeline.appearances.get(hands.size)?.scene else show.scenes.size
+  if count > @reached {
+    (@reached, @choices) = (count, staging.choices_for(show.opening(count), hands))
+  }
 }
 
 // Tries all the scenes that might be playable, and then halves the gap until there's none.

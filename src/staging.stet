@@ -17,6 +17,28 @@ pub spec fn Staging.is_whole_and_counted(self, show: Show, timeline: Timeline) -
     and @cost.switches == switching.all_switches(@lineups)
 }
 
+// Returns the choices for a plan that was made without a thought for places. The performers are
+// taken to be listed as they stand in scene 1.
+pub fn choices_for(show: Show, hands: [Hand]) -> List<Choice> {
+  timeline = show.timeline()
+  if hands.size != timeline.appearances.size or not rules.is_workable(timeline, hands) {
+    panic("the search broke a rule")
+  }
+
+  lineups = lineup.lineups(show, timeline, hands)
+  var choices = List<Choice>()
+  for scene, places in lineups {
+    var line = copy lineups[max(scene - 1, 0)]
+    for at, place in places {
+      from = switching.find_place(line, place.performer)
+      line.insert(at, line.remove(from))
+      choices.push(Choice { from, left: place.left is not none, right: place.right is not none })
+    }
+  }
+
+  choices
+}
+
 pub fn Staging.new(show: Show, timeline: Timeline, choices: [Choice]) -> Staging {
   proved require timeline.is_of(show)
   claim result.is_whole_and_counted(show, timeline)
