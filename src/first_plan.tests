@@ -77,3 +77,12 @@ test "agrees with the model on where a show with slow puppets ends" (seed: u64) 
     :undecided => panic("nothing stopped the search")
   }
 }
+
+test "a show in which nobody need change a glove gets a plan without a wide sweep" (seed: u64) {
+  set_time_limit(120s)
+  expect find_at_width(model.steady_show(seed, 20).timeline(), 1024, () => false) is some(:found(_))
+}
+
+test "an easy show gets a plan, though the drafts that a sweep keeps all lead nowhere" {
+  expect find_at_width(model.steady_show(794, 20).timeline(), 1024, () => false) is some(:found(_))
+}
