@@ -3,6 +3,7 @@
 import ./agenda { Agenda }
 import ./rules { Hand, works }
 import ./show { Appearance, Timeline }
+import ./steady
 import ./step
 import ./sweep { Findings, Sweep }
 
@@ -13,6 +14,9 @@ pub data DeadEnd {
   from_scene: Size,     // The scenes from this one to that one can't be played even on their own.
   lead_up: List<Hand>,  // This is a plan for every earlier scene, which shows that it's the first.
 }
+
+// A sweep this wide is struggling, so it's worth asking whether any glove has to be changed at all.
+const slow_width = 1024
 
 pub fn find(timeline: Timeline, should_stop: fn() -> Bool) -> Outcome {
   claim if result is :found(hands) {
@@ -42,7 +46,12 @@ pub fn find_at_width(timeline: Timeline, width: Size, should_stop: fn() -> Bool)
     stops_every_plan(timeline, dead_end.scene) and dead_end.is_reached(timeline)
   }
 
-  hands = try plan_for_first_scenes(timeline, width, should_stop)
+  var hands = try plan_for_first_scenes(timeline, width, should_stop)
+  if width >= slow_width and hands.size < timeline.appearances.size {
+    unchanging = steady.hands(timeline)
+    if unchanging.size > hands.size { hands = unchanging }
+  }
+
   if not rules.is_workable(timeline, hands) { panic("the search broke a rule") }
   if hands.size == timeline.appearances.size { return :found(hands) }
 
