@@ -946,3 +946,56 @@ test "a slow puppet that stays on doesn't hold up a show in which gloves do chan
   expect exit_code == 0
   expect printout.check(show, output).verdict.starts_with(nothing_to_improve)
 }
+
+test "a card says to wait for a puppet that someone else plays in that very scene" with scenarios {
+  text = """
+    performers Ann, Ben
+    switch 30s
+    puppet Dog: on 20s, off 1s
+    scene One, 60s: Dog, Punch, Baby, Ghost
+    break 5s
+    scene Two, 60s: Dog, Ghost, Judy
+    break 5s
+    scene Three, 60s: Dog, Judy, Baby, Ghost
+    """
+  with_tool(() => {
+    expect run_with_puppets("on 2s, off 1s", text).stdout.split_text("\n\n")[1] == """
+      Scene 2: Two
+        Place  Performer  Left hand  Right hand
+        1      Ann        Dog        - (Judy in 3, after 2)
+        2      Ben        Ghost      Judy
+      """
+    expect run_command("--cards a.show").stdout.split_text("\n\n")[4] == """
+      Card for Ann
+        Scene 1: One
+          Place 1. Left: Dog. Right: Punch.
+        Scene 2: Two
+          Place 1. Left: Dog. Right: - (Judy in 3, after 2).
+        Scene 3: Three
+          Handover: Judy passes from Ben to Ann.
+          Place 1. Left: Dog. Right: Judy.
+      """
+  })
+}
+
+test "a hand waits for a puppet that its partner plays, up to the last such scene" with scenarios {
+  text = """
+    performers Ann
+    scene The quarrel, 60s: Punch, Judy
+    scene Lament, 30s: Judy
+    scene Lullaby, 30s: Judy
+    break 6s
+    scene Bedtime, 60s: Judy, Baby
+    """
+  with_tool(() => {
+    expect run_with_puppets("on 4s, off 2s", text).stdout
+        .lines()
+        .filter(line => line.contains("Ann"))
+      == [
+        "  1      Ann        Punch      Judy",
+        "  1      Ann        - (Judy in 4, after 3)  Judy",
+        "  1      Ann        - (Judy in 4, after 3)  Judy",
+        "  1      Ann        Judy       Baby",
+      ]
+  })
+}
