@@ -166,15 +166,23 @@ fn Page.orders_for(self, show: Show, hand: Int) -> Orders {
   orders
 }
 
+// Whether the performer's own lines say that a puppet on this hand is wanted on another.
+fn Page.shows_it_passing(self, show: Show, hand: Int, puppet: Size) -> Bool {
+  (character, performer) = (show.puppets[puppet].name, show.performers[hand / 2])
+  @cells[hand ^ 1] == character
+    or @notices.any(line => line.starts_with("  Handover: {character} passes from {performer} to "))
+}
+
 fn puppet_called(show: Show, name: Str) -> Size {
   show.puppets.find_where(puppet => puppet.name == name) else panic("a strange puppet")
 }
 
 data Turn { scene: Int, performer: Int }
 
-// Nobody is late in a company that never reads ahead. As each scene ends they turn the page, and do
-// at once what it says and nothing else. Whoever doesn't see a page does nothing. Returns when
-// someone starts to take a puppet off or to put one on.
+// Nobody is late, or takes a puppet that another needs first, in a company that never reads ahead.
+// As each scene ends they turn the page, and do at once what their own lines say and nothing else.
+// Whoever doesn't see a page does nothing. Returns when someone starts to take a puppet off or to
+// put one on.
 fn follow_page_by_page(show: Show, pages: [Page], unseen: [Turn]) -> Set<Turn> {
   long_ago = -(1 << 60)
   hand_count = 2 * show.performers.size
@@ -189,7 +197,7 @@ fn follow_page_by_page(show: Show, pages: [Page], unseen: [Turn]) -> Set<Turn> {
       turn = Turn { scene: number, performer: hand / 2 }
       if unseen.has(turn) { continue }
       worn = wearing[hand] else continue
-      is_needed_elsewhere = scene.cast.has(worn) and not page.raised.has(hand)
+      is_needed_elsewhere = page.shows_it_passing(show, hand, worn)
       if is_needed_elsewhere or order.take_off == worn or (order.wear else worn) != worn {
         hand_ready[hand] = max(now, hand_ready[hand]) + show.puppets[worn].take_off
         puppet_ready[worn] = hand_ready[hand]
@@ -202,8 +210,12 @@ fn follow_page_by_page(show: Show, pages: [Page], unseen: [Turn]) -> Set<Turn> {
       turn = Turn { scene: number, performer: hand / 2 }
       if unseen.has(turn) { continue }
       wanted = order.wear else continue
-      is_on_stage_elsewhere = scene.cast.has(wanted) and not page.raised.has(hand)
-      if order.must_wait or is_on_stage_elsewhere or wearing.has(wanted) { continue }
+      if order.must_wait { continue }
+
+      // Whoever is sent for a puppet is the next to play it.
+      name = show.puppets[wanted].name
+      expect pages[number..].filter_map(later => later.hand_with(name)).first() == hand
+      if wearing.has(wanted) { continue }
       start = max(now, max(hand_ready[hand], puppet_ready[wanted]))
       hand_ready[hand] = start + show.puppets[wanted].put_on
       wearing[hand] = wanted

@@ -83,6 +83,28 @@ pub proof fn is_told_to_put_on(
   prove cannot_wait(show, scene, raised_by(pages, scene - 1, hand), hint)
 }
 
+// Nobody is sent for a puppet too soon, either. If it's on stage in this scene or any other before
+// the hand's cue, the hand is told to wait at least until that one is over.
+pub proof fn is_told_to_wait(
+  show: Show,
+  timeline: Timeline,
+  hands: [Hand],
+  pages: [Page],
+  scene: Size,
+  hand: Hand,
+  cue: Cue,
+  busy: Size,
+) {
+  require are_pages_of(pages, show, timeline, hands), hand.performer < show.performers.size
+  require scene <= busy < cue.scene, is_on_stage(show, busy, cue.puppet)
+  require hint_for(pages, scene, hand).next == cue
+
+  claim hint_for(pages, scene, hand).wait_for is some(last) and busy <= last < cue.scene
+
+  page_has_the_hand(show, timeline, hands, pages, scene, hand)
+  cast_appears(show, timeline, busy, cue.puppet)
+}
+
 proof fn next_is_hinted(
   show: Show,
   timeline: Timeline,
