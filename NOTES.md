@@ -1,11 +1,7 @@
 # Notes
 
 ## Open questions about the spec
-- Does a performer "just rest" in a scene where they have to start changing gloves? Leaving every
-  such scene off their card would make people late (rule 8). So it's left off only if the change fits
-  in the break just before the scene that it's for. README.md has the details, under "Cards".
-- Should a hint say "after 2" in scene 2 itself? It reads `Judy in 3` even while someone else plays
-  Judy. The table shows that she's in use, but a card, which has to use the same words, doesn't.
+None.
 
 ## Rules that must always hold
 1. Every character in a scene is on one hand, and no hand wears two puppets.
@@ -18,8 +14,9 @@
    the scene that's named is the first that can't be reached under all of the rules.
 7. The page agrees with itself: each performer has one place, each handover names who last played
    the character and who plays it now, and a resting hand is told the next thing that it has to do.
-8. Nobody is late who does just what each scene's page says, without reading ahead. The same goes
-   for those who work from their cards, and do nothing in the scenes that are left out.
+8. Nobody is late, or takes a puppet from someone who still needs it, by doing just what each scene's
+   page says, without reading ahead. The same goes for those who see only their own card, and do
+   nothing in the scenes that are left out.
 9. With a `switch` line, nobody is given a change of place that there isn't time for. Scene 1 has
    the performers as they're listed. After that, each pair whose order is reversed is one switch,
    and the break just before the scene has to hold them all, one at a time.

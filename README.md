@@ -68,6 +68,9 @@ time to change, so it should start on its hint as soon as the scene before is ov
 | `Judy in 5` | Change to Judy, for scene 5 |
 | `Judy in 5, after 4` | The same, but leave Judy to other hands until scene 4 is over |
 
+"After" names the last scene before the cue in which any other hand plays that puppet, which may be
+the very scene that the hint is in.
+
 If no plan works, the command names the first scene that can't be reached, and says why.
 
 The search stops after about 30 seconds, or the `--time-limit` that you give, or when a million
@@ -130,8 +133,7 @@ table:
         Move: Ben goes from place 2 to place 1.
         Place 1. Left: Baby. Right: - (Ghost in 3).
 
-As with the plan, start on a scene's lines as soon as the show's previous scene is over. A hint may
-name a puppet that someone else plays in that very scene, which has to be left to them until it ends.
+As with the plan, start on a scene's lines as soon as the show's previous scene is over.
 
 A card leaves out the scenes in which its performer just rests, and says `Nothing to do.` if that's
 all of them. Someone with nothing on stage isn't just resting if they:
@@ -184,8 +186,8 @@ stop with a panic and print no answer.
 - With a `switch` line, a scene lists a move for just those whose place has changed, with both
   places, in order of the new one. The number of switches is the lineups' own.
 - A resting hand's hint gives the next puppet that it raises, if there is one, and the scene for it,
-  however far ahead that is. "After" names the last scene in between that needs that puppet. It never
-  names the current scene, even if someone else is playing the puppet in it.
+  however far ahead that is. "After" names the last scene before that one which has the puppet on
+  stage, counting the current scene, and is left out only if there's none.
 - A hint says to take a puppet off just if the last one that the hand raised goes to another hand
   next, in a scene that's still to come.
 - If it's called the best, no way to play the show has fewer handovers or, with a `switch` line, as
@@ -215,8 +217,7 @@ stop with a panic and print no answer.
 - That the hints are enough: nobody is late in a company that only does what each page says.
 - That each performer gets their own card, in the listed order and in the right words, and that
   `--cards` changes nothing else.
-- That nobody is late who works from their card alone, so long as they leave a puppet to whoever
-  plays it in the current scene. The card doesn't tell them when that's so.
+- That nobody who works from their card alone is late, or takes a puppet that another needs first.
 - That the search reaches an answer at all, and stops at its time limit. On small shows, what's
   printed is compared with a separate planner that tries everything, also when the search is cut
   short or a puppet takes the whole show to put on.

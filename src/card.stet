@@ -73,7 +73,6 @@ spec fn cannot_wait(show: Show, scene: Int, just_raised: Size?, hint: Hint) -> B
     hint.next is some(cue)
       and overruns_break(show, none, cue)
       and hint.wait_for is none
-      and not is_on_stage(show, scene, cue.puppet)
       and (scene == 0 or is_on_stage(show, scene - 1, cue.puppet))
   }
 }
@@ -128,9 +127,8 @@ fn starts_slow_change(show: Show, scene: Size, just_raised: Size?, hint: Hint) -
 
   // A hand that was already resting starts when the other hands have finished with its next puppet.
   cue = hint.next else return false
-  is_free = hint.wait_for is none and not show.scenes[scene].cast.has(cue.puppet)
   was_free = scene > 0 and not show.scenes[scene - 1].cast.has(cue.puppet)
-  is_free and not was_free and time_to_spare(show, cue) < 0
+  hint.wait_for is none and not was_free and time_to_spare(show, cue) < 0
 }
 
 // What's left of the break just before the cue's scene, once the cue's puppet has been put on.

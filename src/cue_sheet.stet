@@ -199,15 +199,15 @@ spec fn is_last_raised(
     and every at in last + 1..hands.size { hands[at] != hand or appearances[at].scene > scene }
 }
 
-// Whether that's the last scene with the cue's puppet, of those after this one and before the cue.
+// Whether that's the last scene with the cue's puppet, of this one and the others before the cue.
 spec fn is_last_use(last: Size?, appearances: [Appearance], scene: Int, cue: Cue) -> Bool {
   (every each in appearances {
     each.puppet != cue.puppet
-      or not (scene < each.scene < cue.scene)
+      or not (scene <= each.scene < cue.scene)
       or (last is some(number) and each.scene <= number)
   })
     and (last is none or any each in appearances {
-      each.puppet == cue.puppet and scene < each.scene < cue.scene and last == each.scene
+      each.puppet == cue.puppet and scene <= each.scene < cue.scene and last == each.scene
     })
 }
 
@@ -296,7 +296,7 @@ fn last_use(appearances: [Appearance], scene: Size, cue: Cue) -> Size? {
   proved require are_in_order(appearances)
   claim is_last_use(result, appearances, scene, cue)
 
-  for at in reverse end_of(appearances, scene)..end_of(appearances, cue.scene - 1) {
+  for at in reverse end_of(appearances, scene - 1)..end_of(appearances, cue.scene - 1) {
     if appearances[at].puppet == cue.puppet { return appearances[at].scene }
   }
 

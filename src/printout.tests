@@ -114,7 +114,7 @@ fn hint_of_next(pages: [Page], number: Int, hand: Int) -> List<Text> {
   character = pages[next].cells[hand]
   var hint: List<Text> = ["{character} in {next + 1}"]
   last_use = pages[..next].find_last_where(page => page.hand_with(character) is not none)
-  if last_use is some(last) and last > number { hint.push("after {last + 1}") }
+  if last_use is some(last) and last >= number { hint.push("after {last + 1}") }
   hint
 }
 

@@ -23,7 +23,7 @@ test "says who gives a character to whom, and what a resting hand needs next" {
     Scene 1: Home
       Place  Performer  Left hand  Right hand
       1      Ann        Punch      Judy
-      2      Ben        -          - (Judy in 3)
+      2      Ben        -          - (Judy in 3, after 1)
 
     Scene 2: Music
       Place  Performer  Left hand           Right hand
