@@ -999,3 +999,36 @@ test "a hand waits for a puppet that its partner plays, up to the last such scen
       ]
   })
 }
+
+test "two scenes on one line are refused" with scenarios {
+  with_tool(() => {
+    expect run_on("scene One, 1m: Punch, Judy scene Two, 2m: Baby") == CommandResult {
+      exit_code: 2,
+      stderr: "hands: a.show:5: a title can't hold \", 1m:\", since each scene needs its own line\n",
+    }
+  })
+}
+
+test "a page break ends a line, even a comment's" with scenarios {
+  text = """
+    performers Ann (understudy)
+    scene Act 1, scene 2: the quarrel, 60s: Punch, Judy\u{c}break 6s
+    # Act two\u{c}scene Bedtime, 1914, 60s: Punch, Baby
+    """
+  with_tool(() => {
+    expect run_with_puppets("on 4s, off 2s", text) == CommandResult {
+      stdout: """
+        Scene 1: Act 1, scene 2: the quarrel
+          Place  Performer         Left hand  Right hand
+          1      Ann (understudy)  Punch      Judy
+
+        Scene 2: Bedtime, 1914
+          Place  Performer         Left hand  Right hand
+          1      Ann (understudy)  Punch      Baby
+
+        0 handovers. This plan is proved the best: none has fewer.
+
+        """,
+    }
+  })
+}
