@@ -174,6 +174,33 @@ test "what a comment says never becomes part of the show" (remarks: List<Remark>
   }
 }
 
+test "whatever takes the place of a line break, the show is read as it was meant or refused" {
+  var lines = sample.lines().filter(line => not line.is_blank()).map(line => "{line}")
+  lines.push("scene Encore , 1 m 5 s : Punch")
+  lines.push("scene Bows,5s:")
+  joint = each("", " ", "\t", "; ", ", ", ". ", " / ", "; break 5s; ", "\u{a0}", "\u{c}", "\u{1c}")
+
+  // A comment rightly takes in the rest of its line, and so does a list of performers.
+  at = each(3..lines.size)
+  parsed = parse(lines[..at].join("\n") + joint + lines[at..].join("\n")) catch _ { return }
+  expect parsed == parse(lines.join("\n"))
+}
+
+test "a page break ends a line as any other does, but adds no line number" (are_pages: [Bool; 9]) {
+  var text = ""
+  for at, line in sample.lines() {
+    text += line + if are_pages[at] { "\u{c}" } else { "\n" }
+  }
+
+  expect parse(text) == parse(sample)
+  _ = parse(text + "oops") catch mistake {
+    expect mistake.line == 1 + text.count("\n")
+    return
+  }
+
+  panic("the last line is wrong")
+}
+
 test "a break goes between two scenes" {
   expect complaint("break 1s\nscene A, 1s:") == "3: {misplaced_break}"
   expect complaint("scene A, 1s:\nbreak 1s\n# The end") == "4: {misplaced_break}"
