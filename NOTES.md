@@ -38,5 +38,4 @@ None.
 - With one, a dead end is blamed on places only if the show could be played through that scene with
   `switch 0s`. If the search can't tell in time, it's blamed on the changes from scene 1 on.
 - A scene's title may have commas and colons, so its length and cast are the last ones on the line.
-  Two scene lines that have been run together are read as one scene with a long title.
 - A bare carriage return or a word processor's line break ends a line too.

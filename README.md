@@ -39,6 +39,12 @@ keeps those moves few.
   extra spaces and invisible characters don't matter.
 - A line that starts with `#` is a comment. A comment can't follow anything else on its line, and
   there a word may only start with `#` if it's a number, as in `Guard #2`.
+- A page break (form feed) ends a line, but isn't counted in the line numbers that errors give.
+
+Some slips would change the show without a word, so they're refused:
+
+- A title can't hold a comma, a time and a colon in a row, with or without spaces between them. That
+  catches `scene One, 1m: Punch scene Two, 2m: Baby`, though it also refuses `London, 1920s: fog`.
 
 ## The plan
 

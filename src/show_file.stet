@@ -38,8 +38,11 @@ pub fn parse(text: Str) -> Show {
 
   var reader = Reader {}
   for index, line in with_line_feeds(text).lines() {
-    reader.read_line(with_plain_spaces(line), index + 1) catch bad {
-      fail Mistake { line: index + 1, message: bad.message }
+    // A page break ends a line too, but editors don't count it in their line numbers.
+    for part in line.split('\u{c}') {
+      reader.read_line(with_plain_spaces(part), index + 1) catch bad {
+        fail Mistake { line: index + 1, message: bad.message }
+      }
     }
   }
 
@@ -139,12 +142,24 @@ fn Reader.read_scene(edit self, text: Str) {
   (heading, some(names)) = text.cut_last(':') else fail wrong_shape
   (title, some(length)) = heading.cut_last(',') else fail wrong_shape
   if unicode.trim(title).is_empty() { fail wrong_shape }
+  refuse_hidden_scene(title)
   refuse_split_time(title, length)
 
   scene = Scene { title: unicode.trim(title), length: parse_time(length), cast: @parse_cast(names) }
   @add_running_time(scene.length)
   @show.scenes.push(scene)
   @open_break_line = none
+}
+
+// If two scene lines are run together, all of the first would pass for part of the second's title.
+fn refuse_hidden_scene(title: Str) {
+  for part in title.split(',').list()[1..] {
+    (length, some(_)) = part.cut(':') else continue
+    _ = parse_time(length) catch _ { continue }
+    fail BadLine {
+      message: "a title can't hold \",{length}:\", since each scene needs its own line",
+    }
+  }
 }
 
 // In "Song, 1,5m" or "Song, 2m, 30s", the last comma is inside the length. Cutting there would

@@ -186,6 +186,11 @@ test "whatever takes the place of a line break, the show is read as it was meant
   expect parsed == parse(lines.join("\n"))
 }
 
+test "a title may have commas, times and colons, unless they come in that order with nothing else" {
+  title = each("Act 1, scene 2: the quarrel", "1m: go", "Wait, 5m", "Now: wait, 5m", "A, 1914: B")
+  expect parse("performers Ann\nscene {title}, 1m:").scenes[0].title == title
+}
+
 test "a page break ends a line as any other does, but adds no line number" (are_pages: [Bool; 9]) {
   var text = ""
   for at, line in sample.lines() {
