@@ -1032,3 +1032,22 @@ test "a page break ends a line, even a comment's" with scenarios {
     }
   })
 }
+
+test "a length that's partly in words is refused, and not cut short" with scenarios {
+  with_tool(() => {
+    expect run_on("\u{c}\nscene Song, 2 min, 30s: Punch") == CommandResult {
+      exit_code: 2,
+      stderr: "hands: a.show:6: a title can't end with \", 2 min\"; write a length like 2m30s\n",
+    }
+  })
+}
+
+test "a comma in brackets doesn't make another performer" with scenarios {
+  with_tool(() => {
+    text = "performers Ann, Ben (ill, back in May)\nscene One, 1m: Punch"
+    expect run_with_puppets("on 4s, off 2s", text) == CommandResult {
+      exit_code: 2,
+      stderr: "hands: a.show:2: the name \"Ben (ill\" opens a bracket and doesn't close it\n",
+    }
+  })
+}
