@@ -145,6 +145,24 @@ test "a comment can't follow something else on its line" {
   expect complaint(line) == "3: a comment has to be on a line of its own"
 }
 
+table Aside | words: Str {
+  word      | "ill"
+  space     | " "
+  comma     | ", back"
+  inner     | "(May)"
+  list      | "(May, June)"
+}
+
+test "a remark in brackets never becomes a performer" (asides: List<Aside>) {
+  name = "Ben ({asides.map(aside => aside.words).join("")})"
+  parsed = parse("performers Ann, {name}, Cy\nscene A, 1m:") catch _ {
+    expect name.has(',')
+    return
+  }
+
+  expect parsed.performers.size == 3
+}
+
 test "a # can be part of a name or a title" {
   expect complaint("performers Extra #1\nscene #2 in C# minor, 1m: Punch") == "accepted"
 }
@@ -259,6 +277,16 @@ fn spellings(seconds: Int) -> List<Text> {
     all.push(seconds.with_commas().replace(",", mark) + "s")
     all.push("{seconds}{mark}0 s")
     if seconds % 6 == 0 { all.push("{seconds / 60}{mark}{rest / 6}m") }
+  }
+
+  for gap in ["", " ", "\t "] {
+    for word in ["min", "Mins", "minute", "MINUTES"] {
+      all.push("{seconds / 60}{gap}{word}{gap},{gap}{rest}s")
+    }
+
+    for word in ["hr", "HRS", "Hour", "hours"] {
+      all.push("{hours}{gap}{word}{gap},{gap}{minutes}m{rest}s")
+    }
   }
 
   all
