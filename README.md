@@ -45,6 +45,16 @@ Some slips would change the show without a word, so they're refused:
 
 - A title can't hold a comma, a time and a colon in a row, with or without spaces between them. That
   catches `scene One, 1m: Punch scene Two, 2m: Baby`, though it also refuses `London, 1920s: fog`.
+- A title can't end with a comma, a whole number and `min`, `mins`, `minute`, `minutes`, `hr`, `hrs`,
+  `hour` or `hours`, in any case and with or without spaces. That catches
+  `scene Song, 2 min, 30s: Punch`. A length with a comma in it, such as `2m, 30s`, is refused too.
+- A performer's name can't open a round bracket without closing it. That catches
+  `performers Ann, Ben (ill, back in May)`.
+
+`Act 1, scene 2: the quarrel`, `Bedtime, 1914` and `Ann (understudy)` are all fine. These rules won't
+catch every slip: `scene Song, two min, 30s: Punch` is 30 seconds long, `performers Ben [ill, away]`
+is two people, and a scene on a comment's line is part of the comment. So check that the plan has the
+titles and names that you meant.
 
 ## The plan
 

@@ -104,6 +104,10 @@ fn has_comment(line: Str) -> Bool {
 fn Reader.read_performers(edit self, text: Str) {
   for part in text.split(',') {
     name = parse_name(part)
+    if leaves_a_bracket_open(name) {
+      fail BadLine { message: "the name \"{name}\" opens a bracket and doesn't close it" }
+    }
+
     key = name_key(name)
     if @show.performers.any(other => name_key(other) == key) {
       fail BadLine { message: "there's already a performer called {name}" }
@@ -111,6 +115,17 @@ fn Reader.read_performers(edit self, text: Str) {
 
     @show.performers.push(name)
   }
+}
+
+// That's what is left of a name such as "Ben (ill, back in May)", once it's cut at the comma.
+fn leaves_a_bracket_open(name: Str) -> Bool {
+  var open = 0
+  for byte in name.bytes {
+    if byte == '(' { open += 1 }
+    if byte == ')' and open > 0 { open -= 1 }
+  }
+
+  open > 0
 }
 
 fn Reader.read_puppet(edit self, text: Str) {
@@ -167,9 +182,24 @@ fn refuse_hidden_scene(title: Str) {
 fn refuse_split_time(title: Str, length: Str) {
   (_, some(tail)) = title.cut_last(',') else return
   if unicode.trim(tail).is_empty() { return }
+  if is_time_in_words(unicode.trim(tail)) {
+    fail BadLine {
+      message: "a title can't end with \",{tail.trim_end()}\"; write a length like 2m30s",
+    }
+  }
+
   _ = parse_time(tail + length) catch _ { return }
   written = "{tail},{length}"
   fail BadLine { message: "a time can't have a comma, but found \"{unicode.trim(written)}\"" }
+}
+
+const decimal_digits = ascii_set("0123456789")
+const unit_words: List<Text> = ["min", "mins", "minute", "minutes", "hr", "hrs", "hour", "hours"]
+
+// Whether it's a whole number of minutes or hours, such as "2 min".
+fn is_time_in_words(text: Str) -> Bool {
+  number_size = text.skip(0, decimal_digits)
+  number_size > 0 and unit_words.has(unicode.trim(text[number_size..]).lower_ascii())
 }
 
 fn Reader.parse_cast(self, names: Str) -> List<Size> {

@@ -163,6 +163,22 @@ test "a remark in brackets never becomes a performer" (asides: List<Aside>) {
   expect parsed.performers.size == 3
 }
 
+test "only a performer's name has to close its brackets" {
+  expect complaint(
+    "performers {each("Ben (a) (b)", "Ben ((a))", "1) Ben", "Ben [a")}\nscene A, 1m:"
+  ) == "accepted"
+  expect complaint("puppet Judy (old: on 1s, off 1s\nscene A (1, 1m: Judy (old") == "accepted"
+  name = each("Ben (", "Ben ((a)", "1) Ben (a")
+  expect complaint("performers {name}")
+    == "3: the name \"{name}\" opens a bracket and doesn't close it"
+}
+
+test "a title may speak of minutes or hours, unless it ends with a comma and a number of them" {
+  title =
+    each("2 min", "Song 2 min", "Wait, minutes", "A, 2 hours later", "A, 2 min, B", "A, 2 men")
+  expect parse("performers Ann\nscene {title}, 1m:").scenes[0].title == title
+}
+
 test "a # can be part of a name or a title" {
   expect complaint("performers Extra #1\nscene #2 in C# minor, 1m: Punch") == "accepted"
 }
