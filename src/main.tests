@@ -1051,3 +1051,25 @@ test "a comma in brackets doesn't make another performer" with scenarios {
     }
   })
 }
+
+test "a large company gets no needless handovers from switch 0s" {
+  set_time_limit(120s)
+  show = show_file.parse("""
+    performers P0, P1, P2, P3, P4, P5, P6, P7, P8
+    switch 0s
+    {List.filled_by(9, puppet => "puppet C{puppet}: on 5s, off 3s").join("\n")}
+    scene S1, 60s: C8, C5, C2, C1, C6, C3, C0
+    scene S2, 60s: C2, C5, C0, C6
+    break 30s
+    scene S3, 60s: C2, C5, C7, C0
+    break 30s
+    scene S4, 60s: C5, C7, C8
+    scene S5, 60s: C3, C5, C4, C1
+    scene S6, 60s: C5, C3, C1, C0, C2
+    break 30s
+    scene S7, 60s: C2, C3, C7, C5, C1, C0, C4
+    scene S8, 60s: C3, C5, C1, C4, C8, C7, C2
+    """)
+  reading = printout.check(show, answer_within(show, 10_000).0)
+  expect reading.handovers == 0
+}
