@@ -1073,3 +1073,34 @@ test "a large company gets no needless handovers from switch 0s" {
   reading = printout.check(show, answer_within(show, 10_000).0)
   expect reading.handovers == 0
 }
+
+test "a switch line that rules out no plan costs no handovers, and hides no dead end" {
+  set_time_limit(120s)
+  var plans = 0, dead_ends = 0
+  for seed in 0..40 {
+    performers = 6 + seed % 4
+    var untimed = model.random_show(u64(seed), performers, puppets: performers + 2, scenes: 6)
+    if seed % 2 == 0 {
+      for edit scene in untimed.scenes { scene.break_after += 15 }
+    }
+
+    // Only the shows that are soon settled without the line count.
+    (before, exit_code) = answer_within(untimed, 500)
+    if exit_code != exit_no_plan and not before.contains("proved the best") { continue }
+
+    // Six performers can get into any order in 15 switches.
+    timed = Show { ..untimed, switch_time: if performers == 6 { 1 } else { 0 } }
+    after = answer_within(timed, 5000).0
+    if exit_code == exit_no_plan {
+      expect after == before
+      dead_ends += 1
+    } else {
+      reading = printout.check(timed, after)
+      expect reading.handovers == printout.check(untimed, before).handovers
+      expect not reading.verdict.contains("as few as")
+      plans += 1
+    }
+  }
+
+  expect plans > 5 and dead_ends > 5
+}
