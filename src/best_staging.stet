@@ -1,13 +1,16 @@
 // Improves a way to play a show that times its switches, until it's shown to be the best or the
 // search has to stop.
+import ./best_plan
 import ./booth { nothing_beats }
 import ./cost { Cost }
 import ./course { Course }
+import ./first_plan
 import ./position { Choice, cost_of }
 import ./scout
 import ./show { Show, Timeline }
 import ./solver { Solver }
 import ./staging { Staging }
+import ./time_left { TimeLeft }
 
 // A wider scout seldom finds a better plan, and takes time from the solver.
 const widest_scout = 4096
@@ -17,38 +20,82 @@ pub fn improve(
   show: Show,
   timeline: Timeline,
   take choices: List<Choice>,
-  should_stop: fn() -> Bool,
+  time_left: fn() -> TimeLeft,
 ) -> (Staging, Cost) {
   proved require timeline == show.timeline()
   claim result.0.is_whole_and_counted(show, timeline)
   claim nothing_beats(show, timeline, result.1)
 
   var search = Solver(Course(show, counts_handovers: true))
-  var best = cost_of(search.course, choices), floor = Cost {}, width: Size = 1
-  while floor.is_below(best) and not should_stop() {
-    if width <= widest_scout
-        and scout.plan_below(search.course, best, width, should_stop) is some(cheaper) {
-      (choices, best) = (cheaper, cost_of(search.course, cheaper))
+  var progress = Progress { best: cost_of(search.course, choices), choices }
+
+  // If places can't matter, the search for gloves alone may settle handovers that this one can't.
+  // It goes last, so that it doesn't hold up a show that this one would settle sooner.
+  if course.allows_any_order(show) {
+    progress.go_on(edit search, () => time_left() is not :plenty)
+    if progress.floor.handovers < progress.best.handovers {
+      progress.try_gloves_alone(search.course, () => time_left() is :nothing)
+    }
+  }
+
+  progress.go_on(edit search, () => time_left() is :nothing)
+  (Staging(show, timeline, progress.choices), progress.floor)
+}
+
+// The choices cost `best`, and nothing costs less than the floor. The width is the next turn's.
+type Progress { choices: List<Choice>, best: Cost, floor: Cost = Cost {}, width: Size = 1 }
+
+spec fn Progress.is_sound(self, course: Course) -> Bool {
+  nothing_beats(course.show, course.timeline, @floor)
+}
+
+fn Progress.offer(edit self, course: Course, take choices: List<Choice>) {
+  claim @floor == old @floor
+
+  cost = cost_of(course, choices)
+  if cost.is_below(@best) { (@choices, @best) = (choices, cost) }
+}
+
+// The scout and the solver take longer and longer turns.
+fn Progress.go_on(edit self, edit search: Solver, should_stop: fn() -> Bool) {
+  proved require @is_sound(search.course)
+  claim search.course == old search.course and @is_sound(search.course)
+
+  while @floor.is_below(@best) and not should_stop() {
+    if @width <= widest_scout
+        and scout.plan_below(search.course, @best, @width, should_stop) is some(cheaper) {
+      @offer(search.course, cheaper)
     }
 
-    var steps_left = solver.steps_for_turn(show, width)
-    while floor.is_below(best) {
-      outcome = search.plan_below(next_limit(floor, best), () => {
+    var steps_left = solver.steps_for_turn(search.course.show, @width)
+    while @floor.is_below(@best) {
+      outcome = search.plan_below(next_limit(@floor, @best), () => {
         steps_left -= 1
         steps_left < 0 or should_stop()
       })
 
       match outcome {
-        :found(cheaper) => (choices, best) = (cheaper, cost_of(search.course, cheaper))
-        :needs(higher) => floor = higher
+        :found(cheaper) => @offer(search.course, cheaper)
+        :needs(higher) => @floor = higher
         :stopped => break
       }
     }
 
-    width *= 4
+    @width *= 4
   }
+}
 
-  (Staging(show, timeline, choices), floor)
+// Plans the show just as if it had no switch line. The breaks must have time for any moves.
+fn Progress.try_gloves_alone(edit self, course: Course, should_stop: fn() -> Bool) {
+  proved require @is_sound(course)
+  claim @is_sound(course)
+
+  :found(first) = first_plan.find(course.timeline, should_stop) else return
+  plan = best_plan.improve(course.timeline, first, should_stop)
+  @offer(course, staging.choices_for(course.show, plan.hands))
+
+  proof booth.floor_holds(course.show, course.timeline, plan.floor)
+  if @floor.handovers < plan.floor { @floor = Cost { handovers: plan.floor } }
 }
 
 // The handovers are settled first, and from below, since a loose limit leaves far more to try.

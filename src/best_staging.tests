@@ -1,22 +1,21 @@
 import ./first_staging
 import ./model
+import ./time_left { take_step }
 
 // Returns what the best plan costs, or none if there's no plan.
 fn check_against_model(show: Show) -> Cost? {
   :fewest(handovers, switches) = model.timed_answer(show) else return none
   best = Cost { handovers, switches }
   timeline = show.timeline()
-  :found(first) = first_staging.find(show, timeline, () => false) else panic("the model has a plan")
-  (settled, last_floor) = improve(show, timeline, first, () => false)
+  :found(first) =
+    first_staging.find(show, timeline, () => :plenty) else panic("the model has a plan")
+  (settled, last_floor) = improve(show, timeline, first, () => :plenty)
   expect (settled.cost, last_floor) == (best, best)
 
   // Wherever the search is stopped, the true answer lies between what it says.
   for allowed in [0, 20, 50, 100, 200] {
     var steps = 0
-    (stopped, floor) = improve(show, timeline, copy first, () => {
-      steps += 1
-      steps > allowed
-    })
+    (stopped, floor) = improve(show, timeline, copy first, () => take_step(edit steps, allowed))
 
     expect not best.is_below(floor) and not stopped.cost.is_below(best)
   }
@@ -68,17 +67,11 @@ test "however slow its puppets are, a small show is settled quickly" (seed: u64)
   set_time_limit(120s)
   show = model.with_switch_time(model.slow_show(seed, performers: 3, puppets: 5, scenes: 10), seed)
   var steps = 0
-  outcome = first_staging.find(show, show.timeline(), () => {
-    steps += 1
-    steps > 500_000
-  })
+  outcome = first_staging.find(show, show.timeline(), () => take_step(edit steps, 500_000))
 
   expect outcome is not :undecided
   :found(first) = outcome else return
-  (staging, floor) = improve(show, show.timeline(), first, () => {
-    steps += 1
-    steps > 500_000
-  })
+  (staging, floor) = improve(show, show.timeline(), first, () => take_step(edit steps, 500_000))
 
   expect staging.cost == floor
 }

@@ -11,6 +11,7 @@ import ./solver { Solver }
 import ./staging { Staging }
 import ./steady
 import ./sweep
+import ./time_left { TimeLeft }
 
 pub type Outcome = found(List<Choice>) | impossible(Impasse) | undecided
 
@@ -26,7 +27,7 @@ pub spec fn Impasse.is_first(self, show: Show) -> Bool {
     and can_be_played(show, @lead_up)
 }
 
-pub fn find(show: Show, timeline: Timeline, should_stop: fn() -> Bool) -> Outcome {
+pub fn find(show: Show, timeline: Timeline, time_left: fn() -> TimeLeft) -> Outcome {
   proved require timeline.is_of(show)
   claim if result is :impossible(impasse) { impasse.is_first(show) }
 
@@ -34,10 +35,11 @@ pub fn find(show: Show, timeline: Timeline, should_stop: fn() -> Bool) -> Outcom
   progress.adopt(show, timeline, steady.hands(timeline))
 
   // Either search may be quick where the other would never end, so they take longer and longer
-  // turns.
+  // turns. If places can't matter, the gloves alone decide, so they get the last of the time.
+  gloves_decide = course.allows_any_order(show)
   for width in sweep.widths {
     if gloves is :undecided {
-      gloves = first_plan.find_at_width(timeline, width, should_stop) else break
+      gloves = first_plan.find_at_width(timeline, width, () => time_left() is :nothing) else break
     }
 
     if gloves is :impossible(dead_end) {
@@ -45,14 +47,26 @@ pub fn find(show: Show, timeline: Timeline, should_stop: fn() -> Bool) -> Outcom
       progress.blocked = min(progress.blocked, dead_end.scene)
     }
 
+    if gloves_decide {
+      match gloves {
+        :found(hands) => progress.adopt(show, timeline, hands)
+        :impossible(dead_end) => progress.adopt(show, timeline, dead_end.lead_up)
+        :undecided => {}
+      }
+    }
+
     must_share = gloves is :undecided and width != sweep.widths.last()
     var steps_left = solver.steps_for_turn(show, width)
     progress.narrow(show, () => {
       steps_left -= 1
-      (must_share and steps_left < 0) or should_stop()
+      match time_left() {
+        :plenty => must_share and steps_left < 0
+        :little => must_share and (steps_left < 0 or gloves_decide)
+        :nothing => true
+      }
     })
 
-    if progress.reached == progress.blocked or should_stop() { break }
+    if progress.reached == progress.blocked or time_left() is :nothing { break }
   }
 
   scene = progress.reached
@@ -62,7 +76,8 @@ pub fn find(show: Show, timeline: Timeline, should_stop: fn() -> Bool) -> Outcom
   opening = show.opening(scene)
   lead_up = Staging(opening, opening.timeline(), progress.choices).lineups
   proof booth.opening_plays_alike(show, opening, lead_up)
-  :impossible(Impasse { scene, cause: cause_of(show, scene, gloves, should_stop), lead_up })
+  cause = cause_of(show, scene, gloves, () => time_left() is :nothing)
+  :impossible(Impasse { scene, cause, lead_up })
 }
 
 // The choices play the scenes before `reached`, and nothing gets through scene `blocked`.

@@ -1,11 +1,9 @@
 import ./model
+import ./time_left { take_step }
 
 fn outcome_within(show: Show, allowed_steps: Int) -> Outcome {
   var steps = 0
-  find(show, show.timeline(), () => {
-    steps += 1
-    steps > allowed_steps
-  })
+  find(show, show.timeline(), () => take_step(edit steps, allowed_steps))
 }
 
 // Makes a show whose breaks are short enough that either gloves or places may stop it.

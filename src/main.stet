@@ -12,6 +12,7 @@ import ./first_staging
 import ./report
 import ./show { Show }
 import ./show_file
+import ./time_left { TimeLeft }
 
 const exit_no_plan: u8 = 1
 const exit_bad_input: u8 = 2
@@ -35,13 +36,13 @@ fn report_mistake(file: cli.File, mistake: show_file.Mistake) -> u8 {
 }
 
 // Returns what to print, and the exit code.
-fn answer(show: Show, should_stop: fn() -> Bool, with_cards: Bool = false) -> (Text, u8) {
-  if show.switch_time is not none { return answer_with_switches(show, should_stop, with_cards) }
+fn answer(show: Show, time_left: fn() -> TimeLeft, with_cards: Bool = false) -> (Text, u8) {
+  if show.switch_time is not none { return answer_with_switches(show, time_left, with_cards) }
 
   timeline = show.timeline()
-  match first_plan.find(timeline, should_stop) {
+  match first_plan.find(timeline, () => time_left() is :nothing) {
     :found(hands) => {
-      plan = best_plan.improve(timeline, hands, should_stop)
+      plan = best_plan.improve(timeline, hands, () => time_left() is :nothing)
       proof booth.floor_holds(show, timeline, plan.floor)
       (report.plan_text(show, timeline, plan, with_cards), 0)
     }
@@ -53,11 +54,11 @@ fn answer(show: Show, should_stop: fn() -> Bool, with_cards: Bool = false) -> (T
   }
 }
 
-fn answer_with_switches(show: Show, should_stop: fn() -> Bool, with_cards: Bool) -> (Text, u8) {
+fn answer_with_switches(show: Show, time_left: fn() -> TimeLeft, with_cards: Bool) -> (Text, u8) {
   timeline = show.timeline()
-  match first_staging.find(show, timeline, should_stop) {
+  match first_staging.find(show, timeline, time_left) {
     :found(choices) => {
-      (staging, floor) = best_staging.improve(show, timeline, choices, should_stop)
+      (staging, floor) = best_staging.improve(show, timeline, choices, time_left)
       (report.staging_text(show, timeline, staging, floor, with_cards), 0)
     }
     :impossible(impasse) => (report.impasse_text(show, impasse), exit_no_plan)
@@ -74,8 +75,10 @@ fn main() -> u8 {
   show = show_file.parse(text) catch mistake { return report_mistake(options.file, mistake) }
 
   started = Clock.monotonic()
-  (output, exit_code) =
-    answer(show, () => Clock.monotonic() - started >= options.time_limit, options.cards)
+  (output, exit_code) = answer(show, () => {
+    TimeLeft.after((Clock.monotonic() - started).micros(), options.time_limit.micros())
+  }, options.cards)
+
   io.write_stdout(output) catch e { return io.report(exit_output_lost, "hands: {e}") }
   exit_code
 }

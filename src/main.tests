@@ -5,6 +5,7 @@ import server/scenarios { CommandResult, run_command, write_file }
 import ./model
 import ./printout
 import ./show { Puppet, Scene }
+import ./time_left { take_step }
 
 fn with_tool(steps: fn()) { scenarios.run(main, autostart: false, steps) }
 
@@ -99,9 +100,9 @@ test "a scene is only called too crowded if it has more characters than everyone
   names = ["A", "B", "C", "D", "E"]
   puppets = names.map(name => "puppet {name}: on 5s, off 5s").join("\n")
   opening = "performers Ann, Ben\n{puppets}\nscene 1, 1m: A, B, C, D"
-  expect answer(show_file.parse("{opening}\nscene 2, 1m: A, B, C, D, E"), () => false).0
+  expect answer(show_file.parse("{opening}\nscene 2, 1m: A, B, C, D, E"), () => :plenty).0
     .ends_with("scene 2: 2\nIt has 5 characters, and there are only 4 hands.\n")
-  expect answer(show_file.parse("{opening}\nscene 2, 1m: A, B, C, E"), () => false).0
+  expect answer(show_file.parse("{opening}\nscene 2, 1m: A, B, C, E"), () => :plenty).0
     .ends_with("too little time for the changes from scene 1 to 2.\n")
 }
 
@@ -158,7 +159,7 @@ fn can_be_named(people: [Text], cast: [Text]) -> Bool {
     return false
   }
 
-  output = answer(show, () => false).0
+  output = answer(show, () => :plenty).0
   for edit name in show.performers { name = printf.replace_control_chars(name) }
   for edit puppet in show.puppets { puppet.name = printf.replace_control_chars(puppet.name) }
   _ = printout.check(show, output)
@@ -180,10 +181,7 @@ test "a name is accepted just if it can be told from the others, and from a rest
 
 fn answer_within(show: Show, allowed_steps: Int, with_cards: Bool = false) -> (Text, u8) {
   var steps = 0
-  answer(show, () => {
-    steps += 1
-    steps > allowed_steps
-  }, with_cards)
+  answer(show, () => take_step(edit steps, allowed_steps), with_cards)
 }
 
 test "a search that's stopped never calls its plan the best" {
@@ -213,7 +211,7 @@ test "the model can act out what's printed, and each handover and hint follows f
   var plans = 0, handovers = 0, distant_hints = 0
   for seed in 0..600 {
     show = model.random_show(u64(seed), performers: 1 + seed % 3, puppets: 6, scenes: 8)
-    (output, exit_code) = answer(show, () => false)
+    (output, exit_code) = answer(show, () => :plenty)
     if exit_code == exit_no_plan { continue }
     reading = printout.check(show, output)
     plans += 1
@@ -247,7 +245,7 @@ test "a plan can be followed when changes take several scenes" (seed: u64, slown
 
   show.puppets[0].put_on += slowness % 30
   show.puppets[1].take_off += slowness % 30
-  (output, exit_code) = answer(show, () => false)
+  (output, exit_code) = answer(show, () => :plenty)
   expect exit_code == 0
   _ = printout.check(show, output)
 }
@@ -523,7 +521,7 @@ test "a printed plan has time for its switches, and its Move lines follow from t
   for seed in 0..300 {
     made = model.slow_show(u64(seed), performers: 1 + seed / 4 % 4, puppets: 6, scenes: 7)
     show = model.with_switch_time(made, u64(seed))
-    (output, exit_code) = answer(show, () => false)
+    (output, exit_code) = answer(show, () => :plenty)
     if exit_code == exit_no_plan { continue }
     reading = printout.check(show, output)
     expect reading.verdict.contains("proved the best")
@@ -537,7 +535,7 @@ test "a printed plan has time for its switches, and its Move lines follow from t
 test "with switch 0s, the handovers or the dead end are the same as with no line" (seed: u64) {
   untimed = model.random_show(seed, performers: 3, puppets: 6, scenes: 6)
   timed = Show { ..untimed, switch_time: 0 }
-  (before, after) = (answer(untimed, () => false), answer(timed, () => false))
+  (before, after) = (answer(untimed, () => :plenty), answer(timed, () => :plenty))
   if before.1 == exit_no_plan {
     expect after == before
   } else {
@@ -857,7 +855,7 @@ test "nobody is late who works from their card alone" {
   var kept = 0, left_out = 0
   for seed in 0..400 {
     show = quiet_show(u64(seed))
-    (output, exit_code) = answer(show, () => false, with_cards: true)
+    (output, exit_code) = answer(show, () => :plenty, with_cards: true)
     if exit_code == exit_no_plan { continue }
     rests = printout.check_cards(show, output)
     kept += rests.kept
@@ -871,7 +869,7 @@ test "if every change fits in a break, a card keeps no rests" (seed: u64) {
   var show = quiet_show(seed)
   for edit scene in show.scenes { scene.break_after = 60 }
 
-  expect printout.check_cards(show, answer(show, () => false, with_cards: true).0).kept == 0
+  expect printout.check_cards(show, answer(show, () => :plenty, with_cards: true).0).kept == 0
 }
 
 // Every cast keeps the ten puppets in the same order, and the first takes five minutes to put on.
@@ -1079,9 +1077,10 @@ test "a switch line that rules out no plan costs no handovers, and hides no dead
   var plans = 0, dead_ends = 0
   for seed in 0..40 {
     performers = 6 + seed % 4
-    var untimed = model.random_show(u64(seed), performers, puppets: performers + 2, scenes: 6)
-    if seed % 2 == 0 {
-      for edit scene in untimed.scenes { scene.break_after += 15 }
+    var untimed = model.random_show(u64(seed), performers, puppets: performers + 1, scenes: 7)
+    for edit scene in untimed.scenes {
+      scene.break_after = if seed % 2 == 0 { 15 } else { 0 }
+      if seed % 2 == 0 { scene.cast.truncate(4) }
     }
 
     // Only the shows that are soon settled without the line count.

@@ -126,6 +126,22 @@ expect 3 'stopped before it could tell' --time-limit 1us marathon.show
 write_timed_show 30 14 24 1 > crowd.show
 expect 0 'there may be a plan with as few as' --time-limit 2s crowd.show
 
+# If places can't matter, it gets the fewest handovers too, though its switches are far from settled.
+write_timed_show 12 12 12 1 | sed 's/^switch.*/switch 0s/' > company.show
+expect 0 'No plan has fewer handovers' --time-limit 2s company.show
+
+# A long show for a large company needs no search if nobody has to change a glove or move.
+{
+  echo "switch 5s"
+  for n in $(seq 30); do echo "performers P$n"; done
+  for n in $(seq 60); do echo "puppet C$n: on ${n}m, off 30s"; done
+  for scene in $(seq 1000); do
+    draw 20
+    echo "scene S$scene, 20s: C$drawn, C$((drawn + 20)), C$((41 + scene % 20))"
+  done
+} > steady.show
+expect 0 '0 handovers, 0 switches. This plan is proved the best' steady.show
+
 # Cards follow a plan of any size, whether or not it's proved the best.
 expect 0 'Card for Ben' "$sample" --cards
 expect 0 'Card for P4' --cards --time-limit 2s marathon.show
