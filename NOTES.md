@@ -1,7 +1,9 @@
 # Notes
 
 ## Open questions about the spec
-None.
+- With `switch 0s`, one time limit has to cover both rule 13 and all that was settled before it. So
+  a show whose handovers take more than four fifths of the limit to settle can lose the rest to the
+  search for gloves alone, and then needs a longer `--time-limit`. Is that a fair trade?
 
 ## Rules that must always hold
 1. Every character in a scene is on one hand, and no hand wears two puppets.
@@ -25,6 +27,10 @@ None.
 11. Every line under a card's scene agrees with the plan above it. A card has every scene in which
     its performer has a puppet on stage, gives or takes one, or has a Move line.
 12. `--cards` only adds cards after a plan. It changes nothing else that's printed, and no exit code.
+13. If a show is settled in a second or two without a `switch` line, adding `switch 0s` gives as few
+    handovers, or the same dead end, within the default limit.
+14. With a `switch` line, a show in which nobody need change a glove or move is settled in seconds,
+    however slow its puppets are.
 
 ## Other rules
 - A hand may change gloves while its partner plays or changes, and while its performer moves.
@@ -38,4 +44,6 @@ None.
 - With one, a dead end is blamed on places only if the show could be played through that scene with
   `switch 0s`. If the search can't tell in time, it's blamed on the changes from scene 1 on.
 - A scene's title may have commas and colons, so its length and cast are the last ones on the line.
+- Brackets in a performer's name are counted in order, so `Ben ((a)` is refused and `1) Ben` isn't.
+  A puppet's name or a title may leave one open.
 - A bare carriage return or a word processor's line break ends a line too.

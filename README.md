@@ -132,8 +132,14 @@ get to their places.
 
 The one time limit covers all of the searching. Of 48 generated shows with 4 performers, 14 puppets
 and 24 scenes of two to five characters, most were settled in under 5 seconds, and the slowest in 22.
-Several puppets that take minutes to put on can make that longer than the limit. This search forgets
-some of what it has learned to stay near 1 GB of memory, so it only stops early at the time limit.
+Even one puppet that takes minutes to put on can make that longer than the limit, but a show in which
+nobody need change a glove or move is settled at once. This search forgets some of what it has learned
+to stay near 1 GB of memory, so it only stops early at the time limit.
+
+`switch 0s` rules out no plan, and nor does a line whose breaks all have time for any order. If such a
+show's handovers aren't settled with a fifth of the limit left, it's then planned as it would be
+without the line, which takes that search's memory too. So a large company gets as few handovers as
+that much time would give it without the line, though its switches may be far from the fewest.
 
 ## Cards
 
@@ -176,7 +182,9 @@ many to sweep. So a second search fills one place at a time (src/position.stet),
 remembers how much the rest of the show must cost from each position (src/solver.stet). It finds any
 plan or the first dead end (src/first_staging.stet), where the first search tells whether gloves
 alone are to blame. Then it settles the handovers and the switches (src/best_staging.stet), taking
-turns with a quick search for good plans (src/scout.stet).
+turns with a quick search for good plans (src/scout.stet). It starts from as many scenes as can be
+played with no change of glove or place (src/steady.stet), which the first search also falls back on.
+If places can't matter, it takes plans and floors from the first search.
 
 ## How sure you can be
 
@@ -227,7 +235,7 @@ stop with a panic and print no answer.
 
 **Only tested:**
 - That the show that's read is the one in the file. Generated shows are written out and read back,
-  also with odd times, comments, line breaks and names.
+  also with odd times, comments, line and page breaks, names and lines that have run together.
 - The words, names and numbers on the page, and the exit codes. The tests read printed plans back,
   work out each handover, move and hint from the tables alone, and act the plan out with a clock.
 - That the hints are enough: nobody is late in a company that only does what each page says.
@@ -237,5 +245,7 @@ stop with a panic and print no answer.
 - That the search reaches an answer at all, and stops at its time limit. On small shows, what's
   printed is compared with a separate planner that tries everything, also when the search is cut
   short or a puppet takes the whole show to put on.
+- That a show which needs no change of glove or place is settled at once, and that a `switch` line
+  which rules out no plan gives as few handovers, or the same dead end, as having none.
 - The reason that's given for a dead end, including whether places are to blame, and avoiding
   needless swaps between a performer's own hands.
