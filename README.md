@@ -63,7 +63,7 @@ The plan for that show ends like this:
     Scene 3: Sausages
       Place  Performer  Left hand  Right hand
       1      Ann        Punch      Constable
-      2      Ben        Crocodile  - (Judy off for 4, Crocodile in 4)
+      2      Ben        Crocodile  - (Judy off for 4, Crocodile in 4, after 3)
 
     Scene 4: Finale
       Handover: Judy passes from Ben to Ann.
