@@ -917,6 +917,7 @@ test "one slow puppet doesn't hide a dead end" {
 }
 
 test "a show in which nobody need change a glove or move is settled at once" (seed: u64) {
+  set_time_limit(120s)
   var show = model.with_switch_time(model.steady_show(seed, scenes: 20), seed)
   (output, exit_code) = answer_within(show, 20_000)
   expect exit_code == 0
