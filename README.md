@@ -139,7 +139,8 @@ to stay near 1 GB of memory, so it only stops early at the time limit.
 `switch 0s` rules out no plan, and nor does a line whose breaks all have time for any order. If such a
 show's handovers aren't settled with a fifth of the limit left, it's then planned as it would be
 without the line, which takes that search's memory too. So a large company gets as few handovers as
-that much time would give it without the line, though its switches may be far from the fewest.
+that much time would give it without the line, though its switches may be far from the fewest. A show
+whose handovers take more than four fifths of the limit to settle may need a longer `--time-limit`.
 
 ## Cards
 
