@@ -1,8 +1,9 @@
 import ./model
 import ./show_file
+import ./show_text { puppet_lines }
 
 fn outcome_of(scenes: Str, stop: Bool = false) -> Outcome {
-  puppets = ["A", "B", "C"].map(name => "puppet {name}: on 5s, off 5s").join("\n")
+  puppets = puppet_lines("A B C")
   find(show_file.parse("performers Ann\n{puppets}\n{scenes}").timeline(), () => stop)
 }
 

@@ -5,6 +5,7 @@ import server/scenarios { CommandResult, run_command, write_file }
 import ./model
 import ./printout
 import ./show { Puppet, Scene }
+import ./show_text { puppet_lines }
 import ./time_left { take_step }
 
 fn with_tool(steps: fn()) { scenarios.run(main, autostart: false, steps) }
@@ -36,15 +37,19 @@ test "the time limit is 30 seconds unless it's given, and can't be nothing" with
   })
 }
 
-fn run_on(scenes: Str) -> CommandResult {
-  puppets = ["Punch", "Judy", "Baby"].map(name => "puppet {name}: on 5s, off 5s").join("\n")
-  write_file("a.show", "performers Ann\n{puppets}\n{scenes}")
+const stock_puppets = "Punch Judy Baby Clown Doctor Ghost"
+
+// Runs the command on a.show. That starts with a line for each stock puppet that the text names.
+fn run_on(text: Str, times: Str = "on 4s, off 2s") -> CommandResult {
+  names = stock_puppets.words().filter(name => text.contains(name))
+  write_file("a.show", names.map(name => puppet_lines(name, times) + "\n").join("") + text)
   run_command("a.show")
 }
 
 test "prints a plan" with scenarios {
+  text = "performers Ann\nscene Hello, 1m: Punch\nscene A \u{1b}kiss, 1m: Judy, Punch"
   with_tool(() => {
-    expect run_on("scene Hello, 1m: Punch\nscene A \u{1b}kiss, 1m: Judy, Punch") == CommandResult {
+    expect run_on(text, "on 5s, off 5s") == CommandResult {
       stdout: """
         Scene 1: Hello
           Place  Performer  Left hand      Right hand
@@ -63,20 +68,23 @@ test "prints a plan" with scenarios {
 
 test "names the first scene that can't be reached, and exits with 1" with scenarios {
   heading = "No plan works. The first scene that can't be reached is scene 2: B"
+  crowded = "performers Ann\nscene A, 1m: Punch\nscene B, 1m: Judy, Punch, Baby"
+  hurried = "performers Ann\nscene A, 1m: Punch, Judy\nbreak 9s\nscene B, 1m: Judy, Punch"
   with_tool(() => {
-    expect run_on("scene A, 1m: Punch\nscene B, 1m: Judy, Punch, Baby") == CommandResult {
+    expect run_on(crowded, "on 5s, off 5s") == CommandResult {
       exit_code: 1,
       stdout: "{heading}\nIt has 3 characters, and there are only 2 hands.\n",
     }
 
     reason = "Whoever plays what, there's too little time for the changes from scene 1 to 2."
-    expect run_on("scene A, 1m: Punch, Judy\nbreak 9s\nscene B, 1m: Judy, Punch")
+    expect run_on(hurried, "on 5s, off 5s")
       == CommandResult { exit_code: 1, stdout: "{heading}\n{reason}\n" }
   })
 }
 
 test "a dead end's reason names just the scenes that cause it" with scenarios {
-  scenes = """
+  text = """
+    performers Ann
     scene A, 1m: Baby
     break 1m
     scene B, 1m: Punch, Judy
@@ -85,7 +93,7 @@ test "a dead end's reason names just the scenes that cause it" with scenarios {
     scene E, 1m: Baby
     """
   with_tool(() => {
-    expect run_on(scenes) == CommandResult {
+    expect run_on(text, "on 5s, off 5s") == CommandResult {
       exit_code: 1,
       stdout: """
         No plan works. The first scene that can't be reached is scene 4: D\u{fffd}
@@ -97,8 +105,7 @@ test "a dead end's reason names just the scenes that cause it" with scenarios {
 }
 
 test "a scene is only called too crowded if it has more characters than everyone has hands" {
-  names = ["A", "B", "C", "D", "E"]
-  puppets = names.map(name => "puppet {name}: on 5s, off 5s").join("\n")
+  puppets = puppet_lines("A B C D E")
   opening = "performers Ann, Ben\n{puppets}\nscene 1, 1m: A, B, C, D"
   expect answer(show_file.parse("{opening}\nscene 2, 1m: A, B, C, D, E"), () => :plenty).0
     .ends_with("scene 2: 2\nIt has 5 characters, and there are only 4 hands.\n")
@@ -108,18 +115,19 @@ test "a scene is only called too crowded if it has more characters than everyone
 
 test "a name that would be misread on the page is refused" with scenarios {
   with_tool(() => {
-    expect run_on("puppet -: on 1s, off 1s\nscene A, 1m: -").stderr
-      == "hands: a.show:5: a puppet's name can't start with -, which marks a resting hand\n"
-    expect run_on("performers Ben, \u{200b}\nscene A, 1m:").stderr
-      == "hands: a.show:5: a name is missing\n"
-    expect run_on("performers Ann\u{200f}\nscene A, 1m:").stderr
-      == "hands: a.show:5: there's already a performer called Ann\n"
+    expect run_on("performers Ann\npuppet -: on 1s, off 1s\nscene A, 1m: -").stderr
+      == "hands: a.show:2: a puppet's name can't start with -, which marks a resting hand\n"
+    expect run_on("performers Ann\nperformers Ben, \u{200b}\nscene A, 1m:").stderr
+      == "hands: a.show:2: a name is missing\n"
+    expect run_on("performers Ann\nperformers Ann\u{200f}\nscene A, 1m:").stderr
+      == "hands: a.show:2: there's already a performer called Ann\n"
   })
 }
 
 test "a tab or a direction mark doesn't print as a damaged character" with scenarios {
   with_tool(() => {
-    expect run_on("scene The\tend\u{200f}, 1m:").stdout.starts_with("Scene 1: The end\n")
+    expect run_on("performers Ann\nscene The\tend\u{200f}, 1m:").stdout
+      .starts_with("Scene 1: The end\n")
   })
 }
 
@@ -187,9 +195,7 @@ fn answer_within(show: Show, allowed_steps: Int, with_cards: Bool = false) -> (T
 test "a search that's stopped never calls its plan the best" {
   show = show_file.parse("""
     performers Ann, Ben
-    puppet A: on 0s, off 0s
-    puppet B: on 0s, off 0s
-    puppet C: on 0s, off 0s
+    {puppet_lines("A B C", "on 0s, off 0s")}
     scene One, 1m: A, B
     scene Two, 1m: A, C, B
     """)
@@ -226,9 +232,7 @@ test "a small show is settled at once, though a puppet takes all of it to put on
   show = show_file.parse("""
     performers Ann, Ben, Cal
     puppet Dragon: on 10m, off 0s
-    puppet A: on 2s, off 1s
-    puppet B: on 2s, off 1s
-    puppet C: on 2s, off 1s
+    {puppet_lines("A B C", "on 2s, off 1s")}
     scene Prologue, 30s: Dragon, A
     {"break 5s\nscene One, 30s: B, C\nbreak 5s\nscene Two, 30s: A, B\n".repeat(4)}
     scene Finale, 1m: A, Dragon
@@ -284,13 +288,6 @@ test "wherever the search is stopped, the model agrees with what's printed" {
   expect dead_ends > 100 and best_plans > 50 and floors_above_zero > 20
 }
 
-// Runs the command on a show whose puppets all take these times.
-fn run_with_puppets(times: Str, rest: Str) -> CommandResult {
-  names = ["Punch", "Judy", "Baby", "Clown", "Doctor", "Ghost"].filter(name => rest.contains(name))
-  write_file("a.show", names.map(name => "puppet {name}: {times}\n").join("") + rest)
-  run_command("a.show")
-}
-
 test "a switch that just fits its break saves the handovers" with scenarios {
   text = """
     performers Ann, Ben
@@ -300,7 +297,7 @@ test "a switch that just fits its break saves the handovers" with scenarios {
     scene Evening, 60s: Baby, Clown, Punch, Judy
     """
   with_tool(() => {
-    expect run_with_puppets("on 2s, off 2s", text) == CommandResult {
+    expect run_on(text, "on 2s, off 2s") == CommandResult {
       stdout: """
         Scene 1: Morning
           Place  Performer  Left hand  Right hand
@@ -330,7 +327,7 @@ test "with a second too little for the switch, the puppets are handed over" with
     scene Evening, 60s: Baby, Clown, Punch, Judy
     """
   with_tool(() => {
-    expect run_with_puppets("on 2s, off 2s", text) == CommandResult {
+    expect run_on(text, "on 2s, off 2s") == CommandResult {
       stdout: """
         Scene 1: Morning
           Place  Performer  Left hand  Right hand
@@ -364,7 +361,7 @@ test "short breaks don't add up to a switch, and an empty scene is no help" with
     scene Evening, 60s: Baby, Clown, Punch, Judy
     """
   with_tool(() => {
-    expect run_with_puppets("on 50s, off 30s", text) == CommandResult {
+    expect run_on(text, "on 50s, off 30s") == CommandResult {
       exit_code: 1,
       stdout: """
         No plan works. The first scene that can't be reached is scene 3: Evening
@@ -386,7 +383,7 @@ test "a resting performer moves early, to be ready for a later scene" with scena
     scene Evening, 60s: Baby, Clown, Doctor, Ghost, Punch, Judy
     """
   with_tool(() => {
-    expect run_with_puppets("on 6s, off 3s", text) == CommandResult {
+    expect run_on(text, "on 6s, off 3s") == CommandResult {
       stdout: """
         Scene 1: Morning
           Place  Performer  Left hand  Right hand
@@ -426,7 +423,7 @@ test "trading the two ends of three takes three switches" with scenarios {
     scene Evening, 60s: Doctor, Ghost, Baby, Clown, Punch, Judy
     """
   with_tool(() => {
-    expect run_with_puppets("on 6s, off 3s", text) == CommandResult {
+    expect run_on(text, "on 6s, off 3s") == CommandResult {
       stdout: """
         Scene 1: Morning
           Place  Performer  Left hand  Right hand
@@ -459,7 +456,7 @@ test "switches that take no time need no break, and are still counted" with scen
     scene Evening, 60s: Doctor, Ghost, Baby, Clown, Punch, Judy
     """
   with_tool(() => {
-    expect run_with_puppets("on 6s, off 3s", text) == CommandResult {
+    expect run_on(text, "on 6s, off 3s") == CommandResult {
       stdout: """
         Scene 1: Morning
           Place  Performer  Left hand  Right hand
@@ -491,7 +488,7 @@ test "a dead end that no switch would mend is worded as before" with scenarios {
     scene Evening, 60s: Judy, Punch, Baby, Clown
     """
   with_tool(() => {
-    expect run_with_puppets("on 6s, off 3s", text) == CommandResult {
+    expect run_on(text, "on 6s, off 3s") == CommandResult {
       exit_code: 1,
       stdout: """
         No plan works. The first scene that can't be reached is scene 2: Evening
@@ -510,7 +507,7 @@ test "a second switch line is refused" with scenarios {
     switch 5s
     """
   with_tool(() => {
-    expect run_with_puppets("on 6s, off 3s", text)
+    expect run_on(text, "on 6s, off 3s")
       == CommandResult { exit_code: 2, stderr: "hands: a.show:5: there's already a switch line\n" }
   })
 }
@@ -574,7 +571,7 @@ test "wherever a search with switches is stopped, the model agrees with the last
 
 // Returns what --cards adds after the plan and a blank line, and checks that the plan is the same.
 fn cards_for(text: Str, command: Str = "--cards a.show") -> Text {
-  plain = run_with_puppets("on 4s, off 2s", text)
+  plain = run_on(text)
   with_cards = run_command(command)
   expect (with_cards.exit_code, with_cards.stderr) == (0, "")
   with_cards.stdout.strip_prefix(plain.stdout + "\n") else panic("the plan has changed")
@@ -745,7 +742,7 @@ test "a dead end has no cards" with scenarios {
     scene Bedtime, 60s: Punch, Baby
     """
   with_tool(() => {
-    plain = run_with_puppets("on 4s, off 2s", text)
+    plain = run_on(text)
     expect run_command("--cards a.show") == plain
     expect plain == CommandResult {
       exit_code: 1,
@@ -879,7 +876,7 @@ fn easy_show() -> Text {
     035789 01245789 012345679 0123456789 012345679 023457 0123456789 013456789 012345679 0124589
     """
   var text = "performers Ann, Ben, Cy, Di, Ed\nswitch 5s\npuppet C0: on 300s, off 30s\n"
-  for puppet in 1..=10 { text += "puppet C{puppet}: on 5s, off 3s\n" }
+  text += puppet_lines("C1 C2 C3 C4 C5 C6 C7 C8 C9 C10", "on 5s, off 3s") + "\n"
   for at, cast in casts.words().list() {
     text += "scene S{at + 1}, 20s: {cast.char_list().map(digit => "C{digit}").join(", ")}\n"
   }
@@ -958,7 +955,7 @@ test "a card says to wait for a puppet that someone else plays in that very scen
     scene Three, 60s: Dog, Judy, Baby, Ghost
     """
   with_tool(() => {
-    expect run_with_puppets("on 2s, off 1s", text).stdout.split_text("\n\n")[1] == """
+    expect run_on(text, "on 2s, off 1s").stdout.split_text("\n\n")[1] == """
       Scene 2: Two
         Place  Performer  Left hand  Right hand
         1      Ann        Dog        - (Judy in 3, after 2)
@@ -987,24 +984,22 @@ test "a hand waits for a puppet that its partner plays, up to the last such scen
     scene Bedtime, 60s: Judy, Baby
     """
   with_tool(() => {
-    expect run_with_puppets("on 4s, off 2s", text).stdout
-        .lines()
-        .filter(line => line.contains("Ann"))
-      == [
-        "  1      Ann        Punch      Judy",
-        "  1      Ann        - (Judy in 4, after 3)  Judy",
-        "  1      Ann        - (Judy in 4, after 3)  Judy",
-        "  1      Ann        Judy       Baby",
-      ]
+    expect run_on(text).stdout.lines().filter(line => line.contains("Ann")) == [
+      "  1      Ann        Punch      Judy",
+      "  1      Ann        - (Judy in 4, after 3)  Judy",
+      "  1      Ann        - (Judy in 4, after 3)  Judy",
+      "  1      Ann        Judy       Baby",
+    ]
   })
 }
 
 test "two scenes on one line are refused" with scenarios {
   with_tool(() => {
-    expect run_on("scene One, 1m: Punch, Judy scene Two, 2m: Baby") == CommandResult {
-      exit_code: 2,
-      stderr: "hands: a.show:5: a title can't hold \", 1m:\", since each scene needs its own line\n",
-    }
+    expect run_on("performers Ann\nscene One, 1m: Punch, Judy scene Two, 2m: Baby")
+      == CommandResult {
+        exit_code: 2,
+        stderr: "hands: a.show:5: a title can't hold \", 1m:\", since each scene needs its own line\n",
+      }
   })
 }
 
@@ -1015,7 +1010,7 @@ test "a page break ends a line, even a comment's" with scenarios {
     # Act two\u{c}scene Bedtime, 1914, 60s: Punch, Baby
     """
   with_tool(() => {
-    expect run_with_puppets("on 4s, off 2s", text) == CommandResult {
+    expect run_on(text) == CommandResult {
       stdout: """
         Scene 1: Act 1, scene 2: the quarrel
           Place  Performer         Left hand  Right hand
@@ -1034,9 +1029,9 @@ test "a page break ends a line, even a comment's" with scenarios {
 
 test "a length that's partly in words is refused, and not cut short" with scenarios {
   with_tool(() => {
-    expect run_on("\u{c}\nscene Song, 2 min, 30s: Punch") == CommandResult {
+    expect run_on("performers Ann\n\u{c}\nscene Song, 2 min, 30s: Punch") == CommandResult {
       exit_code: 2,
-      stderr: "hands: a.show:6: a title can't end with \", 2 min\"; write a length like 2m30s\n",
+      stderr: "hands: a.show:4: a title can't end with \", 2 min\"; write a length like 2m30s\n",
     }
   })
 }
@@ -1044,7 +1039,7 @@ test "a length that's partly in words is refused, and not cut short" with scenar
 test "a comma in brackets doesn't make another performer" with scenarios {
   with_tool(() => {
     text = "performers Ann, Ben (ill, back in May)\nscene One, 1m: Punch"
-    expect run_with_puppets("on 4s, off 2s", text) == CommandResult {
+    expect run_on(text) == CommandResult {
       exit_code: 2,
       stderr: "hands: a.show:2: the name \"Ben (ill\" opens a bracket and doesn't close it\n",
     }
@@ -1056,7 +1051,7 @@ test "a large company gets no needless handovers from switch 0s" {
   show = show_file.parse("""
     performers P0, P1, P2, P3, P4, P5, P6, P7, P8
     switch 0s
-    {List.filled_by(9, puppet => "puppet C{puppet}: on 5s, off 3s").join("\n")}
+    {puppet_lines("C0 C1 C2 C3 C4 C5 C6 C7 C8", "on 5s, off 3s")}
     scene S1, 60s: C8, C5, C2, C1, C6, C3, C0
     scene S2, 60s: C2, C5, C0, C6
     break 30s

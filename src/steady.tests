@@ -1,11 +1,12 @@
 import ./model
 import ./show_file
+import ./show_text { puppet_lines }
 
 // Numbers the hands from the left of the booth.
 fn hands_for(casts: [Str]) -> List<Int> {
-  puppets = ["A", "B", "C", "D", "E"].map(name => "puppet {name}: on 1h, off 1h\n").join("")
+  puppets = puppet_lines("A B C D E", "on 1h, off 1h")
   scenes = casts.map(cast => "scene S, 1m: {cast}\n").join("")
-  hands(show_file.parse("performers Ann, Ben\n{puppets}{scenes}").timeline())
+  hands(show_file.parse("performers Ann, Ben\n{puppets}\n{scenes}").timeline())
     .map(hand => 2 * hand.performer + Int(hand.side is :right))
 }
 

@@ -1,4 +1,5 @@
 import ./show_file
+import ./show_text { puppet_lines }
 
 // With four puppets on four hands, changing the pairs takes two handovers.
 const new_pairs = "scene 1, 1m: A, B, C, D\nbreak 1m\nscene 2, 1m: A, C, B, D"
@@ -7,7 +8,7 @@ const new_pairs = "scene 1, 1m: A, B, C, D\nbreak 1m\nscene 2, 1m: A, C, B, D"
 const needs_foresight = "scene 1, 1m: A, B\nbreak 1m\nscene 2, 1m: A, C, B"
 
 fn sweep_all(scenes: Str, width: Size, ceiling: Int?, stop: Bool = false) -> Findings? {
-  puppets = ["A", "B", "C", "D"].map(name => "puppet {name}: on 5s, off 5s").join("\n")
+  puppets = puppet_lines("A B C D")
   timeline = show_file.parse("performers Ann, Ben\n{puppets}\n{scenes}").timeline()
   end = timeline.appearances.size
   reaches = step.reaches_of(timeline.appearances)

@@ -1,8 +1,9 @@
 import ./show_file
+import ./show_text { puppet_lines }
 
 // The hands are written as a letter for each appearance, and all belong to one performer.
 fn tidied(scenes: Str, sides: Str) -> Text {
-  puppets = ["A", "B", "C"].map(name => "puppet {name}: on 5s, off 5s").join("\n")
+  puppets = puppet_lines("A B C")
   appearances = show_file.parse("performers Ann\n{puppets}\n{scenes}").timeline().appearances
   var hands =
     sides.bytes.map(side => Hand { performer: 0, side: if side == 'L' { :left } else { :right } })
@@ -22,7 +23,7 @@ test "a change of hands stays if the stage order or the clock needs it" {
 
 test "a clash is seen however many appearances away it is" {
   solos = "scene Solo, 0s: D\n".repeat(50)
-  puppets = ["A", "B", "C", "D"].map(name => "puppet {name}: on 5s, off 5s").join("\n")
+  puppets = puppet_lines("A B C D")
   scenes = "scene 1, 1m: C\n{solos}scene 2, 1m: A\nbreak 1m\nscene 3, 1m: B, A"
   timeline = show_file.parse("performers Ann, Ben\n{puppets}\n{scenes}").timeline()
 
