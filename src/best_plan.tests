@@ -1,5 +1,6 @@
 import ./first_plan
 import ./model
+import ./time_left { take_step }
 
 // Returns the fewest handovers, or none if there's no plan.
 fn check_against_model(made: show.Show) -> Int? {
@@ -12,10 +13,7 @@ fn check_against_model(made: show.Show) -> Int? {
   // Wherever the search is stopped, the true answer lies between what it says.
   for allowed in 0..200 by 13 {
     var steps = 0
-    stopped = improve(timeline, copy first, () => {
-      steps += 1
-      steps > allowed
-    })
+    stopped = improve(timeline, copy first, () => take_step(edit steps, allowed) is :nothing)
 
     expect stopped.floor <= fewest <= stopped.handovers
     expect not stopped.is_best() or stopped.handovers == fewest

@@ -1,6 +1,7 @@
 import ./model
 import ./show_file
 import ./show_text { puppet_lines }
+import ./time_left { take_step }
 
 fn outcome_of(scenes: Str, stop: Bool = false) -> Outcome {
   puppets = puppet_lines("A B C")
@@ -31,52 +32,42 @@ test "a search that's stopped decides nothing" {
   expect outcome_of("scene 0, 1m: A, B, C", stop: true) is :undecided
 }
 
+// Returns whether the show has a dead end.
+fn check_against_model(made: show.Show) -> Bool {
+  outcome = find(made.timeline(), () => false)
+  :first_unreachable(scene) = model.answer(made) else {
+    expect outcome is :found(_)
+    return false
+  }
+
+  :impossible(dead_end) = outcome else panic("the model has no plan")
+  expect dead_end.scene == scene
+
+  // The scenes that are blamed can't be played even on their own.
+  stretch = show.Show { ..made, scenes: copy made.scenes[dead_end.from_scene..scene + 1] }
+  expect model.answer(stretch) is :first_unreachable(_)
+  true
+}
+
 test "agrees with the model on whether there's a plan, and where it ends" {
   var dead_ends = 0
   for seed in 0..400 {
     made = model.random_show(u64(seed), performers: 1 + seed % 2, puppets: 4, scenes: 6)
-    outcome = find(made.timeline(), () => false)
-    match model.answer(made) {
-      :fewest_handovers(_) => expect outcome is :found(_)
-      :first_unreachable(scene) => {
-        :impossible(dead_end) = outcome else panic("seed {seed} has no plan")
-        expect dead_end.scene == scene
-        stretch = show.Show { ..made, scenes: copy made.scenes[dead_end.from_scene..scene + 1] }
-        expect model.answer(stretch) is :first_unreachable(_)
-        dead_ends += 1
-      }
-    }
+    if check_against_model(made) { dead_ends += 1 }
   }
 
   expect 100 < dead_ends < 350  // The shows have to be a fair mix.
 }
 
-test "however slow its puppets are, a small show is decided in a few sweeps" (seed: u64) {
-  timeline = model.slow_show(seed, performers: 3, puppets: 7, scenes: 16).timeline()
-  var steps = 0
-  outcome = find(timeline, () => {
-    steps += 1
-    steps > 50 * timeline.appearances.size
-  })
-
-  expect outcome is not :undecided
+test "agrees with the model on where a show with slow puppets ends" (seed: u64) {
+  _ = check_against_model(model.slow_show(seed, performers: 2, puppets: 5, scenes: 6))
 }
 
-test "agrees with the model on where a show with slow puppets ends" (seed: u64) {
-  made = model.slow_show(seed, performers: 2, puppets: 5, scenes: 6)
-  match find(made.timeline(), () => false) {
-    :found(_) => expect model.answer(made) is :fewest_handovers(_)
-    :impossible(dead_end) => {
-      expect model.answer(made) == :first_unreachable(dead_end.scene)
-      stretch = show.Show {
-        ..made,
-        scenes: copy made.scenes[dead_end.from_scene..dead_end.scene + 1],
-      }
-
-      expect model.answer(stretch) is :first_unreachable(_)
-    }
-    :undecided => panic("nothing stopped the search")
-  }
+test "however slow its puppets are, a small show is decided in a few sweeps" (seed: u64) {
+  timeline = model.slow_show(seed, performers: 3, puppets: 7, scenes: 16).timeline()
+  allowed = 50 * timeline.appearances.size
+  var steps = 0
+  expect find(timeline, () => take_step(edit steps, allowed) is :nothing) is not :undecided
 }
 
 test "a show in which nobody need change a glove gets a plan without a wide sweep" (seed: u64) {

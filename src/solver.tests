@@ -1,5 +1,6 @@
 import ./model
 import ./position { cost_of }
+import ./time_left { take_step }
 
 fn check_against_model(show: Show, max_bytes: Int) {
   var solver = Solver(Course(show, counts_handovers: true), max_bytes)
@@ -38,10 +39,7 @@ test "finds a plan below a limit just if the model has one, even if it has to fo
 test "what it remembers stays within its limit" {
   show = model.with_switch_time(model.slow_show(1, performers: 3, puppets: 9, scenes: 12), 0)
   var solver = Solver(Course(show, counts_handovers: true), max_bytes: 5000), steps = 0
-  _ = solver.plan_below(Cost { switches: 3 }, () => {
-    steps += 1
-    steps > 2000
-  })
+  _ = solver.plan_below(Cost { switches: 3 }, () => take_step(edit steps, 2000) is :nothing)
 
   expect steps > 500
   expect solver.known.values().sum(by_ties => by_ties.keys().sum(ties => bytes_for(ties))) < 6000
