@@ -14,9 +14,9 @@ import ./show { Show }
 import ./show_file
 import ./time_left { TimeLeft }
 
-const exit_no_plan: u8 = 1
+pub const exit_no_plan: u8 = 1
 const exit_bad_input: u8 = 2
-const exit_undecided: u8 = 3
+pub const exit_undecided: u8 = 3
 const exit_output_lost: u8 = 4
 
 // Plans who wears which puppet in each scene of a show, with as few handovers as possible.
