@@ -1,5 +1,5 @@
 // What --cards adds to a plan.
-import server/scenarios { CommandResult, run_command }
+import server/scenarios { CommandResult, run_command, write_file }
 import ../main { exit_no_plan, output_for, output_within, run_on, with_tool }
 import ../model
 import ../printout
@@ -186,6 +186,70 @@ test "a card has the handovers that its performer gives or takes" with scenarios
   })
 }
 
+test "a giver's card says when to take the puppet off, and has a handover before a move"
+    with scenarios {
+  text = """
+    performers Ann, Ben
+    switch 5s
+    puppet Punch: on 2s, off 1s
+    puppet Judy: on 8s, off 4s
+    puppet Baby: on 4s, off 2s
+    puppet Clown: on 4s, off 2s
+    scene Opening, 10s: Clown, Baby, Punch, Judy
+    break 5s
+    scene The quarrel, 30s: Clown, Punch, Judy
+    break 5s
+    scene Bedtime, 60s: Baby, Clown
+    """
+  with_tool(() => {
+    write_file("a.show", text)
+    expect run_command("--cards a.show") == CommandResult {
+      stdout: """
+        Scene 1: Opening
+          Place  Performer  Left hand  Right hand
+          1      Ann        Clown      Baby
+          2      Ben        Punch      Judy
+
+        Scene 2: The quarrel
+          Place  Performer  Left hand  Right hand
+          1      Ann        Clown      - (Baby off for 3)
+          2      Ben        Punch      Judy
+
+        Scene 3: Bedtime
+          Handover: Baby passes from Ann to Ben.
+          Move: Ben goes from place 2 to place 1.
+          Move: Ann goes from place 1 to place 2.
+          Place  Performer  Left hand  Right hand
+          1      Ben        Baby       -
+          2      Ann        Clown      -
+
+        1 handover, 1 switch. This plan is proved the best: none has fewer handovers, or as many with fewer switches.
+
+        Card for Ann
+          Scene 1: Opening
+            Place 1. Left: Clown. Right: Baby.
+          Scene 2: The quarrel
+            Place 1. Left: Clown. Right: - (Baby off for 3).
+          Scene 3: Bedtime
+            Handover: Baby passes from Ann to Ben.
+            Move: Ann goes from place 1 to place 2.
+            Place 2. Left: Clown. Right: -.
+
+        Card for Ben
+          Scene 1: Opening
+            Place 2. Left: Punch. Right: Judy.
+          Scene 2: The quarrel
+            Place 2. Left: Punch. Right: Judy.
+          Scene 3: Bedtime
+            Handover: Baby passes from Ann to Ben.
+            Move: Ben goes from place 2 to place 1.
+            Place 1. Left: Baby. Right: -.
+
+        """,
+    }
+  })
+}
+
 test "a card words a resting hand as the table does" with scenarios {
   text = """
     performers Ann
@@ -285,6 +349,52 @@ test "a card keeps a scene that its performer needs for changing gloves" with sc
           Place 1. Left: Punch. Right: Crocodile.
 
       """
+  })
+}
+
+test "the plan repeats a hint through a rest, and the card gives it once" with scenarios {
+  text = """
+    performers Ann
+    puppet Punch: on 4s, off 2s
+    puppet Judy: on 4s, off 2s
+    puppet Crocodile: on 20s, off 10s
+    scene The quarrel, 60s: Punch, Judy
+    scene Music, 15s:
+    scene More music, 15s:
+    scene Sausages, 60s: Punch, Crocodile
+    """
+  with_tool(() => {
+    write_file("a.show", text)
+    expect run_command("--cards a.show") == CommandResult {
+      stdout: """
+        Scene 1: The quarrel
+          Place  Performer  Left hand  Right hand
+          1      Ann        Punch      Judy
+
+        Scene 2: Music
+          Place  Performer  Left hand       Right hand
+          1      Ann        - (Punch in 4)  - (Crocodile in 4)
+
+        Scene 3: More music
+          Place  Performer  Left hand       Right hand
+          1      Ann        - (Punch in 4)  - (Crocodile in 4)
+
+        Scene 4: Sausages
+          Place  Performer  Left hand  Right hand
+          1      Ann        Punch      Crocodile
+
+        0 handovers. This plan is proved the best: none has fewer.
+
+        Card for Ann
+          Scene 1: The quarrel
+            Place 1. Left: Punch. Right: Judy.
+          Scene 2: Music
+            Place 1. Left: - (Punch in 4). Right: - (Crocodile in 4).
+          Scene 4: Sausages
+            Place 1. Left: Punch. Right: Crocodile.
+
+        """,
+    }
   })
 }
 

@@ -1,5 +1,5 @@
 // The scene and the reason that are given if no plan works.
-import server/scenarios { CommandResult }
+import server/scenarios { CommandResult, run_command, write_file }
 import ../main { output_for, run_on, with_tool }
 import ../show_file
 import ../show_text { puppet_lines }
@@ -35,6 +35,33 @@ test "a dead end's reason names just the scenes that cause it" with scenarios {
       exit_code: 1,
       stdout: """
         No plan works. The first scene that can't be reached is scene 4: D\u{fffd}
+        Whoever plays what, there's too little time for the changes from scene 2 to 4.
+
+        """,
+    }
+  })
+}
+
+test "a change that misses by a second is blamed from the scene where it starts" with scenarios {
+  text = """
+    performers Ann
+    puppet Punch: on 5s, off 5s
+    puppet Judy: on 5s, off 5s
+    puppet Baby: on 5s, off 5s
+    scene Lullaby, 60s: Baby
+    break 60s
+    scene The quarrel, 60s: Punch, Judy
+    scene Drum roll, 9s:
+    scene The chase, 60s: Judy, Punch
+    break 10s
+    scene Bedtime, 60s: Baby
+    """
+  with_tool(() => {
+    write_file("a.show", text)
+    expect run_command("a.show") == CommandResult {
+      exit_code: 1,
+      stdout: """
+        No plan works. The first scene that can't be reached is scene 4: The chase
         Whoever plays what, there's too little time for the changes from scene 2 to 4.
 
         """,
@@ -87,6 +114,36 @@ test "a dead end that no switch would mend is blamed on the changes of glove" wi
       stdout: """
         No plan works. The first scene that can't be reached is scene 2: Evening
         Whoever plays what, there's too little time for the changes from scene 1 to 2.
+
+        """,
+    }
+  })
+}
+
+test "with switch 0s, a dead end's reason still names just the scenes that cause it"
+    with scenarios {
+  text = """
+    performers Ann, Ben
+    switch 0s
+    puppet Punch: on 4s, off 2s
+    puppet Judy: on 4s, off 2s
+    puppet Baby: on 4s, off 2s
+    puppet Clown: on 4s, off 2s
+    puppet Ghost: on 4s, off 2s
+    scene Morning, 60s: Punch, Judy, Baby, Clown
+    scene Noon, 60s: Baby, Clown, Punch, Judy
+    break 6s
+    scene Evening, 60s: Baby, Ghost, Punch, Judy
+    break 5s
+    scene Night, 60s: Baby, Clown, Punch, Judy
+    """
+  with_tool(() => {
+    write_file("a.show", text)
+    expect run_command("a.show") == CommandResult {
+      exit_code: 1,
+      stdout: """
+        No plan works. The first scene that can't be reached is scene 4: Night
+        Whoever plays what, there's too little time for the changes from scene 3 to 4.
 
         """,
     }

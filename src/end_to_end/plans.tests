@@ -1,5 +1,5 @@
 // The plan's tables, handovers and hints.
-import server/scenarios { CommandResult }
+import server/scenarios { CommandResult, run_command, write_file }
 import ../main { exit_no_plan, output_for, run_on, with_tool }
 import ../model
 import ../printout
@@ -18,6 +18,58 @@ test "prints a plan" with scenarios {
           1      Ann        Judy       Punch
 
         0 handovers. This plan is proved the best: none has fewer.
+
+        """,
+    }
+  })
+}
+
+test "of the sample's several best plans, the same one is always printed" with scenarios {
+  text = """
+    # Characters are listed from left to right, as the performers see them.
+    performers Ann, Ben
+
+    puppet Punch: on 6s, off 3s
+    puppet Judy: on 6s, off 3s
+    puppet Baby: on 2s, off 1s
+    puppet Constable: on 8s, off 4s
+    puppet Crocodile: on 20s, off 10s
+
+    scene Minding the baby, 2m: Punch, Baby, Judy
+    break 5s
+    scene The arrest, 1m30s: Punch, Constable, Judy
+    break 5s
+    scene Sausages, 3m: Punch, Constable, Crocodile
+    break 30s
+    scene Finale, 1m: Judy, Punch, Constable, Crocodile
+    """
+  with_tool(() => {
+    write_file("a.show", text)
+    expect run_command("a.show") == CommandResult {
+      stdout: """
+        Scene 1: Minding the baby
+          Place  Performer  Left hand  Right hand
+          1      Ann        Punch      - (Constable in 2)
+          2      Ben        Baby       Judy
+
+        Scene 2: The arrest
+          Place  Performer  Left hand           Right hand
+          1      Ann        Punch               Constable
+          2      Ben        - (Crocodile in 3)  Judy
+
+        Scene 3: Sausages
+          Place  Performer  Left hand  Right hand
+          1      Ann        Punch      Constable
+          2      Ben        Crocodile  - (Judy off for 4, Crocodile in 4, after 3)
+
+        Scene 4: Finale
+          Handover: Judy passes from Ben to Ann.
+          Handover: Constable passes from Ann to Ben.
+          Place  Performer  Left hand  Right hand
+          1      Ann        Judy       Punch
+          2      Ben        Constable  Crocodile
+
+        2 handovers. This plan is proved the best: none has fewer.
 
         """,
     }

@@ -1,6 +1,45 @@
 // What the command accepts in a file, and how it refuses the rest.
-import server/scenarios { CommandResult }
+import server/scenarios { CommandResult, run_command, write_file }
 import ../main { run_on, with_tool }
+
+test "a file from Windows is read, whatever its case and spacing" with scenarios {
+  text = """
+    \u{feff}# Saved on Windows
+    Performer Ann   Lee
+    performers Ben
+
+    puppet Punch: on 4s, off 2s
+    puppet Guard #2: on 1m 5s, off 0s
+    puppet Judy: on 4s, off 2s
+    puppet Baby: on 4s, off 2s
+    SCENE The long watch, 1h: PUNCH, guard #2, Judy, Baby
+    break 1m30s
+    scene Dawn, 90s: judy, baby, punch, Guard  #2
+    switch 1m30s
+
+    """.replace("\n", "\r\n")
+  with_tool(() => {
+    write_file("a.show", text)
+    expect run_command("a.show") == CommandResult {
+      stdout: """
+        Scene 1: The long watch
+          Place  Performer  Left hand  Right hand
+          1      Ann Lee    Punch      Guard #2
+          2      Ben        Judy       Baby
+
+        Scene 2: Dawn
+          Move: Ben goes from place 2 to place 1.
+          Move: Ann Lee goes from place 1 to place 2.
+          Place  Performer  Left hand  Right hand
+          1      Ben        Judy       Baby
+          2      Ann Lee    Punch      Guard #2
+
+        0 handovers, 1 switch. This plan is proved the best: none has fewer handovers, or as many with fewer switches.
+
+        """,
+    }
+  })
+}
 
 test "a page break ends a line, even a comment's" with scenarios {
   text = """
@@ -22,6 +61,15 @@ test "a page break ends a line, even a comment's" with scenarios {
         0 handovers. This plan is proved the best: none has fewer.
 
         """,
+    }
+  })
+}
+
+test "a break after the last scene is refused, on its own line" with scenarios {
+  with_tool(() => {
+    expect run_on("performers Ann\nscene One, 1m: Punch\nbreak 5s\n# The end\n") == CommandResult {
+      exit_code: 2,
+      stderr: "hands: a.show:4: a break has to come between two scenes\n",
     }
   })
 }

@@ -26,6 +26,26 @@ test "a search that's stopped never calls its plan the best" {
   ]
 }
 
+test "a search that's stopped before it has a plan says so, and prints no cards" {
+  // Each word is a scene's cast, with a hex digit for each puppet.
+  casts = """
+    39825 97b10 74839 b789a 6a239 86012 904ab 796a8 b9725 10273 4a6b9 8695a 93504 9a251
+    ba348 1b79a 51620 46a10 9b065 84b30 4019a 36492 b0598 26a79 a9814 6a34b 48ba5 0695b
+    69a20 ab579 a5947 09ba5 4a7b5 25ba8 94a61 09243 a4352 a6195 5a372 15374
+    """
+  scenes = casts.words().map(cast => {
+    "scene S, 60s: {cast.char_list().map(digit => "C{digit}").join(", ")}"
+  })
+
+  show = show_file.parse("""
+    performers Ann, Ben, Cy, Di
+    {puppet_lines("C0 C1 C2 C3 C4 C5 C6 C7 C8 C9 Ca Cb", "on 5s, off 3s")}
+    {scenes.join("\nbreak 30s\n")}
+    """)
+  expect output_within(show, 1, with_cards: true)
+    == ("The search stopped before it could tell whether any plan works.\n", 3)
+}
+
 test "wherever the search is stopped, the model agrees with what's printed" {
   var dead_ends = 0, best_plans = 0, floors_above_zero = 0
   for seed in 0..400 {
