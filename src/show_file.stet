@@ -1,4 +1,6 @@
 // Reads the file that describes a show. README.md gives the format.
+part slips
+
 import printf
 import unicode
 import ./show { Puppet, Scene, Seconds, Show }
@@ -37,12 +39,9 @@ pub fn parse(text: Str) -> Show {
   claim if succeeds { is_unambiguous(result) }
 
   var reader = Reader {}
-  for index, line in with_line_feeds(text).lines() {
-    // A page break ends a line too, but editors don't count it in their line numbers.
-    for part in line.split('\u{c}') {
-      reader.read_line(with_plain_spaces(part), index + 1) catch bad {
-        fail Mistake { line: index + 1, message: bad.message }
-      }
+  for line in lines_of(text) {
+    reader.read_line(line.text, line.number) catch bad {
+      fail Mistake { line: line.number, message: bad.message }
     }
   }
 
@@ -55,13 +54,26 @@ pub fn parse(text: Str) -> Show {
   reader.show
 }
 
+// The number is the one that an editor shows.
+data Line { number: Int, text: Text }
+
 // An editor may show any of these as the end of a line. CR LF is one break, so it has to go first.
 const line_breaks: List<Text> = ["\r\n", "\r", "\u{b}", "\u{85}", "\u{2028}", "\u{2029}"]
 
-fn with_line_feeds(text: Str) -> Text {
-  var plain: Text = text
+// This ends a line too, but editors don't count it in their line numbers.
+const page_break = "\u{c}"
+
+fn lines_of(text: Str) -> List<Line> {
+  var plain: Text = text, lines = List<Line>()
   for line_break in line_breaks { plain = plain.replace(line_break, "\n") }
-  plain
+
+  for index, numbered in plain.lines() {
+    for part in numbered.split_text(page_break) {
+      lines.push(Line { number: index + 1, text: with_plain_spaces(part) })
+    }
+  }
+
+  lines
 }
 
 // Leaves one space between words, and drops the direction marks, which can't be printed safely.
@@ -77,9 +89,7 @@ fn without(text: Str, is_unwanted: fn(Char) -> Bool) -> Text {
 fn Reader.read_line(edit self, line: Str, line_number: Int) {
   keyword = line.words().first() else return
   if keyword.starts_with("#") { return }
-  if has_comment(line) {
-    fail BadLine { message: "a comment has to be on a line of its own" }
-  }
+  refuse_trailing_comment(line)
 
   rest = line.trim_prefix(keyword)
   match keyword.lower_ascii() {
@@ -94,19 +104,10 @@ fn Reader.read_line(edit self, line: Str, line_number: Int) {
   }
 }
 
-// Whether a word starts with a # that isn't a number's, as the one in "Guard #2" is.
-fn has_comment(line: Str) -> Bool {
-  unicode
-    .split_where(line, c => c.is_space() or c == ',')
-    .any(word => word.starts_with("#") and word.get(1) is not some('0'..='9'))
-}
-
 fn Reader.read_performers(edit self, text: Str) {
   for part in text.split(',') {
     name = parse_name(part)
-    if leaves_a_bracket_open(name) {
-      fail BadLine { message: "the name \"{name}\" opens a bracket and doesn't close it" }
-    }
+    refuse_open_bracket(name)
 
     key = name_key(name)
     if @show.performers.any(other => name_key(other) == key) {
@@ -115,17 +116,6 @@ fn Reader.read_performers(edit self, text: Str) {
 
     @show.performers.push(name)
   }
-}
-
-// That's what is left of a name such as "Ben (ill, back in May)", once it's cut at the comma.
-fn leaves_a_bracket_open(name: Str) -> Bool {
-  var open = 0
-  for byte in name.bytes {
-    if byte == '(' { open += 1 }
-    if byte == ')' and open > 0 { open -= 1 }
-  }
-
-  open > 0
 }
 
 fn Reader.read_puppet(edit self, text: Str) {
@@ -137,10 +127,7 @@ fn Reader.read_puppet(edit self, text: Str) {
 
   name = parse_name(written_name)
   key = name_key(name)
-  if key.starts_with("-") {
-    fail BadLine { message: "a puppet's name can't start with -, which marks a resting hand" }
-  }
-
+  refuse_resting_mark(key)
   if @puppet_by_name.has(key) {
     fail BadLine { message: "there's already a puppet called {name}" }
   }
@@ -158,48 +145,13 @@ fn Reader.read_scene(edit self, text: Str) {
   (title, some(length)) = heading.cut_last(',') else fail wrong_shape
   if unicode.trim(title).is_empty() { fail wrong_shape }
   refuse_hidden_scene(title)
-  refuse_split_time(title, length)
+  refuse_length_in_words(title)
+  refuse_comma_in_length(title, length)
 
   scene = Scene { title: unicode.trim(title), length: parse_time(length), cast: @parse_cast(names) }
   @add_running_time(scene.length)
   @show.scenes.push(scene)
   @open_break_line = none
-}
-
-// If two scene lines are run together, all of the first would pass for part of the second's title.
-fn refuse_hidden_scene(title: Str) {
-  for part in title.split(',').list()[1..] {
-    (length, some(_)) = part.cut(':') else continue
-    _ = parse_time(length) catch _ { continue }
-    fail BadLine {
-      message: "a title can't hold \",{length}:\", since each scene needs its own line",
-    }
-  }
-}
-
-// In "Song, 1,5m" or "Song, 2m, 30s", the last comma is inside the length. Cutting there would
-// leave part of the length in the title, and the rest would pass for the whole of it.
-fn refuse_split_time(title: Str, length: Str) {
-  (_, some(tail)) = title.cut_last(',') else return
-  if unicode.trim(tail).is_empty() { return }
-  if is_time_in_words(unicode.trim(tail)) {
-    fail BadLine {
-      message: "a title can't end with \",{tail.trim_end()}\"; write a length like 2m30s",
-    }
-  }
-
-  _ = parse_time(tail + length) catch _ { return }
-  written = "{tail},{length}"
-  fail BadLine { message: "a time can't have a comma, but found \"{unicode.trim(written)}\"" }
-}
-
-const decimal_digits = ascii_set("0123456789")
-const unit_words: List<Text> = ["min", "mins", "minute", "minutes", "hr", "hrs", "hour", "hours"]
-
-// Whether it's a whole number of minutes or hours, such as "2 min".
-fn is_time_in_words(text: Str) -> Bool {
-  number_size = text.skip(0, decimal_digits)
-  number_size > 0 and unit_words.has(unicode.trim(text[number_size..]).lower_ascii())
 }
 
 fn Reader.parse_cast(self, names: Str) -> List<Size> {

@@ -1,6 +1,6 @@
 import ./model
 
-const sample = """
+pub const sample = """
   # A comment
   performers Ann, Ben Ode
   puppet Punch: on 5s, off 3s
@@ -12,51 +12,16 @@ const sample = """
   Scene The end, 1h: Punch
   """
 
-test "reads every kind of line" {
-  expect parse(sample) == Show {
-    performers: ["Ann", "Ben Ode"],
-    puppets: [
-      Puppet { name: "Punch", put_on: 5, take_off: 3 },
-      Puppet { name: "Guard #2", put_on: 65, take_off: 0 },
-    ],
-    scenes: [
-      Scene { title: "Act 1: Well, hello", cast: [1, 0], length: 90, break_after: 10 },
-      Scene { title: "Music", cast: [], length: 20 },
-      Scene { title: "The end", cast: [0], length: 3600 },
-    ],
+// Returns the complaint about some lines that follow two good ones.
+pub fn complaint(lines: Str) -> Text {
+  _ = parse("performers Ann\npuppet Punch: on 1s, off 1s\n{lines}") catch mistake {
+    return "{mistake.line else 0}: {mistake.message}"
   }
+
+  "accepted"
 }
 
-test "reads a file that was saved on Windows" {
-  expect parse("\u{feff}" + sample.replace("\n", "\r\n")) == parse(sample)
-}
-
-test "a line that ends with a bare carriage return doesn't swallow the next" {
-  opening = "performers Ann\nscene One, 1m:"
-  expect parse("{opening}\n# Act two\rscene Two, 1m:").scenes.size == 2
-  expect parse("{opening}\rbreak 5s\rscene Two, 1m:").scenes.size == 2
-}
-
-table LineBreak   | characters: Str {
-  line_feed       | "\n"
-  windows         | "\r\n"
-  carriage_return | "\r"
-  vertical_tab    | "\u{b}"
-  next_line       | "\u{85}"
-  line            | "\u{2028}"
-  paragraph       | "\u{2029}"
-}
-
-test "a file is the same show with any mix of line breaks" (breaks: [LineBreak; 9]) {
-  // The space keeps a blank line's two breaks from joining into one.
-  var text = ""
-  for at, line in sample.lines() { text += "{line} {breaks[at].characters}" }
-
-  expect parse(text) == parse(sample)
-  expect parse(text + "oops") fails Mistake { line: some(10), .. }
-}
-
-fn written_time(seconds: Int) -> Text {
+pub fn written_time(seconds: Int) -> Text {
   parts = [(seconds / 3600, "h"), (seconds / 60 % 60, "m"), (seconds % 60, "s")]
   if seconds == 0 { return "0s" }
   parts.filter(part => part.0 > 0).map(part => "{part.0}{part.1}").join("")
@@ -78,6 +43,31 @@ fn written(show: Show) -> Text {
   lines.join("\n")
 }
 
+table LineBreak   | characters: Str {
+  line_feed       | "\n"
+  windows         | "\r\n"
+  carriage_return | "\r"
+  vertical_tab    | "\u{b}"
+  next_line       | "\u{85}"
+  line            | "\u{2028}"
+  paragraph       | "\u{2029}"
+}
+
+test "reads every kind of line" {
+  expect parse(sample) == Show {
+    performers: ["Ann", "Ben Ode"],
+    puppets: [
+      Puppet { name: "Punch", put_on: 5, take_off: 3 },
+      Puppet { name: "Guard #2", put_on: 65, take_off: 0 },
+    ],
+    scenes: [
+      Scene { title: "Act 1: Well, hello", cast: [1, 0], length: 90, break_after: 10 },
+      Scene { title: "Music", cast: [], length: 20 },
+      Scene { title: "The end", cast: [0], length: 3600 },
+    ],
+  }
+}
+
 test "a show that's written out reads back the same" (seed: u64, scale: u16) {
   var made = model.random_show(seed, performers: 3, puppets: 7, scenes: 6)
   made.scenes[5].break_after = 0
@@ -94,13 +84,45 @@ test "a show that's written out reads back the same" (seed: u64, scale: u16) {
   expect parse(written(made)) == made
 }
 
-// Returns the complaint about some lines that follow two good ones.
-fn complaint(lines: Str) -> Text {
-  _ = parse("performers Ann\npuppet Punch: on 1s, off 1s\n{lines}") catch mistake {
-    return "{mistake.line else 0}: {mistake.message}"
+test "a switch line may stand anywhere, and changes nothing else" {
+  var lines = sample.lines().map(line => "{line}")
+  seconds = each(0, 65)
+  lines.insert(each(0..10), "Switch {written_time(seconds)}")
+  expect parse(lines.join("\n")) == Show { ..parse(sample), switch_time: seconds }
+}
+
+test "reads a file that was saved on Windows" {
+  expect parse("\u{feff}" + sample.replace("\n", "\r\n")) == parse(sample)
+}
+
+test "a line that ends with a bare carriage return doesn't swallow the next" {
+  opening = "performers Ann\nscene One, 1m:"
+  expect parse("{opening}\n# Act two\rscene Two, 1m:").scenes.size == 2
+  expect parse("{opening}\rbreak 5s\rscene Two, 1m:").scenes.size == 2
+}
+
+test "a file is the same show with any mix of line breaks" (breaks: [LineBreak; 9]) {
+  // The space keeps a blank line's two breaks from joining into one.
+  var text = ""
+  for at, line in sample.lines() { text += "{line} {breaks[at].characters}" }
+
+  expect parse(text) == parse(sample)
+  expect parse(text + "oops") fails Mistake { line: some(10), .. }
+}
+
+test "a page break ends a line as any other does, but adds no line number" (are_pages: [Bool; 9]) {
+  var text = ""
+  for at, line in sample.lines() {
+    text += line + if are_pages[at] { "\u{c}" } else { "\n" }
   }
 
-  "accepted"
+  expect parse(text) == parse(sample)
+  _ = parse(text + "oops") catch mistake {
+    expect mistake.line == 1 + text.count("\n")
+    return
+  }
+
+  panic("the last line is wrong")
 }
 
 test "a mistake is reported with its line" {
@@ -119,13 +141,6 @@ test "a mistake is reported with its line" {
   expect complaint("scene A, 1s: Punch, Punch") == "3: Punch is in this scene twice"
 }
 
-test "a name is refused a second time, however far apart and however it's typed" {
-  expect complaint("performers Zo\u{eb}, Ben, ZOE\u{308}")
-    == "3: there's already a performer called ZOE\u{308}"
-  expect complaint("puppet Judy: on 1s, off 1s\nscene A, 1s: Punch, Judy, PUNCH")
-    == "4: PUNCH is in this scene twice"
-}
-
 test "a line of the wrong shape gets an example" {
   for line in ["puppet Judy", "puppet Judy: on 1s", "puppet Judy: off 1s, on 1s"] {
     expect complaint(line) == "3: expected a line like \"puppet Punch: on 5s, off 3s\""
@@ -136,108 +151,16 @@ test "a line of the wrong shape gets an example" {
   }
 }
 
-test "a comment can't follow something else on its line" {
-  line = each(
-    "performers Ben  # Cal is ill, back in May",
-    "performers Ben, #Cal",
-    "scene A, 1m: Punch # It was A, 2m:",
-  )
-  expect complaint(line) == "3: a comment has to be on a line of its own"
+test "a show needs performers and scenes" {
+  expect parse("") fails Mistake { line: none, message: "there are no performers" }
+  expect parse("performers Ann") fails Mistake { line: none, message: "there are no scenes" }
 }
 
-table Aside | words: Str {
-  word      | "ill"
-  space     | " "
-  comma     | ", back"
-  inner     | "(May)"
-  list      | "(May, June)"
-}
-
-test "a remark in brackets never becomes a performer" (asides: List<Aside>) {
-  name = "Ben ({asides.map(aside => aside.words).join("")})"
-  parsed = parse("performers Ann, {name}, Cy\nscene A, 1m:") catch _ {
-    expect name.has(',')
-    return
-  }
-
-  expect parsed.performers.size == 3
-}
-
-test "only a performer's name has to close its brackets" {
-  expect complaint(
-    "performers {each("Ben (a) (b)", "Ben ((a))", "1) Ben", "Ben [a")}\nscene A, 1m:"
-  ) == "accepted"
-  expect complaint("puppet Judy (old: on 1s, off 1s\nscene A (1, 1m: Judy (old") == "accepted"
-  name = each("Ben (", "Ben ((a)", "1) Ben (a")
-  expect complaint("performers {name}")
-    == "3: the name \"{name}\" opens a bracket and doesn't close it"
-}
-
-test "a title may speak of minutes or hours, unless it ends with a comma and a number of them" {
-  title =
-    each("2 min", "Song 2 min", "Wait, minutes", "A, 2 hours later", "A, 2 min, B", "A, 2 men")
-  expect parse("performers Ann\nscene {title}, 1m:").scenes[0].title == title
-}
-
-test "a # can be part of a name or a title" {
-  expect complaint("performers Extra #1\nscene #2 in C# minor, 1m: Punch") == "accepted"
-}
-
-// These are pieces of ordinary remarks, and of lines that someone has commented out.
-table Remark | words: Str {
-  space      | " "
-  note       | "ill until May"
-  comma      | ", "
-  character  | "Punch"
-  length     | ", 2m:"
-  times      | ": on 1s, off 1s"
-}
-
-test "what a comment says never becomes part of the show" (remarks: List<Remark>) {
-  comment = "#" + remarks.map(remark => remark.words).join("")
-  text = sample + "\n"
-  for at, byte in text.bytes {
-    if byte is not '\n' | ',' { continue }
-
-    // The comment takes the place of the rest of the line.
-    (before, after) = (text[..at + 1].trim_suffix("\n"), text[at..].cut('\n').1 else "")
-    for gap in if byte == ',' { ["", " "] } else { [" ", "\t"] } {
-      parsed = parse("{before}{gap}{comment}\n{after}") catch _ { continue }
-      expect parsed == parse("{before.trim_suffix(",")}\n{after}")
-    }
-  }
-}
-
-test "whatever takes the place of a line break, the show is read as it was meant or refused" {
-  var lines = sample.lines().filter(line => not line.is_blank()).map(line => "{line}")
-  lines.push("scene Encore , 1 m 5 s : Punch")
-  lines.push("scene Bows,5s:")
-  joint = each("", " ", "\t", "; ", ", ", ". ", " / ", "; break 5s; ", "\u{a0}", "\u{c}", "\u{1c}")
-
-  // A comment rightly takes in the rest of its line, and so does a list of performers.
-  at = each(3..lines.size)
-  parsed = parse(lines[..at].join("\n") + joint + lines[at..].join("\n")) catch _ { return }
-  expect parsed == parse(lines.join("\n"))
-}
-
-test "a title may have commas, times and colons, unless they come in that order with nothing else" {
-  title = each("Act 1, scene 2: the quarrel", "1m: go", "Wait, 5m", "Now: wait, 5m", "A, 1914: B")
-  expect parse("performers Ann\nscene {title}, 1m:").scenes[0].title == title
-}
-
-test "a page break ends a line as any other does, but adds no line number" (are_pages: [Bool; 9]) {
-  var text = ""
-  for at, line in sample.lines() {
-    text += line + if are_pages[at] { "\u{c}" } else { "\n" }
-  }
-
-  expect parse(text) == parse(sample)
-  _ = parse(text + "oops") catch mistake {
-    expect mistake.line == 1 + text.count("\n")
-    return
-  }
-
-  panic("the last line is wrong")
+test "a name is refused a second time, however far apart and however it's typed" {
+  expect complaint("performers Zo\u{eb}, Ben, ZOE\u{308}")
+    == "3: there's already a performer called ZOE\u{308}"
+  expect complaint("puppet Judy: on 1s, off 1s\nscene A, 1s: Punch, Judy, PUNCH")
+    == "4: PUNCH is in this scene twice"
 }
 
 test "a break goes between two scenes" {
@@ -246,11 +169,9 @@ test "a break goes between two scenes" {
   expect complaint("scene A, 1s:\nbreak 1s\nbreak 1s\nscene B, 1s:") == "5: {misplaced_break}"
 }
 
-test "a switch line may stand anywhere, and changes nothing else" {
-  var lines = sample.lines().map(line => "{line}")
-  seconds = each(0, 65)
-  lines.insert(each(0..10), "Switch {written_time(seconds)}")
-  expect parse(lines.join("\n")) == Show { ..parse(sample), switch_time: seconds }
+test "a switch line doesn't count as a scene between two breaks" {
+  expect complaint("scene A, 1s:\nbreak 1s\nswitch 1s\nbreak 1s\nscene B, 1s:")
+    == "6: {misplaced_break}"
 }
 
 test "there's one switch line at most, with a time" {
@@ -260,64 +181,8 @@ test "there's one switch line at most, with a time" {
     == "3: expected a time like 45s, 2m or 1m30s, but found \"{time}\""
 }
 
-test "a switch line doesn't count as a scene between two breaks" {
-  expect complaint("scene A, 1s:\nbreak 1s\nswitch 1s\nbreak 1s\nscene B, 1s:")
-    == "6: {misplaced_break}"
-}
-
-test "a show needs performers and scenes" {
-  expect parse("") fails Mistake { line: none, message: "there are no performers" }
-  expect parse("performers Ann") fails Mistake { line: none, message: "there are no scenes" }
-}
-
 test "a time is whole numbers with units, largest first" {
   expect parse_time(each("", "5", "s", "-5s", "1.5s", "5s1m", "1m30", "5sec")) fails BadLine { .. }
-}
-
-test "a scene's length with a comma in it is refused" {
-  expect complaint("scene Song, 1,5m: Punch") == "3: a time can't have a comma, but found \"1,5m\""
-  expect complaint("scene Song, 2m, 30s: Punch")
-    == "3: a time can't have a comma, but found \"2m, 30s\""
-}
-
-// Some ways in which people write a time, whether or not the format has them.
-fn spellings(seconds: Int) -> List<Text> {
-  (hours, minutes, rest) = (seconds / 3600, seconds / 60 % 60, seconds % 60)
-  var all = List<Text>()
-  for mark in ["", " ", ",", ", ", " ,", " and ", "+", ".", ":"] {
-    all.push("{hours}h{mark}{minutes}m{mark}{rest}s")
-    all.push("{seconds / 60}m{mark}{rest}s")
-  }
-
-  for mark in [",", ".", "'"] {
-    all.push(seconds.with_commas().replace(",", mark) + "s")
-    all.push("{seconds}{mark}0 s")
-    if seconds % 6 == 0 { all.push("{seconds / 60}{mark}{rest / 6}m") }
-  }
-
-  for gap in ["", " ", "\t "] {
-    for word in ["min", "Mins", "minute", "MINUTES"] {
-      all.push("{seconds / 60}{gap}{word}{gap},{gap}{rest}s")
-    }
-
-    for word in ["hr", "HRS", "Hour", "hours"] {
-      all.push("{hours}{gap}{word}{gap},{gap}{minutes}m{rest}s")
-    }
-  }
-
-  all
-}
-
-test "however a length is written, a scene is read as it was meant or refused" (seconds: u32) {
-  for title in ["Song", "1", "Act 1, 2", "London, 1920s", "Act 1: Well, hello", "Well,"] {
-    opening = "performers Ann\nscene {title}"
-    meant: List<Scene> = [Scene { title, cast: [], length: seconds }]
-    expect parse("{opening}, {written_time(seconds)}:").scenes == meant
-    for length in spellings(seconds) {
-      parsed = parse("{opening}, {length}:") catch _ { continue }
-      expect parsed.scenes == meant
-    }
-  }
 }
 
 test "times that would overflow are refused" {
