@@ -170,20 +170,20 @@ all of them. Someone with nothing on stage isn't just resting if they:
 ## How it searches
 
 It gives hands to the characters one at a time, taking a slow puppet along with the scene in which
-it has to start going on (src/agenda.stet), and merges partial plans that have the same future
-(src/step.stet). When there are too many it drops the costliest, and remembers how good they might
-have been (src/sweep.stet). It keeps more on each pass, first until it has any plan
-(src/first_plan.stet), and then until nothing that was dropped could beat the plan that it has
-(src/best_plan.stet). The rules that it uses are in src/rules.stet. The plan then becomes lineups
+it has to start going on (src/glove_search/agenda.stet), and merges partial plans that have the same future
+(src/glove_search/step.stet). When there are too many it drops the costliest, and remembers how good they might
+have been (src/glove_search/sweep.stet). It keeps more on each pass, first until it has any plan
+(src/glove_search/first_hands.stet), and then until nothing that was dropped could beat the plan that it has
+(src/glove_search/best_hands.stet). The rules that it uses are in src/rules.stet. The plan then becomes lineups
 (src/lineup.stet), handovers and hints (src/cue_sheet.stet), any cards (src/card.stet), and then words
 (src/report.stet).
 
 With a `switch` line, each partial plan would come in every order of the performers, which is too
-many to sweep. So a second search fills one place at a time (src/position.stet), depth first, and
-remembers how much the rest of the show must cost from each position (src/solver.stet). It finds any
-plan or the first dead end (src/first_staging.stet), where the first search tells whether gloves
-alone are to blame. Then it settles the handovers and the switches (src/best_staging.stet), taking
-turns with a quick search for good plans (src/scout.stet). It starts from as many scenes as can be
+many to sweep. So a second search fills one place at a time (src/place_search/position.stet), depth first, and
+remembers how much the rest of the show must cost from each position (src/place_search/solver.stet). It finds any
+plan or the first dead end (src/place_search/first_choices.stet), where the first search tells whether gloves
+alone are to blame. Then it settles the handovers and the switches (src/place_search/best_choices.stet), taking
+turns with a quick search for good plans (src/place_search/scout.stet). It starts from as many scenes as can be
 played with no change of glove or place (src/steady.stet), which the first search also falls back on.
 If places can't matter, it takes plans and floors from the first search.
 

@@ -3,7 +3,7 @@
 part proofs/reading
 
 import ./cost { Cost }
-import ./first_plan
+import ./glove_search/first_hands
 import ./lineup { Place, follows_plan, has_everyone_once, raised_puppets }
 import ./rules { Hand, Side, works }
 import ./show { Show, Timeline, appearances_before, scene_is_a_run, start_of }
@@ -173,7 +173,7 @@ pub spec fn cannot_get_through(show: Show, scene: Int) -> Bool {
 }
 
 pub proof fn dead_end_holds(show: Show, timeline: Timeline, scene: Int) {
-  require timeline.is_of(show), first_plan.stops_every_plan(timeline, scene)
+  require timeline.is_of(show), first_hands.stops_every_plan(timeline, scene)
   claim cannot_get_through(show, scene)
 
   prove every rival: List<List<Place>> {

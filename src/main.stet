@@ -4,11 +4,11 @@
 import cli
 import io
 import system
-import ./best_plan
-import ./best_staging
 import ./booth
-import ./first_plan
-import ./first_staging
+import ./glove_search/best_hands
+import ./glove_search/first_hands
+import ./place_search/best_choices
+import ./place_search/first_choices
 import ./report
 import ./show { Show }
 import ./show_file
@@ -40,9 +40,9 @@ fn answer(show: Show, time_left: fn() -> TimeLeft, with_cards: Bool = false) -> 
   if show.switch_time is not none { return answer_with_switches(show, time_left, with_cards) }
 
   timeline = show.timeline()
-  match first_plan.find(timeline, () => time_left() is :nothing) {
+  match first_hands.find(timeline, () => time_left() is :nothing) {
     :found(hands) => {
-      plan = best_plan.improve(timeline, hands, () => time_left() is :nothing)
+      plan = best_hands.improve(timeline, hands, () => time_left() is :nothing)
       proof booth.floor_holds(show, timeline, plan.floor)
       (report.plan_text(show, timeline, plan, with_cards), 0)
     }
@@ -56,9 +56,9 @@ fn answer(show: Show, time_left: fn() -> TimeLeft, with_cards: Bool = false) -> 
 
 fn answer_with_switches(show: Show, time_left: fn() -> TimeLeft, with_cards: Bool) -> (Text, u8) {
   timeline = show.timeline()
-  match first_staging.find(show, timeline, time_left) {
+  match first_choices.find(show, timeline, time_left) {
     :found(choices) => {
-      (staging, floor) = best_staging.improve(show, timeline, choices, time_left)
+      (staging, floor) = best_choices.improve(show, timeline, choices, time_left)
       (report.staging_text(show, timeline, staging, floor, with_cards), 0)
     }
     :impossible(impasse) => (report.impasse_text(show, impasse), exit_no_plan)

@@ -1,16 +1,16 @@
 // Puts the search's answer into words for the director.
 import printf
 import unicode
-import ./best_plan { Plan }
 import ./booth
 import ./card { Entry }
 import ./cost { Cost }
 import ./cue_sheet { Handover, Hint, Move, Page, Row }
-import ./first_plan { DeadEnd }
-import ./first_staging { Cause, Impasse }
+import ./glove_search/best_hands { Plan }
+import ./glove_search/first_hands { DeadEnd }
 import ./lineup
+import ./place_search/first_choices { Cause, Impasse }
+import ./place_search/staging { Staging }
 import ./show { Show, Timeline }
-import ./staging { Staging }
 
 pub const undecided_text = "The search stopped before it could tell whether any plan works.\n"
 

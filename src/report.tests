@@ -1,4 +1,4 @@
-import ./position
+import ./place_search/position
 import ./rules { Hand }
 import ./show_file
 

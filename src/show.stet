@@ -40,7 +40,7 @@ pub data Appearance {
 }
 
 // All that planning needs to know. In a show's own timeline the appearances go scene by scene, and
-// from left to right. The search takes them in another order (agenda.stet).
+// from left to right. The glove search takes them in another order, its agenda.
 pub data Timeline { performer_count: Size, appearances: List<Appearance> }
 
 pub fn Show.timeline(self) -> Timeline {

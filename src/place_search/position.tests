@@ -1,5 +1,5 @@
-import ./model
-import ./show { Show }
+import ../model
+import ../show { Show }
 
 // Takes every choice from every position.
 fn try_everything(show: Show) -> model.TimedAnswer {

@@ -1,12 +1,12 @@
-// One step of the search, which gives the next appearance a hand in every way that's allowed.
+// One step of a sweep, which gives the next appearance a hand in every way that's allowed.
 //
 // The rest of the show depends on only a few of the appearances so far, which are called open: each
 // character's latest if it comes back, and any that may still tie up a hand. Drafts that agree on
 // those, apart from which performer is which, have the same futures, so only the cheapest is kept.
 part proofs/merging, proofs/mirroring
 
-import ./rules { Constraint, Hand, Side }
-import ./show { Appearance, Timeline }
+import ../rules { Constraint, Hand, Side }
+import ../show { Appearance, Timeline }
 
 // How an appearance bears on later ones. Each field is the last appearance that it affects in that
 // way, or its own position if there's none.

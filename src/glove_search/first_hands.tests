@@ -1,7 +1,7 @@
-import ./model
-import ./show_file
-import ./show_text { puppet_lines }
-import ./time_left { take_step }
+import ../model
+import ../show_file
+import ../show_text { puppet_lines }
+import ../time_left { take_step }
 
 fn outcome_of(scenes: Str, stop: Bool = false) -> Outcome {
   puppets = puppet_lines("A B C")

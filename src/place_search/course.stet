@@ -1,8 +1,8 @@
-// What the search for lineups needs to know about a show, worked out once.
-import ./booth
-import ./lineup { Place }
-import ./rules { Constraint }
-import ./show { Appearance, Show, Timeline, appearances_before }
+// What the place search needs to know about a show, worked out once.
+import ../booth
+import ../lineup { Place }
+import ../rules { Constraint }
+import ../show { Appearance, Show, Timeline, appearances_before }
 
 pub type Course {
   pub readonly show: Show,

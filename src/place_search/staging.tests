@@ -1,4 +1,4 @@
-import ./show_file
+import ../show_file
 
 // Ann plays Punch throughout, and in the second scene Cal steps past both of the others.
 fn staged(pause: Int) -> Staging {

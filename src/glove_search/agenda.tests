@@ -1,4 +1,4 @@
-import ./show_file
+import ../show_file
 
 fn order_with_dragon(put_on: Str) -> List<Size> {
   timeline = show_file.parse("""

@@ -1,4 +1,4 @@
-// The search for lineups fills one place at a time, scene by scene and from left to right. A
+// The place search fills one place at a time, scene by scene and from left to right. A
 // position has all that the rest of the show depends on.
 //
 // It knows the performers only by where they stand just then. Those who have been placed are on the
@@ -6,13 +6,13 @@
 // differ only in who is who reach the same position.
 part proofs/following, proofs/tying
 
-import ./booth { plan_of }
-import ./cost { Cost }
+import ../booth { plan_of }
+import ../cost { Cost }
+import ../lineup { Place }
+import ../rules { Hand, Side, handovers_in }
+import ../show
+import ../switching { passed_by, place_meanwhile, switches_left }
 import ./course { Bearing, Course, most_switches }
-import ./lineup { Place }
-import ./rules { Hand, Side, handovers_in }
-import ./show
-import ./switching { passed_by, place_meanwhile, switches_left }
 
 pub data Position {
   scene: Size = 0,

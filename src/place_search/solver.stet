@@ -4,14 +4,14 @@
 // Before it searches a position, it asks the same question without the ties to the furthest scene.
 // Dropping ties can only make the rest cheaper, so a no settles it, along with every other position
 // that differs only in those. That's what makes the search quick enough.
-import ./booth
-import ./cost { Cost, out_of_reach }
+import ../booth
+import ../cost { Cost, out_of_reach }
+import ../lineup { Place }
+import ../show { Show }
 import ./course { Course }
-import ./lineup { Place }
 import ./position {
   Choice, Position, Tie, fewer_ties_ask_less, rival_has_a_choice, start_has_floor,
 }
-import ./show { Show }
 
 pub type Solver {
   pub readonly course: Course,

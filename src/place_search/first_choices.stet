@@ -1,17 +1,17 @@
 // Finds some way to play a show that times its switches, or the first scene that none reaches.
-import ./booth { can_be_played, cannot_get_through }
-import ./cost { out_of_reach }
+import ../booth { can_be_played, cannot_get_through }
+import ../cost { out_of_reach }
+import ../glove_search/first_hands
+import ../glove_search/sweep
+import ../lineup { Place }
+import ../rules { Hand }
+import ../show { Show, Timeline }
+import ../steady
+import ../time_left { TimeLeft }
 import ./course { Course }
-import ./first_plan
-import ./lineup { Place }
 import ./position { Choice }
-import ./rules { Hand }
-import ./show { Show, Timeline }
 import ./solver { Solver }
 import ./staging { Staging }
-import ./steady
-import ./sweep
-import ./time_left { TimeLeft }
 
 pub type Outcome = found(List<Choice>) | impossible(Impasse) | undecided
 
@@ -31,7 +31,7 @@ pub fn find(show: Show, timeline: Timeline, time_left: fn() -> TimeLeft) -> Outc
   proved require timeline.is_of(show)
   claim if result is :impossible(impasse) { impasse.is_first(show) }
 
-  var progress = Progress { blocked: show.scenes.size }, gloves: first_plan.Outcome = :undecided
+  var progress = Progress { blocked: show.scenes.size }, gloves: first_hands.Outcome = :undecided
   progress.adopt(show, timeline, steady.hands(timeline))
 
   // Either search may be quick where the other would never end, so they take longer and longer
@@ -39,7 +39,7 @@ pub fn find(show: Show, timeline: Timeline, time_left: fn() -> TimeLeft) -> Outc
   gloves_decide = course.allows_any_order(show)
   for width in sweep.widths {
     if gloves is :undecided {
-      gloves = first_plan.find_at_width(timeline, width, () => time_left() is :nothing) else break
+      gloves = first_hands.find_at_width(timeline, width, () => time_left() is :nothing) else break
     }
 
     if gloves is :impossible(dead_end) {
@@ -123,11 +123,11 @@ fn Progress.narrow(edit self, show: Show, should_stop: fn() -> Bool) {
 fn cause_of(
   show: Show,
   scene: Size,
-  take gloves: first_plan.Outcome,
+  take gloves: first_hands.Outcome,
   should_stop: fn() -> Bool,
 ) -> Cause {
   if gloves is :undecided {
-    gloves = first_plan.find(show.opening(scene + 1).timeline(), should_stop)
+    gloves = first_hands.find(show.opening(scene + 1).timeline(), should_stop)
   }
 
   match gloves {

@@ -1,12 +1,12 @@
-import ./first_plan
-import ./model
-import ./time_left { take_step }
+import ../model
+import ../time_left { take_step }
+import ./first_hands
 
 // Returns the fewest handovers, or none if there's no plan.
 fn check_against_model(made: show.Show) -> Int? {
   :fewest_handovers(fewest) = model.answer(made) else return none
   timeline = made.timeline()
-  :found(first) = first_plan.find(timeline, () => false) else panic("the model has a plan")
+  :found(first) = first_hands.find(timeline, () => false) else panic("the model has a plan")
   plan = improve(timeline, first, () => false)
   expect (plan.handovers, plan.floor) == (fewest, fewest)
 
@@ -89,7 +89,7 @@ test "a puppet only moves to its performer's other hand if it can't simply stay 
   var moves = 0
   for seed in 0..1500 {
     timeline = model.random_show(u64(seed), performers: 2, puppets: 4, scenes: 8).timeline()
-    :found(first) = first_plan.find(timeline, () => false) else continue
+    :found(first) = first_hands.find(timeline, () => false) else continue
     hands = improve(timeline, first, () => false).hands
     for later, hand in hands {
       earlier = rules.previous_appearance(timeline.appearances, later) else continue

@@ -1,6 +1,6 @@
-import ./model
+import ../model
+import ../time_left { take_step }
 import ./position { cost_of }
-import ./time_left { take_step }
 
 fn check_against_model(show: Show, max_bytes: Int) {
   var solver = Solver(Course(show, counts_handovers: true), max_bytes)

@@ -1,5 +1,5 @@
-import ./cost { out_of_reach }
-import ./model
+import ../cost { out_of_reach }
+import ../model
 
 test "a scout that keeps everything finds the model's best, and nothing below it" (seed: u64) {
   show = model.with_switch_time(model.slow_show(seed, performers: 2, puppets: 4, scenes: 5), seed)

@@ -1,10 +1,10 @@
-// One pass of the search over a stretch of the show. If there are too many drafts it keeps the
-// cheapest, and remembers how good the others might have become. So even a narrow pass says
+// One pass of the glove search over a stretch of the show. If there are too many drafts it keeps
+// the cheapest, and remembers how good the others might have become. So even a narrow pass says
 // something true about every plan.
 part proofs/floors
 
-import ./rules { Hand, is_floor, works }
-import ./show { Timeline }
+import ../rules { Hand, is_floor, works }
+import ../show { Timeline }
 import ./step { Draft, Move, Reach, Step }
 
 // A search tries these in turn. It goes no wider, so that it ends with what it has found and

@@ -1,5 +1,5 @@
-import ./show_file
-import ./show_text { puppet_lines }
+import ../show_file
+import ../show_text { puppet_lines }
 
 // With four puppets on four hands, changing the pairs takes two handovers.
 const new_pairs = "scene 1, 1m: A, B, C, D\nbreak 1m\nscene 2, 1m: A, C, B, D"

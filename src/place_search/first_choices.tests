@@ -1,5 +1,5 @@
-import ./model
-import ./time_left { take_step }
+import ../model
+import ../time_left { take_step }
 
 fn outcome_within(show: Show, allowed_steps: Int) -> Outcome {
   var steps = 0
@@ -29,7 +29,7 @@ test "agrees with the model on where a show ends, and on whether places are to b
     :impossible(impasse) = outcome else panic("seed {seed} has no plan")
     expect impasse.scene == scene
     if model.timed_answer(Show { ..show, switch_time: 0 }) == :first_unreachable(scene) {
-      expect first_plan.find(show.timeline(), () => false) is :impossible(as_before)
+      expect first_hands.find(show.timeline(), () => false) is :impossible(as_before)
         and impasse.cause == :changes(as_before.from_scene)
       for_gloves += 1
     } else {

@@ -1,6 +1,6 @@
-import ./first_staging
-import ./model
-import ./time_left { take_step }
+import ../model
+import ../time_left { take_step }
+import ./first_choices
 
 // Returns what the best plan costs, or none if there's no plan.
 fn check_against_model(show: Show) -> Cost? {
@@ -8,7 +8,7 @@ fn check_against_model(show: Show) -> Cost? {
   best = Cost { handovers, switches }
   timeline = show.timeline()
   :found(first) =
-    first_staging.find(show, timeline, () => :plenty) else panic("the model has a plan")
+    first_choices.find(show, timeline, () => :plenty) else panic("the model has a plan")
   (settled, last_floor) = improve(show, timeline, first, () => :plenty)
   expect (settled.cost, last_floor) == (best, best)
 
@@ -67,7 +67,7 @@ test "however slow its puppets are, a small show is settled quickly" (seed: u64)
   set_time_limit(120s)
   show = model.with_switch_time(model.slow_show(seed, performers: 3, puppets: 5, scenes: 10), seed)
   var steps = 0
-  outcome = first_staging.find(show, show.timeline(), () => take_step(edit steps, 500_000))
+  outcome = first_choices.find(show, show.timeline(), () => take_step(edit steps, 500_000))
 
   expect outcome is not :undecided
   :found(first) = outcome else return

@@ -1,4 +1,4 @@
-import ./show_file
+import ../show_file
 
 // Returns the drafts that are left after the first few appearances of these scenes.
 fn drafts_after(count: Size, scenes: Str) -> List<Draft> {

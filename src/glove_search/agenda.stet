@@ -1,13 +1,13 @@
-// The order in which the search gives out hands. That's the show's own order, except that a puppet
-// which has to go on during an earlier scene is taken along with that scene.
+// The order in which the glove search gives out hands. That's the show's own order, except that a
+// puppet which has to go on during an earlier scene is taken along with that scene.
 //
 // If it waited for its own scene, drafts would have to remember which hand wore what in all the
 // scenes between, and there would be exponentially many. This way they only have to remember the
 // puppets that are in use at one moment.
 part proofs/reordering
 
-import ./rules { Hand }
-import ./show { Appearance, Timeline }
+import ../rules { Hand }
+import ../show { Appearance, Timeline }
 
 pub data Agenda {
   timeline: Timeline,  // This has the appearances in the order in which they're taken.

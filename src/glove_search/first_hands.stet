@@ -1,9 +1,9 @@
 // Finds some plan that works, or the first scene that no plan reaches. Ignoring handovers leaves
 // far fewer drafts to tell apart, so this is quick even where finding the best plan isn't.
+import ../rules { Hand, works }
+import ../show { Appearance, Timeline }
+import ../steady
 import ./agenda { Agenda }
-import ./rules { Hand, works }
-import ./show { Appearance, Timeline }
-import ./steady
 import ./step
 import ./sweep { Findings, Sweep }
 

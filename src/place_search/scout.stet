@@ -1,6 +1,6 @@
 // Looks for a cheap plan quickly, by keeping only the cheapest positions after each place. It
 // proves nothing, but leaves a good plan to print if the solver runs out of time.
-import ./cost { Cost }
+import ../cost { Cost }
 import ./course { Course }
 import ./position { Choice, Position }
 

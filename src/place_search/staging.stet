@@ -1,12 +1,12 @@
 // Turns the search's choices into lineups, and checks and counts those without trusting the search.
-import ./booth
-import ./cost { Cost }
-import ./lineup { Place, has_everyone_once }
+import ../booth
+import ../cost { Cost }
+import ../lineup { Place, has_everyone_once }
+import ../rules { Hand, handovers_in }
+import ../show { Show, Timeline }
+import ../switching
+import ../tidy
 import ./position { Choice }
-import ./rules { Hand, handovers_in }
-import ./show { Show, Timeline }
-import ./switching
-import ./tidy
 
 // A plan that also says where the resting performers stand.
 pub data Staging { hands: List<Hand>, lineups: List<List<Place>>, cost: Cost }

@@ -1,10 +1,10 @@
 // Improves a plan until it's shown to be the best, or the search has to stop.
+import ../rules { Hand, handovers_in, is_floor, works }
+import ../show { Timeline }
+import ../tidy
 import ./agenda { Agenda }
-import ./rules { Hand, handovers_in, is_floor, works }
-import ./show { Timeline }
 import ./step { Reach }
 import ./sweep { Sweep }
-import ./tidy
 
 pub data Plan {
   hands: List<Hand>,

@@ -1,16 +1,16 @@
 // Improves a way to play a show that times its switches, until it's shown to be the best or the
 // search has to stop.
-import ./best_plan
-import ./booth { nothing_beats }
-import ./cost { Cost }
+import ../booth { nothing_beats }
+import ../cost { Cost }
+import ../glove_search/best_hands
+import ../glove_search/first_hands
+import ../show { Show, Timeline }
+import ../time_left { TimeLeft }
 import ./course { Course }
-import ./first_plan
 import ./position { Choice, cost_of }
 import ./scout
-import ./show { Show, Timeline }
 import ./solver { Solver }
 import ./staging { Staging }
-import ./time_left { TimeLeft }
 
 // A wider scout seldom finds a better plan, and takes time from the solver.
 const widest_scout = 4096
@@ -90,8 +90,8 @@ fn Progress.try_gloves_alone(edit self, course: Course, should_stop: fn() -> Boo
   proved require @is_sound(course)
   claim @is_sound(course)
 
-  :found(first) = first_plan.find(course.timeline, should_stop) else return
-  plan = best_plan.improve(course.timeline, first, should_stop)
+  :found(first) = first_hands.find(course.timeline, should_stop) else return
+  plan = best_hands.improve(course.timeline, first, should_stop)
   @offer(course, staging.choices_for(course.show, plan.hands))
 
   proof booth.floor_holds(course.show, course.timeline, plan.floor)
