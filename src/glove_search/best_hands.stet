@@ -70,7 +70,9 @@ type Endings {
   solved_from: Size,  // The floors are exact for the endings that start here or later.
 }
 
-const scout_ratio = 32
+// A trial is this many times narrower than the sweep that follows it. So it adds only about 3% to
+// the work if it finds nothing, and is still wide enough to find most endings' best plans.
+const trial_ratio = 32
 
 // Solves longer and longer endings, until one needs a wider sweep.
 fn Endings.solve_more(
@@ -96,9 +98,9 @@ fn Endings.solve_more(
     start = 1 + (unsolved.find_last_where(each => each.scene != scene) else return)
     widest = Sweep { start, end, width, aim: :fewer_handovers(ceiling, @floors) }
 
-    // A narrow sweep usually finds the ending's best plan, which leaves the wide one less to try.
-    scout = Sweep { ..widest, width: width.ceil_div(scout_ratio) }
-    rough = scout.run(timeline, reaches, should_stop) else return
+    // A narrow trial usually finds the ending's best plan, which leaves the wide one less to try.
+    trial = Sweep { ..widest, width: width.ceil_div(trial_ratio) }
+    rough = trial.run(timeline, reaches, should_stop) else return
     ending = Sweep { ..widest, aim: :fewer_handovers(rough.handovers, @floors) }
     found = if rough.handovers <= max(rough.floor, @floors[start]) {
       rough

@@ -105,12 +105,12 @@ pub fn Step.new(
 }
 
 // A way to extend a draft. Most are beaten or dropped, so they aren't built until they're chosen.
-pub data Move { draft: Size, hand: Hand, handovers: Int }
+pub data Branch { draft: Size, hand: Hand, handovers: Int }
 
-// Returns the cheapest move to each state that can be reached with fewer handovers than `limit`.
-pub fn Step.moves(self, drafts: [Draft], limit: Int) -> List<Move> {
-  claim every move in result {
-    move.draft < drafts.size and move.hand.performer < @performer_count
+// Returns the cheapest branch to each state that's reached with fewer handovers than `limit`.
+pub fn Step.branches(self, drafts: [Draft], limit: Int) -> List<Branch> {
+  claim every branch in result {
+    branch.draft < drafts.size and branch.hand.performer < @performer_count
   }
 
   claim @misses_nothing(drafts, limit, result)
@@ -126,9 +126,9 @@ pub fn Step.moves(self, drafts: [Draft], limit: Int) -> List<Move> {
 }
 
 type Merger {
-  cheapest: Map<List<u32>, Move> = Map(),
+  cheapest: Map<List<u32>, Branch> = Map(),
 
-  // These two are only kept to save allocating them for each move.
+  // These two are only kept to save allocating them for each branch.
   hands: List<Hand> = [],
   key: List<u32> = [],
 }
@@ -161,28 +161,32 @@ fn Step.try_hand(self, drafts: [Draft], index: Size, hand: Hand, limit: Int, edi
 
   @write_open_hands(draft.open_hands, hand, edit merger.hands)
   @write_key(merger.hands, edit merger.key)
-  keep_cheaper(edit merger.cheapest, merger.key, Move { draft: index, hand, handovers })
+  keep_cheaper(edit merger.cheapest, merger.key, Branch { draft: index, hand, handovers })
 }
 
-fn keep_cheaper(edit cheapest: Map<List<u32>, Move>, key: List<u32>, move: Move) {
+fn keep_cheaper(edit cheapest: Map<List<u32>, Branch>, key: List<u32>, branch: Branch) {
   claim is_no_worse(cheapest, old cheapest)
-  claim cheapest.get(key) is some(kept) and kept.handovers <= move.handovers
+  claim cheapest.get(key) is some(kept) and kept.handovers <= branch.handovers
   claim every other, kept in cheapest {
-    (old cheapest).get(other) == kept or (other == key and kept == move)
+    (old cheapest).get(other) == kept or (other == key and kept == branch)
   }
 
-  edit best = cheapest.get_or_insert(key, move)
-  if move.handovers < best.handovers { best = move }
+  edit best = cheapest.get_or_insert(key, branch)
+  if branch.handovers < best.handovers { best = branch }
 }
 
-pub fn Step.apply(self, drafts: [Draft], move: Move) -> Draft {
-  claim result.open_hands == @hands_after(drafts[move.draft].open_hands, move.hand)
-  claim result.handovers == move.handovers
+pub fn Step.apply(self, drafts: [Draft], branch: Branch) -> Draft {
+  claim result.open_hands == @hands_after(drafts[branch.draft].open_hands, branch.hand)
+  claim result.handovers == branch.handovers
 
-  draft = drafts[move.draft]
+  draft = drafts[branch.draft]
   var open_hands = List<Hand>()
-  @write_open_hands(draft.open_hands, move.hand, edit open_hands)
-  Draft { open_hands, handovers: move.handovers, trail: Frozen.of(:then(draft.trail, move.hand)) }
+  @write_open_hands(draft.open_hands, branch.hand, edit open_hands)
+  Draft {
+    open_hands,
+    handovers: branch.handovers,
+    trail: Frozen.of(:then(draft.trail, branch.hand)),
+  }
 }
 
 // Performers who hold nothing open are interchangeable, so it's enough to try one of them.

@@ -14,7 +14,7 @@ fn drafts_after(count: Size, scenes: Str) -> List<Draft> {
   var drafts: List<Draft> = [Draft {}], open = List<Size>()
   for next in 0..count {
     step = Step(timeline, reaches, open, next, true)
-    drafts = step.moves(drafts, 99).map(move => step.apply(drafts, move))
+    drafts = step.branches(drafts, 99).map(branch => step.apply(drafts, branch))
     open = step.kept.map(kept => kept.appearance)
   }
 

@@ -5,7 +5,7 @@ part proofs/floors
 
 import ../rules { Hand, is_floor, works }
 import ../show { Timeline }
-import ./step { Draft, Move, Reach, Step }
+import ./step { Draft, Branch, Reach, Step }
 
 // A search tries these in turn. It goes no wider, so that it ends with what it has found and
 // doesn't run out of memory.
@@ -100,15 +100,15 @@ fn Sweep.advance(self, timeline: Timeline, reaches: [Reach], front: Front, next:
   next_step = Step(timeline, reaches, front.open, next, @aim is not :any_plan)
   still_to_come = @aim.floor_from(next + 1)
   limit = @aim.ceiling() - still_to_come
-  var moves = next_step.moves(front.drafts, limit), floor = front.floor
-  spec all_moves = moves
-  if keep_cheapest(edit moves, @width) is some(dropped) {
+  var branches = next_step.branches(front.drafts, limit), floor = front.floor
+  spec all_branches = branches
+  if keep_cheapest(edit branches, @width) is some(dropped) {
     floor = min(floor, dropped + still_to_come)
   }
 
   after = Front {
     open: next_step.kept.map(kept => kept.appearance),
-    drafts: moves.map(move => next_step.apply(front.drafts, move)),
+    drafts: branches.map(branch => next_step.apply(front.drafts, branch)),
     floor,
   }
 
@@ -118,23 +118,23 @@ fn Sweep.advance(self, timeline: Timeline, reaches: [Reach], front: Front, next:
     }
   } by {
     rival_stays_accounted_for(
-      self, timeline, reaches, front, next, next_step, all_moves, after, rival,
+      self, timeline, reaches, front, next, next_step, all_branches, after, rival,
     )
   }
 
   after
 }
 
-// Returns the fewest handovers of any move that it drops.
-fn keep_cheapest(edit moves: List<Move>, width: Size) -> Int? {
-  claim every move in moves { (old moves).has(move) }
-  claim every move in old moves {
-    moves.has(move) or (result is some(dropped) and dropped <= move.handovers)
+// Returns the fewest handovers of any branch that it drops.
+fn keep_cheapest(edit branches: List<Branch>, width: Size) -> Int? {
+  claim every branch in branches { (old branches).has(branch) }
+  claim every branch in old branches {
+    branches.has(branch) or (result is some(dropped) and dropped <= branch.handovers)
   }
 
-  if moves.size <= width { return none }
-  moves.sort_by_int(move => move.handovers)
-  dropped = moves[width].handovers
-  moves.truncate(width)
+  if branches.size <= width { return none }
+  branches.sort_by_int(branch => branch.handovers)
+  dropped = branches[width].handovers
+  branches.truncate(width)
   dropped
 }

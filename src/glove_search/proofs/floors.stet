@@ -57,14 +57,14 @@ spec fn is_kept_or_floored(
   next_step: Step,
   before: Front,
   after: Front,
-  move: Move,
+  branch: Branch,
   still_to_come: Int,
 ) -> Bool {
-  after.floor <= move.handovers + still_to_come
-    or (move.draft < before.drafts.size and any draft in after.drafts {
-      draft.handovers == move.handovers
+  after.floor <= branch.handovers + still_to_come
+    or (branch.draft < before.drafts.size and any draft in after.drafts {
+      draft.handovers == branch.handovers
         and draft.open_hands
-          == next_step.hands_after(before.drafts[move.draft].open_hands, move.hand)
+          == next_step.hands_after(before.drafts[branch.draft].open_hands, branch.hand)
     })
 }
 
@@ -75,7 +75,7 @@ proof fn rival_stays_accounted_for(
   before: Front,
   next: Size,
   next_step: Step,
-  moves: [Move],
+  branches: [Branch],
   after: Front,
   rival: List<Hand>,
 ) {
@@ -86,10 +86,10 @@ proof fn rival_stays_accounted_for(
   require next_step.misses_nothing(
     before.drafts,
     sweep.aim.ceiling() - sweep.aim.floor_from(next + 1),
-    moves,
+    branches,
   )
-  require every move in moves {
-    is_kept_or_floored(next_step, before, after, move, sweep.aim.floor_from(next + 1))
+  require every branch in branches {
+    is_kept_or_floored(next_step, before, after, branch, sweep.aim.floor_from(next + 1))
   }
 
   require after.open == next_step.open_after(), after.floor <= before.floor
@@ -103,7 +103,7 @@ proof fn rival_stays_accounted_for(
   still_to_come = sweep.aim.floor_from(next + 1)
   rules.split_handovers(timeline.appearances, rival, sweep.start, next + 1, sweep.end)
 
-  // So the move that mirrors the rival is under the limit, and if it's dropped the floor falls.
+  // So the branch that mirrors the rival is under the limit, and if it's dropped the floor falls.
   prove so_far + still_to_come <= total
 
   draft = before.drafts.first_where(each => {
@@ -112,8 +112,8 @@ proof fn rival_stays_accounted_for(
   }) else return
 
   limit = sweep.aim.ceiling() - still_to_come
-  step.some_move_mirrors(
-    timeline, reaches, before.open, next, next_step, before.drafts, limit, moves, draft, rival,
+  step.some_branch_mirrors(
+    timeline, reaches, before.open, next, next_step, before.drafts, limit, branches, draft, rival,
     so_far,
   )
 }

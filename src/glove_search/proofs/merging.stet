@@ -1,4 +1,4 @@
-// The terms in which a step claims that merging moves loses nothing.
+// The terms in which a step claims that merging branches loses nothing.
 part of step
 
 pub spec fn Step.hands_after(self, before: [Hand], hand: Hand) -> [Hand] {
@@ -48,22 +48,28 @@ spec fn Step.is_same_state(self, a: [Hand], b: [Hand]) -> Bool {
     }
 }
 
-// Whether the move is as good as giving this draft this hand.
-spec fn Step.stands_in_for(self, drafts: [Draft], move: Move, draft: Draft, hand: Hand) -> Bool {
-  move.draft < drafts.size
-    and move.handovers <= draft.handovers + @cost_of(draft.open_hands, hand)
+// Whether the branch is as good as giving this draft this hand.
+spec fn Step.stands_in_for(
+  self,
+  drafts: [Draft],
+  branch: Branch,
+  draft: Draft,
+  hand: Hand,
+) -> Bool {
+  branch.draft < drafts.size
+    and branch.handovers <= draft.handovers + @cost_of(draft.open_hands, hand)
     and @is_same_state(
-      @hands_after(drafts[move.draft].open_hands, move.hand),
+      @hands_after(drafts[branch.draft].open_hands, branch.hand),
       @hands_after(draft.open_hands, hand),
     )
 }
 
-// Whatever could be tried, one of the moves reaches that state as cheaply.
-pub spec fn Step.misses_nothing(self, drafts: [Draft], limit: Int, moves: [Move]) -> Bool {
+// Whatever could be tried, one of the branches reaches that state as cheaply.
+pub spec fn Step.misses_nothing(self, drafts: [Draft], limit: Int, branches: [Branch]) -> Bool {
   every draft in drafts {
     every hand: Hand {
       not @is_worth_trying(draft, hand, limit)
-        or any move in moves { @stands_in_for(drafts, move, draft, hand) }
+        or any branch in branches { @stands_in_for(drafts, branch, draft, hand) }
     }
   }
 }
@@ -93,41 +99,41 @@ proof fn one_key_means_one_state(step: Step, key: [u32], a: [Hand], b: [Hand]) {
   claim if step.describes(key, a) and step.describes(key, b) { step.is_same_state(a, b) }
 }
 
-spec fn Step.is_filed_right(self, drafts: [Draft], cheapest: Map<List<u32>, Move>) -> Bool {
-  every key, move in cheapest {
-    move.draft < drafts.size
-      and move.hand.performer < @performer_count
-      and @describes(key, @hands_after(drafts[move.draft].open_hands, move.hand))
+spec fn Step.is_filed_right(self, drafts: [Draft], cheapest: Map<List<u32>, Branch>) -> Bool {
+  every key, branch in cheapest {
+    branch.draft < drafts.size
+      and branch.hand.performer < @performer_count
+      and @describes(key, @hands_after(drafts[branch.draft].open_hands, branch.hand))
   }
 }
 
-spec fn is_no_worse(after: Map<List<u32>, Move>, before: Map<List<u32>, Move>) -> Bool {
-  every key, move in before {
-    after.get(key) is some(kept) and kept.handovers <= move.handovers
+spec fn is_no_worse(after: Map<List<u32>, Branch>, before: Map<List<u32>, Branch>) -> Bool {
+  every key, branch in before {
+    after.get(key) is some(kept) and kept.handovers <= branch.handovers
   }
 }
 
 spec fn Step.has_tried_hand(
   self,
-  cheapest: Map<List<u32>, Move>,
+  cheapest: Map<List<u32>, Branch>,
   draft: Draft,
   hand: Hand,
   limit: Int,
 ) -> Bool {
-  not @is_worth_trying(draft, hand, limit) or any key, move in cheapest {
+  not @is_worth_trying(draft, hand, limit) or any key, branch in cheapest {
     @describes(key, @hands_after(draft.open_hands, hand))
-      and move.handovers <= draft.handovers + @cost_of(draft.open_hands, hand)
+      and branch.handovers <= draft.handovers + @cost_of(draft.open_hands, hand)
   }
 }
 
-spec fn Step.has_tried(self, cheapest: Map<List<u32>, Move>, draft: Draft, limit: Int) -> Bool {
+spec fn Step.has_tried(self, cheapest: Map<List<u32>, Branch>, draft: Draft, limit: Int) -> Bool {
   every hand: Hand { @has_tried_hand(cheapest, draft, hand, limit) }
 }
 
 proof fn tried_stays_tried(
   step: Step,
-  after: Map<List<u32>, Move>,
-  before: Map<List<u32>, Move>,
+  after: Map<List<u32>, Branch>,
+  before: Map<List<u32>, Branch>,
   draft: Draft,
   hand: Hand,
   limit: Int,

@@ -1,6 +1,6 @@
 // Why the search misses nothing. Take any plan that works, and call it the rival. If a draft
-// mirrors the rival before a step, some move mirrors it afterward, and adds no handover that the
-// rival doesn't.
+// mirrors the rival before a step, some branch mirrors it afterward, and adds no handover that
+// the rival doesn't.
 part of step
 
 spec fn ignores_sides(appearances: [Appearance], earlier: Int, later: Int) -> Bool {
@@ -121,7 +121,7 @@ proof fn has_counterpart(
   }
 }
 
-pub proof fn some_move_mirrors(
+pub proof fn some_branch_mirrors(
   timeline: Timeline,
   reaches: [Reach],
   open: [Size],
@@ -129,24 +129,24 @@ pub proof fn some_move_mirrors(
   step: Step,
   drafts: [Draft],
   limit: Int,
-  moves: [Move],
+  branches: [Branch],
   draft: Draft,
   rival: [Hand],
   rival_count: Int,
 ) {
   require are_reaches_of(reaches, timeline.appearances), step.is_for(timeline, reaches, open, next)
-  require step.misses_nothing(drafts, limit, moves), drafts.has(draft)
+  require step.misses_nothing(drafts, limit, branches), drafts.has(draft)
   require every hand in draft.open_hands { hand.performer < timeline.performer_count }
   require rules.works(timeline, rival), next < rival.size
   require mirrors(draft.open_hands, rival, reaches, open, next)
   require draft.handovers + step.cost_of(open.map(at => rival[at]), rival[next])
     <= rival_count
     < limit
-  claim any move in moves {
-    move.draft < drafts.size
-      and move.handovers <= rival_count
+  claim any branch in branches {
+    branch.draft < drafts.size
+      and branch.handovers <= rival_count
       and mirrors(
-        step.hands_after(drafts[move.draft].open_hands, move.hand),
+        step.hands_after(drafts[branch.draft].open_hands, branch.hand),
         rival,
         reaches,
         step.open_after(),
@@ -164,9 +164,9 @@ pub proof fn some_move_mirrors(
 
   prove step.is_worth_trying(draft, hand, limit)
   prove mirrors(step.hands_after(hands, hand), rival, reaches, step.open_after(), next + 1)
-  move = moves.first_where(each => step.stands_in_for(drafts, each, draft, hand)) else return
+  branch = branches.first_where(each => step.stands_in_for(drafts, each, draft, hand)) else return
   prove mirrors(
-    step.hands_after(drafts[move.draft].open_hands, move.hand),
+    step.hands_after(drafts[branch.draft].open_hands, branch.hand),
     rival,
     reaches,
     step.open_after(),
