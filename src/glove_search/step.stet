@@ -7,6 +7,7 @@ part proofs/merging, proofs/mirroring
 
 import ../rules { Constraint, Hand, Side }
 import ../show { Appearance, Timeline }
+import ../trail { Trail }
 
 // How an appearance bears on later ones. Each field is the last appearance that it affects in that
 // way, or its own position if there's none.
@@ -39,26 +40,14 @@ fn reach_of(appearances: [Appearance], earlier: Size) -> Reach {
   reach
 }
 
-// The hands that a draft has chosen, with the latest outermost. Drafts share their beginnings.
-pub type Trail = empty | then(Frozen<Trail>, Hand)
-
 // A plan for the appearances so far.
 pub data Draft {
   open_hands: List<Hand> = [],
   handovers: Int = 0,
-  trail: Frozen<Trail> = Frozen.of(:empty),
+  trail: Frozen<Trail<Hand>> = Frozen.of(:empty),
 }
 
-pub fn Draft.hands(self) -> List<Hand> {
-  var hands = List<Hand>(), trail = @trail
-  while trail is :then(before, hand) {
-    hands.push(hand)
-    trail = before
-  }
-
-  hands.reverse()
-  hands
-}
+pub fn Draft.hands(self) -> List<Hand> { trail.unwind(@trail) }
 
 // What all the drafts need to know about the next appearance. A slot is a position in the list of
 // open appearances, and the slot after the last stands for the next appearance itself.

@@ -1,13 +1,12 @@
 // Looks for a cheap plan quickly, by keeping only the cheapest positions after each place. It
 // proves nothing, but leaves a good plan to print if the solver runs out of time.
 import ../cost { Cost }
+import ../trail { Trail }
 import ./course { Course }
 import ./position { Choice, Position }
 
-// The choices that lead to a position, with the latest outermost. Leads share their beginnings.
-type Trail = empty | then(Frozen<Trail>, Choice)
-
-data Lead { cost: Cost = Cost {}, trail: Frozen<Trail> = Frozen.of(:empty) }
+// The cheapest way that was found to a position.
+data Lead { cost: Cost = Cost {}, trail: Frozen<Trail<Choice>> = Frozen.of(:empty) }
 
 // Returns none if it finds no plan below the limit, or was told to stop.
 pub fn plan_below(
@@ -27,14 +26,7 @@ pub fn plan_below(
     leads = cheapest(course, next, width)
   }
 
-  var choices = List<Choice>(), trail = leads[0].1.trail
-  while trail is :then(before, choice) {
-    choices.push(choice)
-    trail = before
-  }
-
-  choices.reverse()
-  choices
+  trail.unwind(leads[0].1.trail)
 }
 
 fn follow(
