@@ -194,7 +194,7 @@ before those are put into words. By *a way to play* a show they mean a lineup fo
 which every performer has one place, the raised hands show the cast from left to right, and there's
 time for every change of glove. With a `switch` line, the performers also start as they're listed,
 and each break holds its switches, while those who rest may stand anywhere. That's `can_be_played` in
-src/booth.stet and `moves_fit` in src/switching.stet, which are short enough to read.
+src/booth.stet, which is short enough to read.
 
 **Checked on every run,** by checks that are themselves proved. If one failed, the command would
 stop with a panic and print no answer.

@@ -1,9 +1,9 @@
 // Picks one performer's part out of the plan's pages.
 part proofs/warning
 
-import ./booth
+import ./booth { Place }
 import ./cue_sheet { Cue, Handover, Hint, Move, Page, Row }
-import ./lineup { Place }
+import ./lineup
 import ./rules { Hand, is_next_appearance }
 import ./show { Appearance, Show, Timeline, appearances_before, scene_is_a_run }
 import ./switching

@@ -1,6 +1,7 @@
 // Works out all that the printed plan says, so that the report only has to put it into words.
-import ./booth
-import ./lineup { Place }
+import ./booth { Place }
+import ./lineup
+import ./proofs/agreement
 import ./rules { Hand, handovers_in, is_handed_over, is_next_appearance }
 import ./show { Appearance, Show, Timeline, are_in_order }
 import ./switching
@@ -23,7 +24,7 @@ pub data Cue { scene: Size, puppet: Size }
 
 pub fn pages(show: Show, timeline: Timeline, hands: [Hand], lineups: [List<Place>]) -> List<Page> {
   proved require timeline.is_of(show)
-  proved require booth.play_the_plan(show, timeline, hands, lineups)
+  proved require lineup.play_the_plan(show, timeline, hands, lineups)
   claim never panics
   claim result.size == show.scenes.size
   claim result.map(page => page.places()) == lineups
@@ -55,7 +56,7 @@ pub fn pages(show: Show, timeline: Timeline, hands: [Hand], lineups: [List<Place
       }
     })
 
-    proof booth.nobody_stands_twice(places, show.performers.size)
+    proof agreement.nobody_stands_twice(places, show.performers.size)
     prove rows.map(row => row.place) == places
     all.push(Page {
       handovers: handovers_for(appearances, hands, number),

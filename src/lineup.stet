@@ -1,12 +1,10 @@
 // Works out where the performers stand in each scene, from the hands that a plan gives them.
 part proofs/standing
 
-import ./booth
+import ./booth { Place, can_be_played, has_everyone_once, places_of, raised_puppets }
+import ./proofs/agreement
 import ./rules { Hand, Side, works }
 import ./show { Appearance, Show, Timeline, appearances_before, scene_is_a_run }
-
-// A performer, and the puppets that their hands have on stage.
-pub data Place { performer: Size, left: Size? = none, right: Size? = none }
 
 // Returns each scene's places from left to right. `orders` may have a line for each scene, which
 // says where those with nothing on stage stand.
@@ -47,30 +45,8 @@ pub fn lineups(
     done += scene.cast.size
   }
 
-  proof booth.working_plan_can_be_played(show, timeline, hands, all)
+  proof agreement.working_plan_can_be_played(show, timeline, hands, all)
   all
-}
-
-pub spec fn Place.on(self, side: Side) -> Size? {
-  if side is :left { @left } else { @right }
-}
-
-// Returns what the audience sees above the booth, if nobody crosses an arm.
-pub spec fn raised_puppets(places: [Place]) -> [Size] {
-  places.flat_map(place => if_raised(place.left) + if_raised(place.right))
-}
-
-spec fn if_raised(puppet: Size?) -> [Size] {
-  if puppet is some(it) { [it] } else { [] }
-}
-
-pub spec fn has_everyone_once(places: [Place], performer_count: Int) -> Bool {
-  places.size == performer_count
-    and every performer in 0..performer_count { places_of(places, performer) == 1 }
-}
-
-pub spec fn places_of(places: [Place], performer: Int) -> Int {
-  places.count(place => place.performer == performer)
 }
 
 // Whether the hands have up just what the plan gives them in this scene.
@@ -91,6 +67,35 @@ pub spec fn follows_plan(
       }
     }
   }
+}
+
+// Whether the lineups are a way to play the whole show, with just these hands.
+pub spec fn play_the_plan(
+  show: Show,
+  timeline: Timeline,
+  hands: [Hand],
+  lineups: [List<Place>],
+) -> Bool {
+  hands.size == timeline.appearances.size
+    and lineups.size == show.scenes.size
+    and can_be_played(show, lineups)
+    and every number, places in lineups {
+      follows_plan(places, timeline.appearances, hands, number)
+    }
+}
+
+// The plan that some lineups show.
+pub spec fn plan_of(lineups: [List<Place>]) -> [Hand] {
+  lineups.flat_map(places => raised_hands(places))
+}
+
+// The hands that are up, from left to right.
+pub spec fn raised_hands(places: [Place]) -> [Hand] {
+  places.flat_map(place => if_raised(place, :left) + if_raised(place, :right))
+}
+
+pub spec fn if_raised(place: Place, side: Side) -> [Hand] {
+  if place.on(side) is none { [] } else { [Hand { performer: place.performer, side }] }
 }
 
 spec fn idle_stay_put(before: [Place], after: [Place]) -> Bool {

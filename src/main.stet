@@ -4,11 +4,11 @@
 import cli
 import io
 import system
-import ./booth
 import ./glove_search/best_hands
 import ./glove_search/first_hands
 import ./place_search/best_choices
 import ./place_search/first_choices
+import ./proofs/agreement
 import ./report
 import ./show { Show }
 import ./show_file
@@ -43,11 +43,11 @@ fn answer(show: Show, time_left: fn() -> TimeLeft, with_cards: Bool = false) -> 
   match first_hands.find(timeline, () => time_left() is :nothing) {
     :found(hands) => {
       plan = best_hands.improve(timeline, hands, () => time_left() is :nothing)
-      proof booth.floor_holds(show, timeline, plan.floor)
+      proof agreement.floor_holds(show, timeline, plan.floor)
       (report.plan_text(show, timeline, plan, with_cards), 0)
     }
     :impossible(dead_end) => {
-      proof booth.dead_end_holds(show, timeline, dead_end.scene)
+      proof agreement.dead_end_holds(show, timeline, dead_end.scene)
       (report.dead_end_text(show, timeline, dead_end), exit_no_plan)
     }
     :undecided => (report.undecided_text, exit_undecided)

@@ -1,7 +1,7 @@
 // Puts the search's answer into words for the director.
 import printf
 import unicode
-import ./booth
+import ./answer { cannot_get_through, needs_handovers, nothing_beats }
 import ./card { Entry }
 import ./cost { Cost }
 import ./cue_sheet { Handover, Hint, Move, Page, Row }
@@ -16,7 +16,7 @@ pub const undecided_text = "The search stopped before it could tell whether any 
 
 pub fn plan_text(show: Show, timeline: Timeline, plan: Plan, with_cards: Bool = false) -> Text {
   proved require timeline.is_of(show), plan.is_whole_and_counted(timeline)
-  proved require booth.needs_handovers(show, timeline, plan.floor), show.switch_time is none
+  proved require needs_handovers(show, timeline, plan.floor), show.switch_time is none
 
   pages = cue_sheet.pages(show, timeline, plan.hands, lineup.lineups(show, timeline, plan.hands))
   whole_text(show, pages, verdict(plan), with_cards)
@@ -30,7 +30,7 @@ pub fn staging_text(
   with_cards: Bool = false,
 ) -> Text {
   proved require timeline.is_of(show), staging.is_whole_and_counted(show, timeline)
-  proved require booth.nothing_beats(show, timeline, floor)
+  proved require nothing_beats(show, timeline, floor)
 
   pages = cue_sheet.pages(show, timeline, staging.hands, staging.lineups)
   whole_text(show, pages, verdict_on_both(staging.cost, floor), with_cards)
@@ -160,7 +160,7 @@ fn hand_cell(show: Show, on_stage: Size?, hint: Hint) -> Text {
 
 pub fn dead_end_text(show: Show, timeline: Timeline, dead_end: DeadEnd) -> Text {
   proved require timeline.is_of(show), dead_end.is_reached(timeline)
-  proved require booth.cannot_get_through(show, dead_end.scene)
+  proved require cannot_get_through(show, dead_end.scene)
 
   no_plan_text(show, dead_end.scene, :changes(dead_end.from_scene))
 }

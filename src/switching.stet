@@ -1,20 +1,9 @@
-// The rules for changing places, which apply to a show that says how long a switch takes.
+// Counts a plan's switches, and checks them against the rule in booth.stet.
 part proofs/passing
 
-import ./booth
-import ./lineup { Place }
+import ./booth { Place, count_left_of, moves_fit, passed_by, place_of, switches }
+import ./proofs/agreement
 import ./show { Show }
-
-// Whether the performers start as they're listed, and each break holds all of its switches.
-pub spec fn moves_fit(show: Show, lineups: [List<Place>]) -> Bool {
-  switch_time = show.switch_time else return true
-  lineups.size <= show.scenes.size
-    and (lineups.size == 0 or every at, place in lineups[0] { place.performer == at })
-    and every scene in 1..lineups.size {
-      switches(lineups[scene - 1], lineups[scene]) * switch_time
-        <= show.scenes[scene - 1].break_after
-    }
-}
 
 pub spec fn all_switches(lineups: [List<Place>]) -> Int {
   range_list(0, lineups.size).sum(scene => switches_after(lineups, scene))
@@ -22,27 +11,6 @@ pub spec fn all_switches(lineups: [List<Place>]) -> Int {
 
 pub spec fn switches_after(lineups: [List<Place>], scene: Int) -> Int {
   if 0 <= scene < lineups.size - 1 { switches(lineups[scene], lineups[scene + 1]) } else { 0 }
-}
-
-// There's one switch for each pair of performers whose order is reversed.
-pub spec fn switches(before: [Place], after: [Place]) -> Int {
-  claim result >= 0
-
-  range_list(0, after.size).sum(at => passed_by(before, after, at))
-}
-
-// How many were to the left of the performer who ends up at this place, and end up to their right.
-pub spec fn passed_by(before: [Place], after: [Place], at: Int) -> Int {
-  mover = after.get(at) else return 0
-  count_left_of(before, after[at + 1..], place_of(before, mover.performer))
-}
-
-pub spec fn count_left_of(before: [Place], others: [Place], place: Int) -> Int {
-  others.count(other => place_of(before, other.performer) < place)
-}
-
-pub spec fn place_of(places: [Place], performer: Int) -> Int {
-  places.find_where(place => place.performer == performer) else places.size
 }
 
 pub fn find_place(places: [Place], performer: Size) -> Size {

@@ -1,9 +1,10 @@
 // Improves a way to play a show that times its switches, until it's shown to be the best or the
 // search has to stop.
-import ../booth { nothing_beats }
+import ../answer { nothing_beats }
 import ../cost { Cost }
 import ../glove_search/best_hands
 import ../glove_search/first_hands
+import ../proofs/agreement
 import ../show { Show, Timeline }
 import ../time_left { TimeLeft }
 import ./course { Course }
@@ -94,7 +95,7 @@ fn Progress.try_gloves_alone(edit self, course: Course, should_stop: fn() -> Boo
   plan = best_hands.improve(course.timeline, first, should_stop)
   @offer(course, staging.choices_for(course.show, plan.hands))
 
-  proof booth.floor_holds(course.show, course.timeline, plan.floor)
+  proof agreement.floor_holds(course.show, course.timeline, plan.floor)
   if @floor.handovers < plan.floor { @floor = Cost { handovers: plan.floor } }
 }
 

@@ -1,6 +1,5 @@
 // What the place search needs to know about a show, worked out once.
-import ../booth
-import ../lineup { Place }
+import ../booth { Place }
 import ../rules { Constraint }
 import ../show { Appearance, Show, Timeline, appearances_before }
 

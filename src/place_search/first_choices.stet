@@ -1,9 +1,10 @@
 // Finds some way to play a show that times its switches, or the first scene that none reaches.
-import ../booth { can_be_played, cannot_get_through }
+import ../answer { cannot_get_through }
+import ../booth { Place, can_be_played }
 import ../cost { out_of_reach }
 import ../glove_search/first_hands
 import ../glove_search/sweep
-import ../lineup { Place }
+import ../proofs/agreement
 import ../rules { Hand }
 import ../show { Show, Timeline }
 import ../steady
@@ -43,7 +44,7 @@ pub fn find(show: Show, timeline: Timeline, time_left: fn() -> TimeLeft) -> Outc
     }
 
     if gloves is :impossible(dead_end) {
-      proof booth.dead_end_holds(show, timeline, dead_end.scene)
+      proof agreement.dead_end_holds(show, timeline, dead_end.scene)
       progress.blocked = min(progress.blocked, dead_end.scene)
     }
 
@@ -75,7 +76,7 @@ pub fn find(show: Show, timeline: Timeline, time_left: fn() -> TimeLeft) -> Outc
 
   opening = show.opening(scene)
   lead_up = Staging(opening, opening.timeline(), progress.choices).lineups
-  proof booth.opening_plays_alike(show, opening, lead_up)
+  proof agreement.opening_plays_alike(show, opening, lead_up)
   cause = cause_of(show, scene, gloves, () => time_left() is :nothing)
   :impossible(Impasse { scene, cause, lead_up })
 }
@@ -109,7 +110,7 @@ fn Progress.narrow(edit self, show: Show, should_stop: fn() -> Bool) {
     match take search.plan_below(out_of_reach, should_stop) {
       :found(choices) => (@reached, @choices) = (count, choices)
       :needs(floor) => {
-        proof booth.impasse_holds(show, opening, search.course.timeline, floor)
+        proof agreement.impasse_holds(show, opening, search.course.timeline, floor)
         @blocked = count - 1
       }
       :stopped => return

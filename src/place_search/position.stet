@@ -6,12 +6,14 @@
 // differ only in who is who reach the same position.
 part proofs/following, proofs/tying
 
-import ../booth { plan_of }
+import ../answer { costs_at_least, nothing_beats }
+import ../booth { Place, passed_by }
 import ../cost { Cost }
-import ../lineup { Place }
+import ../lineup { plan_of }
+import ../proofs/agreement
 import ../rules { Hand, Side, handovers_in }
 import ../show
-import ../switching { passed_by, place_meanwhile, switches_left }
+import ../switching { place_meanwhile, switches_left }
 import ./course { Bearing, Course, most_switches }
 
 pub data Position {

@@ -4,9 +4,9 @@
 // Before it searches a position, it asks the same question without the ties to the furthest scene.
 // Dropping ties can only make the rest cheaper, so a no settles it, along with every other position
 // that differs only in those. That's what makes the search quick enough.
-import ../booth
+import ../answer { nothing_beats }
+import ../booth { Place }
 import ../cost { Cost, out_of_reach }
-import ../lineup { Place }
 import ../show { Show }
 import ./course { Course }
 import ./position {
@@ -54,7 +54,7 @@ pub type Outcome = found(List<Choice>) | needs(floor: Cost) | stopped
 pub fn Solver.plan_below(edit self, limit: Cost, should_stop: fn() -> Bool) -> Outcome {
   claim @course == old @course
   claim if result is :needs(floor) {
-    not floor.is_below(limit) and booth.nothing_beats(@course.show, @course.timeline, floor)
+    not floor.is_below(limit) and nothing_beats(@course.show, @course.timeline, floor)
   }
 
   answer = @ask(Position {}, limit, should_stop) else return :stopped

@@ -1,7 +1,7 @@
 // Turns the search's choices into lineups, and checks and counts those without trusting the search.
-import ../booth
+import ../booth { Place, has_everyone_once }
 import ../cost { Cost }
-import ../lineup { Place, has_everyone_once }
+import ../lineup
 import ../rules { Hand, handovers_in }
 import ../show { Show, Timeline }
 import ../switching
@@ -12,7 +12,7 @@ import ./position { Choice }
 pub data Staging { hands: List<Hand>, lineups: List<List<Place>>, cost: Cost }
 
 pub spec fn Staging.is_whole_and_counted(self, show: Show, timeline: Timeline) -> Bool {
-  booth.play_the_plan(show, timeline, @hands, @lineups)
+  lineup.play_the_plan(show, timeline, @hands, @lineups)
     and @cost.handovers == handovers_in(timeline.appearances, @hands, 0, @hands.size)
     and @cost.switches == switching.all_switches(@lineups)
 }

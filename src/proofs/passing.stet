@@ -29,14 +29,14 @@ pub spec fn is_line(places: [Place], count: Int) -> Bool {
 }
 
 pub proof fn everyone_is_found(places: [Place], count: Int) {
-  require lineup.has_everyone_once(places, count)
+  require booth.has_everyone_once(places, count)
   claim is_line(places, count)
 
-  booth.nobody_stands_twice(places, count)
+  agreement.nobody_stands_twice(places, count)
 }
 
 pub proof fn starts_as_before(before: [Place], after: [Place], count: Int, performer: Int) {
-  require lineup.has_everyone_once(before, count), lineup.has_everyone_once(after, count)
+  require booth.has_everyone_once(before, count), booth.has_everyone_once(after, count)
   claim place_meanwhile(before, after, 0, performer) == place_of(before, performer)
 
   everyone_is_found(before, count)
@@ -44,7 +44,7 @@ pub proof fn starts_as_before(before: [Place], after: [Place], count: Int, perfo
 }
 
 proof fn each_place_counts_once(before: [Place], after: [Place], count: Int, place: Int) {
-  require is_line(before, count), lineup.has_everyone_once(after, count), 0 <= place <= count
+  require is_line(before, count), booth.has_everyone_once(after, count), 0 <= place <= count
   claim count_left_of(before, after, place) == place
   decreases place
 
@@ -56,7 +56,7 @@ proof fn each_place_counts_once(before: [Place], after: [Place], count: Int, pla
   }
 
   prove count_left_of(before, after, place)
-    == count_left_of(before, after, place - 1) + lineup.places_of(after, last)
+    == count_left_of(before, after, place - 1) + booth.places_of(after, last)
 }
 
 // The next performer steps into their place, and those who were in the way move one to the right.

@@ -1,5 +1,5 @@
-// Why a plan that's read off some playable lineups keeps the search's rules.
-part of booth
+// Why a plan that's read off some playable lineups keeps the rules for pairs.
+part of agreement
 
 proof fn hands_are_read_in_order(places: [Place]) {
   require lineup.are_distinct(places)
@@ -42,7 +42,7 @@ proof fn count_those_below(places: [Place], count: Int, limit: Int) {
   if limit == 0 { return }
   count_those_below(places, count, limit - 1)
   prove places.count(place => place.performer < limit)
-    == places.count(place => place.performer < limit - 1) + lineup.places_of(places, limit - 1)
+    == places.count(place => place.performer < limit - 1) + booth.places_of(places, limit - 1)
 }
 
 spec fn is_read_off(timeline: Timeline, lineups: [List<Place>], hands: [Hand]) -> Bool {

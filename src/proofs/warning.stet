@@ -149,7 +149,7 @@ proof fn page_has_the_hand(
   places = pages.map(page => page.places())[scene]
   prove places == pages[scene].places()
   switching.everyone_is_found(places, show.performers.size)
-  place = switching.place_of(places, hand.performer)
+  place = booth.place_of(places, hand.performer)
   prove pages[scene].rows[place].place == places[place]
 }
 
@@ -164,7 +164,7 @@ proof fn cast_appears(show: Show, timeline: Timeline, scene: Size, puppet: Size)
 // This is what cue_sheet.pages requires and claims.
 spec fn are_pages_of(pages: [Page], show: Show, timeline: Timeline, hands: [Hand]) -> Bool {
   timeline.is_of(show)
-    and booth.play_the_plan(show, timeline, hands, pages.map(page => page.places()))
+    and lineup.play_the_plan(show, timeline, hands, pages.map(page => page.places()))
     and every scene, page in pages { page.is_right(timeline.appearances, hands, scene) }
 }
 

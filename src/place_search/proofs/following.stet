@@ -38,7 +38,7 @@ pub spec fn Position.fits(self, course: Course, rival: [List<Place>]) -> Bool {
   course.is_played_by(rival)
     and @scene <= rival.size
     and @place < course.timeline.performer_count
-    and @next == booth.raised_before(course.show, rival, @scene, @place)
+    and @next == agreement.raised_before(course.show, rival, @scene, @place)
     and @room >= left_in_break(rival, @scene, @place)
     and are_kept(@ties, @view(rival))
 }
@@ -139,7 +139,7 @@ pub proof fn rival_has_a_choice(position: Position, course: Course, rival: [List
 
 proof fn lineups_are_lines(course: Course, rival: [List<Place>], scene: Int) {
   require course.is_played_by(rival), course.show.scenes.size > 0
-  claim lineup.has_everyone_once(lineup_at(rival, scene), course.timeline.performer_count)
+  claim booth.has_everyone_once(lineup_at(rival, scene), course.timeline.performer_count)
   claim switching.is_line(lineup_at(rival, scene), course.timeline.performer_count)
 
   switching.everyone_is_found(lineup_at(rival, scene), course.timeline.performer_count)
@@ -150,16 +150,16 @@ proof fn plan_works(course: Course, rival: [List<Place>]) {
   claim plan_of(rival).size == course.timeline.appearances.size
   claim rules.works(course.timeline, plan_of(rival))
 
-  booth.whatever_can_be_played_works(course.show, course.timeline, rival)
+  agreement.whatever_can_be_played_works(course.show, course.timeline, rival)
 }
 
 pub proof fn start_has_floor(course: Course, floor: Cost) {
   require Position {}.has_floor(course, floor)
-  claim booth.nothing_beats(course.show, course.timeline, floor)
+  claim nothing_beats(course.show, course.timeline, floor)
 
   prove every rival: List<List<Place>> {
     if booth.can_be_played(course.show, rival) and rival.size == course.show.scenes.size {
-      booth.costs_at_least(course.timeline, rival, floor)
+      costs_at_least(course.timeline, rival, floor)
     }
   } by {
     start_fits(course, rival)
@@ -279,13 +279,13 @@ proof fn choice_is_allowed(
   claim position.deals_like(choice, position.view(rival), end)
   claim are_kept(position.ties, position.view(rival))
   claim 0 <= end - dealt <= 2 * unplaced
-  claim dealt == booth.raised_before(course.show, rival, position.scene, position.place + 1)
+  claim dealt == agreement.raised_before(course.show, rival, position.scene, position.place + 1)
   claim 0 <= choice.from - position.place <= position.room
 
   view_shifts(position, course, rival, choice)
   switches_are_spent(position, course, rival, choice)
   lineups_are_lines(course, rival, position.scene)
-  booth.place_is_read_off(course.show, course.timeline, rival, position.scene, position.place)
+  agreement.place_is_read_off(course.show, course.timeline, rival, position.scene, position.place)
 }
 
 proof fn switches_are_spent(
