@@ -174,7 +174,7 @@ it has to start going on (src/glove_search/agenda.stet), and merges partial plan
 (src/glove_search/step.stet). When there are too many it drops the costliest, and remembers how good they might
 have been (src/glove_search/sweep.stet). It keeps more on each pass, first until it has any plan
 (src/glove_search/first_hands.stet), and then until nothing that was dropped could beat the plan that it has
-(src/glove_search/best_hands.stet). The rules that it uses are in src/rules.stet. The plan then becomes lineups
+(src/glove_search/best_hands.stet). The rules that it uses are in src/pair_rules.stet. The plan then becomes lineups
 (src/lineup.stet), handovers and hints (src/cue_sheet.stet), any cards (src/card.stet), and then words
 (src/report.stet).
 

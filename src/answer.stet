@@ -2,7 +2,7 @@
 import ./booth { Place, can_be_played }
 import ./cost { Cost }
 import ./lineup { plan_of }
-import ./rules
+import ./pair_rules
 import ./show { Show, Timeline }
 import ./switching
 
@@ -10,8 +10,12 @@ import ./switching
 pub spec fn needs_handovers(show: Show, timeline: Timeline, floor: Int) -> Bool {
   every rival: List<List<Place>> {
     not (can_be_played(show, rival) and rival.size == show.scenes.size)
-      or floor
-        <= rules.handovers_in(timeline.appearances, plan_of(rival), 0, timeline.appearances.size)
+      or floor <= pair_rules.handovers_in(
+        timeline.appearances,
+        plan_of(rival),
+        0,
+        timeline.appearances.size,
+      )
   }
 }
 
@@ -25,7 +29,7 @@ pub spec fn nothing_beats(show: Show, timeline: Timeline, floor: Cost) -> Bool {
 
 pub spec fn costs_at_least(timeline: Timeline, lineups: [List<Place>], floor: Cost) -> Bool {
   floor.is_at_most(
-    rules.handovers_in(timeline.appearances, plan_of(lineups), 0, timeline.appearances.size),
+    pair_rules.handovers_in(timeline.appearances, plan_of(lineups), 0, timeline.appearances.size),
     switching.all_switches(lineups),
   )
 }

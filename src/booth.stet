@@ -1,6 +1,6 @@
 // The rules of the booth, which say what counts as a way to play a show. They speak of the show as
 // the director wrote it, and of a lineup for each scene: the performers' places from left to right.
-import ./rules { Side }
+import ./pair_rules { Side }
 import ./show { Show, start_of }
 
 // A performer, and the puppets that their hands have on stage.

@@ -4,7 +4,7 @@ part proofs/warning
 import ./booth { Place }
 import ./cue_sheet { Cue, Handover, Hint, Move, Page, Row }
 import ./lineup
-import ./rules { Hand, is_next_appearance }
+import ./pair_rules { Hand, is_next_appearance }
 import ./show { Appearance, Show, Timeline, appearances_before, scene_is_a_run }
 import ./switching
 
@@ -65,6 +65,10 @@ spec fn belongs_on_card(show: Show, pages: [Page], scene: Int, performer: Int) -
     or cannot_wait(show, scene, before?.place.right, row.right_hint)
 }
 
+// The rule for keeping a rest on a card: the hand has to start in this scene on a change that's too
+// slow for the break just before it's needed. If it was on stage in the scene before, that's taking
+// its puppet off, for another hand or for its own next puppet. If it was already resting, that's
+// putting its next puppet on, in the first scene in which the other hands have finished with it.
 spec fn cannot_wait(show: Show, scene: Int, just_raised: Size?, hint: Hint) -> Bool {
   if just_raised is some(worn) {
     (hint.give_up is some(cue) and overruns_break(show, worn, cue))

@@ -1,4 +1,4 @@
-import ./rules { Hand }
+import ./pair_rules { Hand }
 import ./show_file
 
 const ann_left = Hand { performer: 0, side: :left }

@@ -1,8 +1,8 @@
 // Works out all that the printed plan says, so that the report only has to put it into words.
 import ./booth { Place }
 import ./lineup
+import ./pair_rules { Hand, handovers_in, is_handed_over, is_next_appearance }
 import ./proofs/agreement
-import ./rules { Hand, handovers_in, is_handed_over, is_next_appearance }
 import ./show { Appearance, Show, Timeline, are_in_order }
 import ./switching
 
@@ -221,7 +221,7 @@ fn handovers_for(appearances: [Appearance], hands: [Hand], scene: Size) -> List<
   var handovers = List<Handover>()
   for at, appearance in appearances {
     if appearance.scene != scene { continue }
-    earlier = rules.previous_appearance(appearances, at) else continue
+    earlier = pair_rules.previous_appearance(appearances, at) else continue
     (giver, taker) = (hands[earlier].performer, hands[at].performer)
     if giver != taker {
       handovers.push(Handover { puppet: appearance.puppet, giver, taker })

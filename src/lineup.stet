@@ -2,8 +2,8 @@
 part proofs/standing
 
 import ./booth { Place, can_be_played, has_everyone_once, places_of, raised_puppets }
+import ./pair_rules { Hand, Side, works }
 import ./proofs/agreement
-import ./rules { Hand, Side, works }
 import ./show { Appearance, Show, Timeline, appearances_before, scene_is_a_run }
 
 // Returns each scene's places from left to right. `orders` may have a line for each scene, which

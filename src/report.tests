@@ -1,5 +1,5 @@
+import ./pair_rules { Hand }
 import ./place_search/position
-import ./rules { Hand }
 import ./show_file
 
 test "says who gives a character to whom, and what a resting hand needs next" {

@@ -1,7 +1,7 @@
 // Plans as much of a show as can be played with nobody changing a glove or moving. That takes no
 // search, however slow the puppets are: they only have to fit the hands in one order.
 import graph { Graph }
-import ./rules { Hand }
+import ./pair_rules { Hand }
 import ./show { Appearance, Timeline }
 
 // Returns a plan for as many of the first scenes as it can, with the performers as they're listed.

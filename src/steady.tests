@@ -26,6 +26,6 @@ test "it ends before the scene that has a puppet too many, or that goes against 
 test "whatever the show, its plan works and ends where a scene does" (seed: u64) {
   timeline = model.slow_show(seed, performers: 3, puppets: 7, scenes: 6).timeline()
   plan = hands(timeline)
-  expect rules.is_workable(timeline, plan)
+  expect pair_rules.is_workable(timeline, plan)
   expect (timeline.appearances.get(plan.size)?.place else 0) == 0
 }

@@ -1,6 +1,6 @@
 // Moving a puppet to its performer's other hand isn't a handover, so the search does it freely.
 // Nobody wants to do it for no reason, though, and this takes out those that are easy to avoid.
-import ./rules { Hand, Side }
+import ./pair_rules { Hand, Side }
 import ./show { Appearance }
 
 pub fn keep_puppets_on_one_hand(appearances: [Appearance], edit hands: List<Hand>) {
@@ -49,7 +49,7 @@ fn fits(appearances: [Appearance], hands: [Hand], at: Size) -> Bool {
   for distance in 1..hands.size {
     for (earlier, later) in [(at - distance, Int(at)), (Int(at), at + distance)] {
       if earlier < 0 or later >= hands.size { continue }
-      constraint = rules.constraint(appearances, earlier, later)
+      constraint = pair_rules.constraint(appearances, earlier, later)
       if not constraint.allows(hands[earlier], hands[later]) { return false }
     }
   }

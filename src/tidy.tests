@@ -33,7 +33,7 @@ test "a clash is seen however many appearances away it is" {
   hands.insert(0, right)
   hands.extend([left, left, right])
   before = copy hands
-  expect rules.is_workable(timeline, hands)
+  expect pair_rules.is_workable(timeline, hands)
   keep_puppets_on_one_hand(timeline.appearances, edit hands)
   expect hands == before
 }

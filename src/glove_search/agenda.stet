@@ -6,7 +6,7 @@
 // puppets that are in use at one moment.
 part proofs/reordering
 
-import ../rules { Hand }
+import ../pair_rules { Hand }
 import ../show { Appearance, Timeline }
 
 pub data Agenda {

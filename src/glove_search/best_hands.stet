@@ -1,5 +1,5 @@
 // Improves a plan until it's shown to be the best, or the search has to stop.
-import ../rules { Hand, handovers_in, is_floor, works }
+import ../pair_rules { Hand, handovers_in, is_floor, works }
 import ../show { Timeline }
 import ../tidy
 import ./agenda { Agenda }
@@ -109,7 +109,7 @@ fn Endings.solve_more(
     }
 
     for at in 0..start + 1 {
-      proof rules.longer_needs_no_fewer(timeline, at, start, end, found.floor)
+      proof pair_rules.longer_needs_no_fewer(timeline, at, start, end, found.floor)
       @floors[at] = max(@floors[at], found.floor)
     }
 
@@ -121,9 +121,9 @@ fn Endings.solve_more(
 fn checked_plan(timeline: Timeline, take hands: List<Hand>, floor: Int) -> Plan {
   claim result.is_whole_and_counted(timeline) and result.floor == floor
 
-  if hands.size != timeline.appearances.size or not rules.is_workable(timeline, hands) {
+  if hands.size != timeline.appearances.size or not pair_rules.is_workable(timeline, hands) {
     panic("the search broke a rule")
   }
 
-  Plan { handovers: rules.count_handovers(timeline.appearances, hands), hands, floor }
+  Plan { handovers: pair_rules.count_handovers(timeline.appearances, hands), hands, floor }
 }

@@ -82,7 +82,7 @@ fn can_switch_sides(timeline: Timeline, hands: [Hand], at: Size) -> Bool {
     }
   }
 
-  rules.is_workable(timeline, switched)
+  pair_rules.is_workable(timeline, switched)
 }
 
 test "a puppet only moves to its performer's other hand if it can't simply stay on either" {
@@ -92,7 +92,7 @@ test "a puppet only moves to its performer's other hand if it can't simply stay 
     :found(first) = first_hands.find(timeline, () => false) else continue
     hands = improve(timeline, first, () => false).hands
     for later, hand in hands {
-      earlier = rules.previous_appearance(timeline.appearances, later) else continue
+      earlier = pair_rules.previous_appearance(timeline.appearances, later) else continue
       if hands[earlier].performer != hand.performer or hands[earlier] == hand { continue }
       expect not can_switch_sides(timeline, hands, earlier)
       expect not can_switch_sides(timeline, hands, later)

@@ -1,6 +1,6 @@
 // Finds some plan that works, or the first scene that no plan reaches. Ignoring handovers leaves
 // far fewer drafts to tell apart, so this is quick even where finding the best plan isn't.
-import ../rules { Hand, works }
+import ../pair_rules { Hand, works }
 import ../show { Appearance, Timeline }
 import ../steady
 import ./agenda { Agenda }
@@ -52,7 +52,7 @@ pub fn find_at_width(timeline: Timeline, width: Size, should_stop: fn() -> Bool)
     if unchanging.size > hands.size { hands = unchanging }
   }
 
-  if not rules.is_workable(timeline, hands) { panic("the search broke a rule") }
+  if not pair_rules.is_workable(timeline, hands) { panic("the search broke a rule") }
   if hands.size == timeline.appearances.size { return :found(hands) }
 
   scene = timeline.appearances[hands.size].scene

@@ -5,7 +5,7 @@
 // those, apart from which performer is which, have the same futures, so only the cheapest is kept.
 part proofs/merging, proofs/mirroring
 
-import ../rules { Constraint, Hand, Side }
+import ../pair_rules { Constraint, Hand, Side }
 import ../show { Appearance, Timeline }
 import ../trail { Trail }
 
@@ -32,7 +32,7 @@ fn reach_of(appearances: [Appearance], earlier: Size) -> Reach {
       reach.handover = later
     }
 
-    constraint = rules.constraint(appearances, earlier, later)
+    constraint = pair_rules.constraint(appearances, earlier, later)
     if constraint is not :free { reach.performer = later }
     if constraint is not :free | :other_performer { reach.side = later }
   }
@@ -80,14 +80,14 @@ pub fn Step.new(
   }
 
   previous = if counts_handovers {
-    rules.previous_appearance(timeline.appearances, next)
+    pair_rules.previous_appearance(timeline.appearances, next)
   } else {
     none
   }
 
   Step {
     performer_count: timeline.performer_count,
-    constraints: open.map(earlier => rules.constraint(timeline.appearances, earlier, next)),
+    constraints: open.map(earlier => pair_rules.constraint(timeline.appearances, earlier, next)),
     previous_slot: open.find_where(earlier => previous == earlier),
     kept,
   }

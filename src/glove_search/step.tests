@@ -18,7 +18,7 @@ fn drafts_after(count: Size, scenes: Str) -> List<Draft> {
     open = step.kept.map(kept => kept.appearance)
   }
 
-  for draft in drafts { expect rules.is_workable(timeline, draft.hands()) }
+  for draft in drafts { expect pair_rules.is_workable(timeline, draft.hands()) }
   drafts
 }
 

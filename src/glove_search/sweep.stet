@@ -3,7 +3,7 @@
 // something true about every plan.
 part proofs/floors
 
-import ../rules { Hand, is_floor, works }
+import ../pair_rules { Hand, is_floor, works }
 import ../show { Timeline }
 import ./step { Draft, Branch, Reach, Step }
 

@@ -1,6 +1,6 @@
 // What the place search needs to know about a show, worked out once.
 import ../booth { Place }
-import ../rules { Constraint }
+import ../pair_rules { Constraint }
 import ../show { Appearance, Show, Timeline, appearances_before }
 
 pub type Course {
@@ -35,7 +35,8 @@ pub spec fn Bearing.is_true_of(self, appearances: [Appearance], at: Int) -> Bool
   (every later in @same_hand { is_bound(appearances, at, later, :same_hand) })
     and (every later in @other_hand { is_bound(appearances, at, later, :other_hand) })
     and if @successor is some(later) {
-      is_in_later_scene(appearances, at, later) and rules.is_next_appearance(appearances, at, later)
+      is_in_later_scene(appearances, at, later)
+        and pair_rules.is_next_appearance(appearances, at, later)
     } else {
       true
     }
@@ -81,7 +82,7 @@ fn bearing_of(timeline: Timeline, at: Size, slowest: Int, counts_handovers: Bool
     // From here on, even the slowest puppet can wait until this one is off.
     if appearances[later].put_on_from - slowest >= own.taken_off_by { break }
 
-    constraint = rules.constraint(appearances, at, later)
+    constraint = pair_rules.constraint(appearances, at, later)
     if constraint is :same_hand {
       // The puppet stays on until then, so that appearance speaks for this one from its scene on.
       bearing.same_hand.push(later)
@@ -106,9 +107,9 @@ fn bearing_of(timeline: Timeline, at: Size, slowest: Int, counts_handovers: Bool
 // Whether the puppet has to stay on the hand that last raised it, in this scene or a later one.
 // Whatever keeps off that hand then keeps off this appearance's too.
 fn stays_on_since(appearances: [Appearance], scene: Size, later: Size) -> Bool {
-  earlier = rules.previous_appearance(appearances, later) else return false
+  earlier = pair_rules.previous_appearance(appearances, later) else return false
   appearances[earlier].scene >= scene
-    and rules.constraint(appearances, earlier, later) is :same_hand
+    and pair_rules.constraint(appearances, earlier, later) is :same_hand
 }
 
 // How many switches there's time for between this scene and the next.

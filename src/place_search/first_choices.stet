@@ -4,8 +4,8 @@ import ../booth { Place, can_be_played }
 import ../cost { out_of_reach }
 import ../glove_search/first_hands
 import ../glove_search/sweep
+import ../pair_rules { Hand }
 import ../proofs/agreement
-import ../rules { Hand }
 import ../show { Show, Timeline }
 import ../steady
 import ../time_left { TimeLeft }

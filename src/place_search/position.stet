@@ -10,8 +10,8 @@ import ../answer { costs_at_least, nothing_beats }
 import ../booth { Place, passed_by }
 import ../cost { Cost }
 import ../lineup { plan_of }
+import ../pair_rules { Hand, Side, handovers_in }
 import ../proofs/agreement
-import ../rules { Hand, Side, handovers_in }
 import ../show
 import ../switching { place_meanwhile, switches_left }
 import ./course { Bearing, Course, most_switches }

@@ -2,7 +2,7 @@
 import ../booth { Place, has_everyone_once }
 import ../cost { Cost }
 import ../lineup
-import ../rules { Hand, handovers_in }
+import ../pair_rules { Hand, handovers_in }
 import ../show { Show, Timeline }
 import ../switching
 import ../tidy
@@ -21,7 +21,7 @@ pub spec fn Staging.is_whole_and_counted(self, show: Show, timeline: Timeline) -
 // taken to be listed as they stand in scene 1.
 pub fn choices_for(show: Show, hands: [Hand]) -> List<Choice> {
   timeline = show.timeline()
-  if hands.size != timeline.appearances.size or not rules.is_workable(timeline, hands) {
+  if hands.size != timeline.appearances.size or not pair_rules.is_workable(timeline, hands) {
     panic("the search broke a rule")
   }
 
@@ -59,7 +59,7 @@ pub fn Staging.new(show: Show, timeline: Timeline, choices: [Choice]) -> Staging
   }
 
   tidy.keep_puppets_on_one_hand(timeline.appearances, edit hands)
-  if hands.size != timeline.appearances.size or not rules.is_workable(timeline, hands) {
+  if hands.size != timeline.appearances.size or not pair_rules.is_workable(timeline, hands) {
     panic("the search broke a rule")
   }
 
@@ -67,7 +67,7 @@ pub fn Staging.new(show: Show, timeline: Timeline, choices: [Choice]) -> Staging
   if not switching.has_time_for_moves(show, lineups) { panic("the search broke a rule") }
 
   cost = Cost {
-    handovers: rules.count_handovers(timeline.appearances, hands),
+    handovers: pair_rules.count_handovers(timeline.appearances, hands),
     switches: switching.count_switches(lineups),
   }
 

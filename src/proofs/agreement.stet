@@ -10,7 +10,7 @@ import ../booth {
 import ../cost { Cost }
 import ../glove_search/first_hands
 import ../lineup { follows_plan, if_raised, plan_of, raised_hands }
-import ../rules { Hand, works }
+import ../pair_rules { Hand, works }
 import ../show { Show, Timeline, appearances_before, scene_is_a_run, start_of }
 
 pub proof fn working_plan_can_be_played(
@@ -49,7 +49,7 @@ pub proof fn whatever_can_be_played_works(show: Show, timeline: Timeline, lineup
   plan_is_read_off(show, timeline, lineups, lineups.size)
   prove every later, hand in hands {
     every earlier in 0..later {
-      rules.pair_works(timeline.appearances, earlier, hands[earlier], later, hand)
+      pair_rules.pair_works(timeline.appearances, earlier, hands[earlier], later, hand)
     }
   } by {
     if timeline.appearances[earlier].scene != timeline.appearances[later].scene {
@@ -59,13 +59,17 @@ pub proof fn whatever_can_be_played_works(show: Show, timeline: Timeline, lineup
 }
 
 pub proof fn floor_holds(show: Show, timeline: Timeline, floor: Int) {
-  require timeline.is_of(show), rules.is_floor(timeline, 0, timeline.appearances.size, floor)
+  require timeline.is_of(show), pair_rules.is_floor(timeline, 0, timeline.appearances.size, floor)
   claim needs_handovers(show, timeline, floor)
 
   prove every rival: List<List<Place>> {
     if can_be_played(show, rival) and rival.size == show.scenes.size {
-      floor
-        <= rules.handovers_in(timeline.appearances, plan_of(rival), 0, timeline.appearances.size)
+      floor <= pair_rules.handovers_in(
+        timeline.appearances,
+        plan_of(rival),
+        0,
+        timeline.appearances.size,
+      )
     }
   } by {
     whatever_can_be_played_works(show, timeline, rival)

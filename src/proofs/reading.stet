@@ -53,7 +53,7 @@ spec fn is_read_off(timeline: Timeline, lineups: [List<Place>], hands: [Hand]) -
       and wears(lineups[appearance.scene], hand, appearance.puppet)
       and every earlier in 0..later {
         timeline.appearances[earlier].scene != appearance.scene
-          or rules.pair_works(timeline.appearances, earlier, hands[earlier], later, hand)
+          or pair_rules.pair_works(timeline.appearances, earlier, hands[earlier], later, hand)
       }
   }
 }
@@ -91,7 +91,7 @@ proof fn change_has_time(
   require wears(lineups[first.scene], earlier_hand, first.puppet)
   require wears(lineups[second.scene], later_hand, second.puppet)
 
-  claim rules.pair_works(timeline.appearances, earlier, earlier_hand, later, later_hand)
+  claim pair_rules.pair_works(timeline.appearances, earlier, earlier_hand, later, later_hand)
 
   prove changes_fit(
     show,

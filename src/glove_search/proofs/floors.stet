@@ -15,7 +15,11 @@ pub spec fn are_floors(timeline: Timeline, end: Int, floors: [Int]) -> Bool {
 
 // The rival's handovers from the start of the sweep until `end`, if the sweep counts them.
 spec fn Sweep.count(self, timeline: Timeline, rival: [Hand], end: Int) -> Int {
-  if @aim is :any_plan { 0 } else { rules.handovers_in(timeline.appearances, rival, @start, end) }
+  if @aim is :any_plan {
+    0
+  } else {
+    pair_rules.handovers_in(timeline.appearances, rival, @start, end)
+  }
 }
 
 spec fn Sweep.is_well_formed(self, timeline: Timeline, front: Front, next: Int) -> Bool {
@@ -101,7 +105,7 @@ proof fn rival_stays_accounted_for(
 
   so_far = sweep.count(timeline, rival, next + 1)
   still_to_come = sweep.aim.floor_from(next + 1)
-  rules.split_handovers(timeline.appearances, rival, sweep.start, next + 1, sweep.end)
+  pair_rules.split_handovers(timeline.appearances, rival, sweep.start, next + 1, sweep.end)
 
   // So the branch that mirrors the rival is under the limit, and if it's dropped the floor falls.
   prove so_far + still_to_come <= total

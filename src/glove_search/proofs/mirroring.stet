@@ -9,7 +9,7 @@ spec fn ignores_sides(appearances: [Appearance], earlier: Int, later: Int) -> Bo
   if first.scene == second.scene {
     second.place != first.place + 1 and first.place != second.place + 1
   } else {
-    rules.is_off_in_time(first, second) or rules.is_off_in_time(second, first)
+    pair_rules.is_off_in_time(first, second) or pair_rules.is_off_in_time(second, first)
   }
 }
 
@@ -38,7 +38,7 @@ pub spec fn Step.is_for(
       constraint.says_when_pair_works(timeline.appearances, open[slot], next)
     })
     and (if @previous_slot is some(slot) {
-      slot < open.size and rules.is_next_appearance(timeline.appearances, open[slot], next)
+      slot < open.size and pair_rules.is_next_appearance(timeline.appearances, open[slot], next)
     } else {
       true
     })
@@ -137,7 +137,7 @@ pub proof fn some_branch_mirrors(
   require are_reaches_of(reaches, timeline.appearances), step.is_for(timeline, reaches, open, next)
   require step.misses_nothing(drafts, limit, branches), drafts.has(draft)
   require every hand in draft.open_hands { hand.performer < timeline.performer_count }
-  require rules.works(timeline, rival), next < rival.size
+  require pair_rules.works(timeline, rival), next < rival.size
   require mirrors(draft.open_hands, rival, reaches, open, next)
   require draft.handovers + step.cost_of(open.map(at => rival[at]), rival[next])
     <= rival_count

@@ -29,30 +29,30 @@ spec fn Agenda.reordered(self, rival: [Hand]) -> [Hand] {
 }
 
 proof fn plan_still_works(agenda: Agenda, whole: Timeline, start: Int, end: Int, rival: [Hand]) {
-  require agenda.is_for(whole, start, end), rules.works(whole, rival), rival.size >= end
-  claim rules.works(agenda.timeline, agenda.reordered(rival))
+  require agenda.is_for(whole, start, end), pair_rules.works(whole, rival), rival.size >= end
+  claim pair_rules.works(agenda.timeline, agenda.reordered(rival))
 }
 
 pub proof fn dead_end_carries_over(agenda: Agenda, whole: Timeline, start: Int, end: Int) {
   require agenda.is_for(whole, start, end)
   require every rival: List<Hand> {
-    if rules.works(agenda.timeline, rival) { rival.size < end - start }
+    if pair_rules.works(agenda.timeline, rival) { rival.size < end - start }
   }
 
   claim every rival: List<Hand> {
-    if rules.works(whole, rival) { rival.size < end }
+    if pair_rules.works(whole, rival) { rival.size < end }
   } by {
     if rival.size >= end { plan_still_works(agenda, whole, start, end, rival) }
   }
 }
 
 pub proof fn floor_carries_over(agenda: Agenda, whole: Timeline, end: Int, floor: Int) {
-  require agenda.is_for(whole, 0, end), rules.is_floor(agenda.timeline, 0, end, floor)
-  claim rules.is_floor(whole, 0, end, floor)
+  require agenda.is_for(whole, 0, end), pair_rules.is_floor(agenda.timeline, 0, end, floor)
+  claim pair_rules.is_floor(whole, 0, end, floor)
 
   prove every rival: List<Hand> {
-    if rules.works(whole, rival) and rival.size >= end {
-      floor <= rules.handovers_in(whole.appearances, rival, 0, end)
+    if pair_rules.works(whole, rival) and rival.size >= end {
+      floor <= pair_rules.handovers_in(whole.appearances, rival, 0, end)
     }
   } by {
     plan_still_works(agenda, whole, 0, end, rival)
@@ -63,9 +63,9 @@ pub proof fn floor_carries_over(agenda: Agenda, whole: Timeline, end: Int, floor
 // Each handover in the agenda's first turns is a different one of the show's.
 proof fn no_more_handovers(agenda: Agenda, whole: Timeline, end: Int, rival: [Hand], turns: Int) {
   require agenda.is_for(whole, 0, end), rival.size >= end, 0 <= turns <= end
-  claim rules.handovers_in(agenda.timeline.appearances, agenda.reordered(rival), 0, turns)
+  claim pair_rules.handovers_in(agenda.timeline.appearances, agenda.reordered(rival), 0, turns)
     <= range_list(0, end).count(at => {
-      agenda.order[..turns].has(at) and rules.is_handed_over(whole.appearances, rival, 0, at)
+      agenda.order[..turns].has(at) and pair_rules.is_handed_over(whole.appearances, rival, 0, at)
     })
 
   decreases turns
@@ -77,14 +77,21 @@ proof fn no_more_handovers(agenda: Agenda, whole: Timeline, end: Int, rival: [Ha
   count_differs_at(
     range_list(0, end),
     agenda.order[last],
-    at => agenda.order[..last].has(at) and rules.is_handed_over(whole.appearances, rival, 0, at),
-    at => agenda.order[..turns].has(at) and rules.is_handed_over(whole.appearances, rival, 0, at),
+    at => agenda.order[..last].has(at)
+      and pair_rules.is_handed_over(whole.appearances, rival, 0, at),
+    at => agenda.order[..turns].has(at)
+      and pair_rules.is_handed_over(whole.appearances, rival, 0, at),
   )
 }
 
 proof fn handover_is_real(agenda: Agenda, whole: Timeline, end: Int, rival: [Hand], turn: Int) {
   require agenda.is_for(whole, 0, end), rival.size >= end, 0 <= turn < end
-  claim if rules.is_handed_over(agenda.timeline.appearances, agenda.reordered(rival), 0, turn) {
-    rules.is_handed_over(whole.appearances, rival, 0, agenda.order[turn])
+  claim if pair_rules.is_handed_over(
+    agenda.timeline.appearances,
+    agenda.reordered(rival),
+    0,
+    turn,
+  ) {
+    pair_rules.is_handed_over(whole.appearances, rival, 0, agenda.order[turn])
   }
 }

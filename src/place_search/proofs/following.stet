@@ -148,7 +148,7 @@ proof fn lineups_are_lines(course: Course, rival: [List<Place>], scene: Int) {
 proof fn plan_works(course: Course, rival: [List<Place>]) {
   require course.is_played_by(rival)
   claim plan_of(rival).size == course.timeline.appearances.size
-  claim rules.works(course.timeline, plan_of(rival))
+  claim pair_rules.works(course.timeline, plan_of(rival))
 
   agreement.whatever_can_be_played_works(course.show, course.timeline, rival)
 }
@@ -358,7 +358,7 @@ proof fn new_ties_are_fair(
 }
 
 proof fn bearing_holds(course: Course, hands: [Hand], scene: Size, at: Int) {
-  require rules.works(course.timeline, hands), hands.size == course.timeline.appearances.size
+  require pair_rules.works(course.timeline, hands), hands.size == course.timeline.appearances.size
   require scene < course.show.scenes.size, 0 <= at < hands.size
   require show.appearances_before(course.show.scenes, scene) <= at < course.scene_ends[scene]
 
@@ -383,14 +383,14 @@ proof fn bearing_holds(course: Course, hands: [Hand], scene: Size, at: Int) {
     scene,
     show.appearances_before(course.show.scenes, scene),
   )
-  rules.split_handovers(appearances, hands, at, at + 1, hands.size)
+  pair_rules.split_handovers(appearances, hands, at, at + 1, hands.size)
   if bearing.successor is some(later) and hands[later].performer != hands[at].performer {
     one_more_handover(appearances, hands, at, later)
   }
 }
 
 proof fn one_more_handover(appearances: [show.Appearance], hands: [Hand], at: Int, later: Int) {
-  require hands.size == appearances.size, rules.is_next_appearance(appearances, at, later)
+  require hands.size == appearances.size, pair_rules.is_next_appearance(appearances, at, later)
   require hands[at].performer != hands[later].performer
   claim handovers_in(appearances, hands, at + 1, hands.size)
     < handovers_in(appearances, hands, at, hands.size)
@@ -398,8 +398,8 @@ proof fn one_more_handover(appearances: [show.Appearance], hands: [Hand], at: In
   count_differs_at(
     range_list(at + 1, hands.size),
     later - at - 1,
-    each => rules.is_handed_over(appearances, hands, at, each),
-    each => rules.is_handed_over(appearances, hands, at + 1, each),
+    each => pair_rules.is_handed_over(appearances, hands, at, each),
+    each => pair_rules.is_handed_over(appearances, hands, at + 1, each),
   )
 }
 

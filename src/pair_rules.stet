@@ -1,5 +1,8 @@
-// What makes a plan work, and what it costs. A plan is a list with a hand for each of a timeline's
-// appearances, and every rule is about two of those appearances, whichever of them is listed first.
+// The rules of booth.stet in the form that the searches use, and what a plan costs. Here a plan is
+// a list with a hand for each of a timeline's appearances, and every rule is about two of those,
+// whichever of them is listed first. proofs/agreement.stet shows that the two forms agree.
+part proofs/harm
+
 import ./show { Appearance, Timeline }
 
 pub type Side = left | right
@@ -197,42 +200,4 @@ pub fn count_handovers(appearances: [Appearance], hands: [Hand]) -> Int {
   }
 
   count
-}
-
-// The rest of this file says what can't go wrong in the booth, if a plan works.
-
-// A puppet ties up its hand from when it starts to go on until it's off.
-spec fn is_in_use(appearance: Appearance, second: Int) -> Bool {
-  appearance.put_on_from <= second < appearance.taken_off_by
-}
-
-pub proof fn nothing_is_needed_twice_at_once(
-  timeline: Timeline,
-  hands: [Hand],
-  a: Size,
-  b: Size,
-  second: Int,
-) {
-  require works(timeline, hands), a < hands.size, b < hands.size
-  require is_in_use(timeline.appearances[a], second), is_in_use(timeline.appearances[b], second)
-
-  // No hand is busy with two puppets, and no puppet is wanted on two hands.
-  claim if hands[a] == hands[b] {
-    timeline.appearances[a].puppet == timeline.appearances[b].puppet
-  }
-
-  claim if timeline.appearances[a].puppet == timeline.appearances[b].puppet {
-    hands[a] == hands[b] or timeline.appearances[a].scene == timeline.appearances[b].scene
-  }
-}
-
-pub proof fn no_arms_cross(timeline: Timeline, hands: [Hand], a: Size, b: Size) {
-  require works(timeline, hands), a < hands.size, b < hands.size, a != b
-  require timeline.appearances[a].scene == timeline.appearances[b].scene
-  require hands[a].performer == hands[b].performer
-
-  claim hands[a].side != hands[b].side
-  claim if hands[a].side is :left {
-    timeline.appearances[b].place == timeline.appearances[a].place + 1
-  }
 }
