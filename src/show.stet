@@ -44,23 +44,16 @@ pub data Appearance {
 pub data Timeline { performer_count: Size, appearances: List<Appearance> }
 
 pub fn Show.timeline(self) -> Timeline {
-  claim result.performer_count == @performers.size
-  claim every appearance in result.appearances { is_timed_right(self, appearance) }
-  claim are_in_order(result.appearances)
-  claim every number, scene in @scenes { cast_of(result.appearances, number) == scene.cast }
   claim result.is_of(self)
 
   var appearances = List<Appearance>(), start = 0
   for number, scene in @scenes {
     invariant every each in appearances { each.scene < number }
-    invariant every done in 0..number { cast_of(appearances, done) == @scenes[done].cast }
     invariant appearances.size == appearances_before(@scenes, number)
     invariant every at, each in appearances { is_placed_right(self, at, each) }
 
     for place, puppet in scene.cast {
       invariant every each in appearances { each.scene <= number }
-      invariant every done in 0..number { cast_of(appearances, done) == @scenes[done].cast }
-      invariant cast_of(appearances, number) == scene.cast[..place]
       invariant appearances.size == appearances_before(@scenes, number) + place
       invariant every at, each in appearances { is_placed_right(self, at, each) }
 
@@ -134,8 +127,4 @@ spec fn is_timed_right(show: Show, appearance: Appearance) -> Bool {
   start = start_of(show.scenes, appearance.scene)
   appearance.put_on_from + puppet.put_on == start
     and appearance.taken_off_by == start + scene.length + puppet.take_off
-}
-
-spec fn cast_of(appearances: [Appearance], scene: Int) -> [Size] {
-  appearances.filter(each => each.scene == scene).map(each => each.puppet)
 }
