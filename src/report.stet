@@ -9,7 +9,7 @@ import ./glove_search/best_hands { Plan }
 import ./glove_search/first_hands { DeadEnd }
 import ./lineup
 import ./place_search/first_choices { Cause, Impasse }
-import ./place_search/staging { Staging }
+import ./place_search/replay { Staging }
 import ./show { Show, Timeline }
 
 pub const undecided_text = "The search stopped before it could tell whether any plan works.\n"

@@ -1,4 +1,5 @@
 // Improves a plan until it's shown to be the best, or the search has to stop.
+import ../checks { check_hands }
 import ../pair_rules { Hand, handovers_in, is_floor, works }
 import ../show { Timeline }
 import ../tidy
@@ -121,9 +122,6 @@ fn Endings.solve_more(
 fn checked_plan(timeline: Timeline, take hands: List<Hand>, floor: Int) -> Plan {
   claim result.is_whole_and_counted(timeline) and result.floor == floor
 
-  if hands.size != timeline.appearances.size or not pair_rules.is_workable(timeline, hands) {
-    panic("the search broke a rule")
-  }
-
+  check_hands(timeline, hands, timeline.appearances.size)
   Plan { handovers: pair_rules.count_handovers(timeline.appearances, hands), hands, floor }
 }

@@ -1,5 +1,6 @@
 // Finds some plan that works, or the first scene that no plan reaches. Ignoring handovers leaves
 // far fewer drafts to tell apart, so this is quick even where finding the best plan isn't.
+import ../checks { check_hands }
 import ../pair_rules { Hand, works }
 import ../show { Appearance, Timeline }
 import ../steady
@@ -52,7 +53,7 @@ pub fn find_at_width(timeline: Timeline, width: Size, should_stop: fn() -> Bool)
     if unchanging.size > hands.size { hands = unchanging }
   }
 
-  if not pair_rules.is_workable(timeline, hands) { panic("the search broke a rule") }
+  check_hands(timeline, hands, hands.size)
   if hands.size == timeline.appearances.size { return :found(hands) }
 
   scene = timeline.appearances[hands.size].scene

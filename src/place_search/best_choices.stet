@@ -9,9 +9,9 @@ import ../show { Show, Timeline }
 import ../time_left { TimeLeft }
 import ./course { Course }
 import ./position { Choice, cost_of }
+import ./replay { Staging }
 import ./scout
 import ./solver { Solver }
-import ./staging { Staging }
 
 // A wider scout seldom finds a better plan, and takes time from the solver.
 const widest_scout = 4096
@@ -93,7 +93,7 @@ fn Progress.try_gloves_alone(edit self, course: Course, should_stop: fn() -> Boo
 
   :found(first) = first_hands.find(course.timeline, should_stop) else return
   plan = best_hands.improve(course.timeline, first, should_stop)
-  @offer(course, staging.choices_for(course.show, plan.hands))
+  @offer(course, replay.choices_for(course.show, plan.hands))
 
   proof agreement.floor_holds(course.show, course.timeline, plan.floor)
   if @floor.handovers < plan.floor { @floor = Cost { handovers: plan.floor } }

@@ -11,8 +11,8 @@ import ../steady
 import ../time_left { TimeLeft }
 import ./course { Course }
 import ./position { Choice }
+import ./replay { Staging }
 import ./solver { Solver }
-import ./staging { Staging }
 
 pub type Outcome = found(List<Choice>) | impossible(Impasse) | undecided
 
@@ -94,7 +94,7 @@ fn Progress.adopt(edit self, show: Show, timeline: Timeline, hands: [Hand]) {
 
   count = timeline.appearances.get(hands.size)?.scene else show.scenes.size
   if count > @reached {
-    (@reached, @choices) = (count, staging.choices_for(show.opening(count), hands))
+    (@reached, @choices) = (count, replay.choices_for(show.opening(count), hands))
   }
 }
 

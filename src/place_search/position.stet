@@ -147,7 +147,8 @@ fn Position.handovers_for(self, choice: Choice, end: Size) -> Int? {
 pub fn cost_of(course: Course, choices: [Choice]) -> Cost {
   var position = Position {}, total = Cost {}
   for choice in choices {
-    total = total.plus(position.price(course, choice) else panic("the search broke a rule"))
+    price = position.price(course, choice) else panic("a plan makes a choice that isn't open to it")
+    total = total.plus(price)
     position = position.after(course, choice)
   }
 

@@ -1,5 +1,6 @@
 // Turns the search's choices into lineups, and checks and counts those without trusting the search.
 import ../booth { Place, has_everyone_once }
+import ../checks { check_hands, checked_lineups }
 import ../cost { Cost }
 import ../lineup
 import ../pair_rules { Hand, handovers_in }
@@ -21,10 +22,7 @@ pub spec fn Staging.is_whole_and_counted(self, show: Show, timeline: Timeline) -
 // taken to be listed as they stand in scene 1.
 pub fn choices_for(show: Show, hands: [Hand]) -> List<Choice> {
   timeline = show.timeline()
-  if hands.size != timeline.appearances.size or not pair_rules.is_workable(timeline, hands) {
-    panic("the search broke a rule")
-  }
-
+  check_hands(timeline, hands, timeline.appearances.size)
   lineups = lineup.lineups(show, timeline, hands)
   var choices = List<Choice>()
   for scene, places in lineups {
@@ -39,9 +37,11 @@ pub fn choices_for(show: Show, hands: [Hand]) -> List<Choice> {
   choices
 }
 
-pub fn Staging.new(show: Show, timeline: Timeline, choices: [Choice]) -> Staging {
-  proved require timeline.is_of(show)
-  claim result.is_whole_and_counted(show, timeline)
+// What some choices come to. The orders have each scene's performers from left to right.
+pub data Replay { hands: List<Hand>, orders: List<List<Place>> }
+
+pub fn Replay.new(show: Show, choices: [Choice]) -> Replay {
+  claim every order in result.orders { has_everyone_once(order, show.performers.size) }
 
   var hands = List<Hand>(), orders = List<List<Place>>()
   var line = List.filled_by(show.performers.size, performer => Place { performer })
@@ -58,18 +58,22 @@ pub fn Staging.new(show: Show, timeline: Timeline, choices: [Choice]) -> Staging
     orders.push(copy line)
   }
 
-  tidy.keep_puppets_on_one_hand(timeline.appearances, edit hands)
-  if hands.size != timeline.appearances.size or not pair_rules.is_workable(timeline, hands) {
-    panic("the search broke a rule")
-  }
+  Replay { hands, orders }
+}
 
-  lineups = lineup.lineups(show, timeline, hands, orders)
-  if not switching.has_time_for_moves(show, lineups) { panic("the search broke a rule") }
+pub fn Staging.new(show: Show, timeline: Timeline, choices: [Choice]) -> Staging {
+  proved require timeline.is_of(show)
+  claim result.is_whole_and_counted(show, timeline)
 
-  cost = Cost {
+  var played = Replay(show, choices)
+  tidy.keep_puppets_on_one_hand(timeline.appearances, edit played.hands)
+  lineups = checked_lineups(show, timeline, played.hands, played.orders)
+  Staging { cost: cost_of(timeline, played.hands, lineups), hands: played.hands, lineups }
+}
+
+fn cost_of(timeline: Timeline, hands: [Hand], lineups: [List<Place>]) -> Cost {
+  Cost {
     handovers: pair_rules.count_handovers(timeline.appearances, hands),
     switches: switching.count_switches(lineups),
   }
-
-  Staging { hands, lineups, cost }
 }
