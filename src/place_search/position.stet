@@ -93,13 +93,26 @@ fn allow(ties: [Tie], place: Size, side: Side) -> Bool {
   ties.all(tie => tie.wish is :same_performer or tie.wish.is_met(tie.place == place, side))
 }
 
-pub fn Position.choice_count(self, course: Course) -> Int {
-  4 * (course.timeline.performer_count - @place)
+// The hands that a performer can raise. They're tried in this order, which decides between plans
+// that are equally good.
+table Raising | left: Bool | right: Bool {
+  left_only   | true       | false
+  right_only  | false      | true
+  both        | true       | true
+  neither     | false      | false
 }
 
-// The choices are numbered so that the nearest performer comes first.
+const raising_count = Raising.all.size
+
+// Each performer who has no place yet can step into this one, with any of their hands raised.
+pub fn Position.choice_count(self, course: Course) -> Int {
+  raising_count * (course.timeline.performer_count - @place)
+}
+
+// The choices are numbered so that all of the nearest performer's come first.
 pub fn Position.choice(self, number: Size) -> Choice {
-  Choice { from: @place + number / 4, left: number % 4 is 0 | 2, right: number % 4 is 1 | 2 }
+  raising = Raising.all[number % raising_count]
+  Choice { from: @place + number / raising_count, left: raising.left, right: raising.right }
 }
 
 // Returns what the choice adds to a plan's cost, or none if it breaks a rule.

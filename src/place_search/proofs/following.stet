@@ -90,6 +90,7 @@ pub spec fn Position.is_choice_of(self, rival: [List<Place>], choice: Choice) ->
     and choice.right == (own.right is not none)
 }
 
+// The number of the rival's own choice. The hands are numbered as the rows of Raising are.
 pub spec fn Position.number_of(self, rival: [List<Place>]) -> Int {
   opaque
 
