@@ -6,11 +6,14 @@ import ./pair_rules { Hand, works }
 import ./show { Show, Timeline }
 import ./switching
 
-// Checks the hands for the first `count` appearances.
-pub fn check_hands(timeline: Timeline, hands: [Hand], count: Size) {
-  claim hands.size == count and works(timeline, hands)
+// Checks a plan for the whole timeline against the rules for hands.
+pub fn check_hands(timeline: Timeline, hands: [Hand]) {
+  claim hands.size == timeline.appearances.size and works(timeline, hands)
 
-  if hands.size != count { panic("a plan doesn't have one hand for each appearance") }
+  if hands.size != timeline.appearances.size {
+    panic("a plan doesn't have one hand for each appearance")
+  }
+
   if not pair_rules.is_workable(timeline, hands) {
     panic("a plan has hands that cross, or a change of glove that there's no time for")
   }
@@ -28,7 +31,7 @@ pub fn checked_lineups(
   proved require every order in orders { has_everyone_once(order, show.performers.size) }
   claim works(timeline, hands) and lineup.play_the_plan(show, timeline, hands, result)
 
-  check_hands(timeline, hands, timeline.appearances.size)
+  check_hands(timeline, hands)
   lineups = lineup.lineups(show, timeline, hands, orders)
   if not switching.has_time_for_moves(show, lineups) {
     panic("a plan doesn't start as the performers are listed, or has no time for its switches")

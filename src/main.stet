@@ -40,16 +40,13 @@ fn answer(show: Show, time_left: fn() -> TimeLeft, with_cards: Bool = false) -> 
   if show.switch_time is not none { return answer_with_switches(show, time_left, with_cards) }
 
   timeline = show.timeline()
-  match first_hands.find(timeline, () => time_left() is :nothing) {
+  match first_hands.find(show, timeline, () => time_left() is :nothing) {
     :found(hands) => {
       plan = best_hands.improve(timeline, hands, () => time_left() is :nothing)
       proof agreement.floor_holds(show, timeline, plan.floor)
       (report.plan_text(show, timeline, plan, with_cards), 0)
     }
-    :impossible(dead_end) => {
-      proof agreement.dead_end_holds(show, timeline, dead_end.scene)
-      (report.dead_end_text(show, timeline, dead_end), exit_no_plan)
-    }
+    :impossible(dead_end) => (report.dead_end_text(show, dead_end), exit_no_plan)
     :undecided => (report.undecided_text, exit_undecided)
   }
 }
@@ -61,7 +58,7 @@ fn answer_with_switches(show: Show, time_left: fn() -> TimeLeft, with_cards: Boo
       (staging, floor) = best_choices.improve(show, timeline, choices, time_left)
       (report.staging_text(show, timeline, staging, floor, with_cards), 0)
     }
-    :impossible(impasse) => (report.impasse_text(show, impasse), exit_no_plan)
+    :impossible(dead_end) => (report.dead_end_text(show, dead_end), exit_no_plan)
     :undecided => (report.undecided_text, exit_undecided)
   }
 }

@@ -1,14 +1,12 @@
 // Puts the search's answer into words for the director.
 import printf
 import unicode
-import ./answer { cannot_get_through, needs_handovers, nothing_beats }
+import ./answer { DeadEnd, needs_handovers, nothing_beats }
 import ./card { Entry }
 import ./cost { Cost }
 import ./cue_sheet { Handover, Hint, Move, Page, Row }
 import ./glove_search/best_hands { Plan }
-import ./glove_search/first_hands { DeadEnd }
 import ./lineup
-import ./place_search/first_choices { Cause, Impasse }
 import ./place_search/replay { Staging }
 import ./show { Show, Timeline }
 
@@ -158,23 +156,12 @@ fn hand_cell(show: Show, on_stage: Size?, hint: Hint) -> Text {
   if parts.is_empty() { "-" } else { "- ({parts.join(", ")})" }
 }
 
-pub fn dead_end_text(show: Show, timeline: Timeline, dead_end: DeadEnd) -> Text {
-  proved require timeline.is_of(show), dead_end.is_reached(timeline)
-  proved require cannot_get_through(show, dead_end.scene)
+pub fn dead_end_text(show: Show, dead_end: DeadEnd) -> Text {
+  proved require dead_end.is_first(show)
 
-  no_plan_text(show, dead_end.scene, :changes(dead_end.from_scene))
-}
-
-pub fn impasse_text(show: Show, impasse: Impasse) -> Text {
-  proved require impasse.is_first(show)
-
-  no_plan_text(show, impasse.scene, impasse.cause)
-}
-
-fn no_plan_text(show: Show, number: Size, cause: Cause) -> Text {
-  (scene, last) = (show.scenes[number], number + 1)
+  (scene, last) = (show.scenes[dead_end.scene], dead_end.scene + 1)
   hand_count = 2 * show.performers.size
-  reason: Text = match cause {
+  reason: Text = match dead_end.cause {
     :places => "The gloves could be changed in time, but the performers can't get to their places."
     :changes(_) if scene.cast.size > hand_count =>
       "It has {scene.cast.size} characters, and there are only {hand_count} hands."

@@ -30,6 +30,9 @@ pub spec fn Show.is_opening_of(self, whole: Show) -> Bool {
   self == Show { ..whole, scenes: @scenes } and @scenes.is_prefix_of(whole.scenes)
 }
 
+// The same show, if changing places took no time and weren't counted.
+pub fn Show.without_switch_line(self) -> Show { Show { ..self, switch_time: none } }
+
 // One character in one scene. Its times are in seconds from the start of the show.
 pub data Appearance {
   scene: Size,

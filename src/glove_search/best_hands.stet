@@ -122,6 +122,6 @@ fn Endings.solve_more(
 fn checked_plan(timeline: Timeline, take hands: List<Hand>, floor: Int) -> Plan {
   claim result.is_whole_and_counted(timeline) and result.floor == floor
 
-  check_hands(timeline, hands, timeline.appearances.size)
+  check_hands(timeline, hands)
   Plan { handovers: pair_rules.count_handovers(timeline.appearances, hands), hands, floor }
 }

@@ -6,7 +6,7 @@ import ./first_hands
 fn check_against_model(made: show.Show) -> Int? {
   :fewest_handovers(fewest) = model.answer(made) else return none
   timeline = made.timeline()
-  :found(first) = first_hands.find(timeline, () => false) else panic("the model has a plan")
+  :found(first) = first_hands.find(made, timeline, () => false) else panic("the model has a plan")
   plan = improve(timeline, first, () => false)
   expect (plan.handovers, plan.floor) == (fewest, fewest)
 
@@ -88,8 +88,9 @@ fn can_switch_sides(timeline: Timeline, hands: [Hand], at: Size) -> Bool {
 test "a puppet only moves to its performer's other hand if it can't simply stay on either" {
   var moves = 0
   for seed in 0..1500 {
-    timeline = model.random_show(u64(seed), performers: 2, puppets: 4, scenes: 8).timeline()
-    :found(first) = first_hands.find(timeline, () => false) else continue
+    made = model.random_show(u64(seed), performers: 2, puppets: 4, scenes: 8)
+    timeline = made.timeline()
+    :found(first) = first_hands.find(made, timeline, () => false) else continue
     hands = improve(timeline, first, () => false).hands
     for later, hand in hands {
       earlier = pair_rules.previous_appearance(timeline.appearances, later) else continue

@@ -1,36 +1,31 @@
 // Finds some plan that works, or the first scene that no plan reaches. Ignoring handovers leaves
 // far fewer drafts to tell apart, so this is quick even where finding the best plan isn't.
+import ../answer { DeadEnd, Outcome }
 import ../checks { check_hands }
 import ../pair_rules { Hand, works }
-import ../show { Appearance, Timeline }
+import ../proofs/agreement
+import ../show { Show, Timeline }
 import ../steady
 import ./agenda { Agenda }
 import ./step
 import ./sweep { Findings, Sweep }
 
-pub type Outcome = found(List<Hand>) | impossible(DeadEnd) | undecided
-
-pub data DeadEnd {
-  scene: Size,
-  from_scene: Size,     // The scenes from this one to that one can't be played even on their own.
-  lead_up: List<Hand>,  // This is a plan for every earlier scene, which shows that it's the first.
-}
-
 // A sweep this wide is struggling, so it's worth asking whether any glove has to be changed at all.
 const slow_width = 1024
 
-pub fn find(timeline: Timeline, should_stop: fn() -> Bool) -> Outcome {
+pub fn find(show: Show, timeline: Timeline, should_stop: fn() -> Bool) -> Outcome<List<Hand>> {
+  proved require timeline.is_of(show), show.switch_time is none
   claim if result is :found(hands) {
     hands.size == timeline.appearances.size and works(timeline, hands)
   }
 
   // No plan gets through the scene that's named, and some plan gets as far as it.
   claim if result is :impossible(dead_end) {
-    stops_every_plan(timeline, dead_end.scene) and dead_end.is_reached(timeline)
+    stops_every_plan(timeline, dead_end.scene) and dead_end.is_first(show)
   }
 
   for width in sweep.widths {
-    outcome = find_at_width(timeline, width, should_stop) else break
+    outcome = find_at_width(show, timeline, width, should_stop) else break
     if outcome is not :undecided { return outcome }
   }
 
@@ -38,13 +33,19 @@ pub fn find(timeline: Timeline, should_stop: fn() -> Bool) -> Outcome {
 }
 
 // Returns none if it was told to stop.
-pub fn find_at_width(timeline: Timeline, width: Size, should_stop: fn() -> Bool) -> Outcome? {
+pub fn find_at_width(
+  show: Show,
+  timeline: Timeline,
+  width: Size,
+  should_stop: fn() -> Bool,
+) -> Outcome<List<Hand>>? {
+  proved require timeline.is_of(show), show.switch_time is none
   claim if result is some(:found(hands)) {
     hands.size == timeline.appearances.size and works(timeline, hands)
   }
 
   claim if result is some(:impossible(dead_end)) {
-    stops_every_plan(timeline, dead_end.scene) and dead_end.is_reached(timeline)
+    stops_every_plan(timeline, dead_end.scene) and dead_end.is_first(show)
   }
 
   var hands = try plan_for_first_scenes(timeline, width, should_stop)
@@ -53,12 +54,15 @@ pub fn find_at_width(timeline: Timeline, width: Size, should_stop: fn() -> Bool)
     if unchanging.size > hands.size { hands = unchanging }
   }
 
-  check_hands(timeline, hands, hands.size)
-  if hands.size == timeline.appearances.size { return :found(hands) }
+  if hands.size == timeline.appearances.size {
+    check_hands(timeline, hands)
+    return :found(hands)
+  }
 
   scene = timeline.appearances[hands.size].scene
   from_scene = start_of_trouble(timeline, scene, width, should_stop) else return :undecided
-  :impossible(DeadEnd { scene, from_scene, lead_up: hands })
+  proof agreement.dead_end_holds(show, timeline, scene)
+  :impossible(DeadEnd(show, scene, :changes(from_scene), hands))
 }
 
 // Returns a plan for as many scenes as a sweep this wide can manage, or none if it was told to
@@ -94,10 +98,6 @@ fn sweep_for_any_plan(timeline: Timeline, width: Size, should_stop: fn() -> Bool
     step.reaches_of(timeline.appearances),
     should_stop,
   )
-}
-
-pub spec fn DeadEnd.is_reached(self, timeline: Timeline) -> Bool {
-  works(timeline, @lead_up) and timeline.appearances.get(@lead_up.size)?.scene == @scene
 }
 
 // Whether every plan that works leaves out an appearance in this scene or an earlier one.

@@ -3,22 +3,24 @@ import ../show_file
 import ../show_text { puppet_lines }
 import ../time_left { take_step }
 
-fn outcome_of(scenes: Str, stop: Bool = false) -> Outcome {
+fn outcome_of(scenes: Str, stop: Bool = false) -> Outcome<List<Hand>> {
   puppets = puppet_lines("A B C")
-  find(show_file.parse("performers Ann\n{puppets}\n{scenes}").timeline(), () => stop)
+  show = show_file.parse("performers Ann\n{puppets}\n{scenes}")
+  find(show, show.timeline(), () => stop)
 }
 
 test "a scene with more puppets than hands is a dead end by itself" {
   expect outcome_of("scene 0, 1m:\nscene 1, 1m: A\nscene 2, 1m: A, B, C\nscene 3, 1m: C, B, A")
-    is :impossible(DeadEnd { scene: 2, from_scene: 2, .. })
-  expect outcome_of("scene 0, 1m: A, B, C") is :impossible(DeadEnd { scene: 0, from_scene: 0, .. })
+    is :impossible(DeadEnd { scene: 2, cause: :changes(2), .. })
+  expect outcome_of("scene 0, 1m: A, B, C")
+    is :impossible(DeadEnd { scene: 0, cause: :changes(0), .. })
 }
 
 test "a dead end can have its cause many scenes back" {
   // A starts on the left hand, and never leaves the stage until it's wanted on the right.
   alone = "scene Alone, 1m: A\n".repeat(30)
   expect outcome_of("scene 0, 1m: A, B\n{alone}scene 31, 1m: C, A")
-    is :impossible(DeadEnd { scene: 31, from_scene: 0, .. })
+    is :impossible(DeadEnd { scene: 31, cause: :changes(0), .. })
 }
 
 test "the first hand that comes to mind may be the wrong one" {
@@ -33,8 +35,8 @@ test "a search that's stopped decides nothing" {
 }
 
 // Returns whether the show has a dead end.
-fn check_against_model(made: show.Show) -> Bool {
-  outcome = find(made.timeline(), () => false)
+fn check_against_model(made: Show) -> Bool {
+  outcome = find(made, made.timeline(), () => false)
   :first_unreachable(scene) = model.answer(made) else {
     expect outcome is :found(_)
     return false
@@ -44,7 +46,8 @@ fn check_against_model(made: show.Show) -> Bool {
   expect dead_end.scene == scene
 
   // The scenes that are blamed can't be played even on their own.
-  stretch = show.Show { ..made, scenes: copy made.scenes[dead_end.from_scene..scene + 1] }
+  :changes(from_scene) = dead_end.cause else panic("places are blamed, with no switch line")
+  stretch = Show { ..made, scenes: copy made.scenes[from_scene..scene + 1] }
   expect model.answer(stretch) is :first_unreachable(_)
   true
 }
@@ -64,17 +67,20 @@ test "agrees with the model on where a show with slow puppets ends" (seed: u64) 
 }
 
 test "however slow its puppets are, a small show is decided in a few sweeps" (seed: u64) {
-  timeline = model.slow_show(seed, performers: 3, puppets: 7, scenes: 16).timeline()
+  made = model.slow_show(seed, performers: 3, puppets: 7, scenes: 16)
+  timeline = made.timeline()
   allowed = 50 * timeline.appearances.size
   var steps = 0
-  expect find(timeline, () => take_step(edit steps, allowed) is :nothing) is not :undecided
+  expect find(made, timeline, () => take_step(edit steps, allowed) is :nothing) is not :undecided
 }
 
 test "a show in which nobody need change a glove gets a plan without a wide sweep" (seed: u64) {
   set_time_limit(120s)
-  expect find_at_width(model.steady_show(seed, 20).timeline(), 1024, () => false) is some(:found(_))
+  made = model.steady_show(seed, 20)
+  expect find_at_width(made, made.timeline(), 1024, () => false) is some(:found(_))
 }
 
 test "an easy show gets a plan, though the drafts that a sweep keeps all lead nowhere" {
-  expect find_at_width(model.steady_show(794, 20).timeline(), 1024, () => false) is some(:found(_))
+  made = model.steady_show(794, 20)
+  expect find_at_width(made, made.timeline(), 1024, () => false) is some(:found(_))
 }

@@ -1,6 +1,7 @@
 // Improves a way to play a show that times its switches, until it's shown to be the best or the
 // search has to stop.
 import ../answer { nothing_beats }
+import ../checks { checked_lineups }
 import ../cost { Cost }
 import ../glove_search/best_hands
 import ../glove_search/first_hands
@@ -70,12 +71,12 @@ fn Progress.go_on(edit self, edit search: Solver, should_stop: fn() -> Bool) {
 
     var steps_left = solver.steps_for_turn(search.course.show, @width)
     while @floor.is_below(@best) {
-      outcome = search.plan_below(next_limit(@floor, @best), () => {
+      reply = search.plan_below(next_limit(@floor, @best), () => {
         steps_left -= 1
         steps_left < 0 or should_stop()
       })
 
-      match outcome {
+      match reply {
         :found(cheaper) => @offer(search.course, cheaper)
         :needs(higher) => @floor = higher
         :stopped => break
@@ -91,9 +92,10 @@ fn Progress.try_gloves_alone(edit self, course: Course, should_stop: fn() -> Boo
   proved require @is_sound(course)
   claim @is_sound(course)
 
-  :found(first) = first_hands.find(course.timeline, should_stop) else return
+  untimed = course.show.without_switch_line()
+  :found(first) = first_hands.find(untimed, course.timeline, should_stop) else return
   plan = best_hands.improve(course.timeline, first, should_stop)
-  @offer(course, replay.choices_for(course.show, plan.hands))
+  @offer(course, replay.choices_for(checked_lineups(untimed, course.timeline, plan.hands)))
 
   proof agreement.floor_holds(course.show, course.timeline, plan.floor)
   if @floor.handovers < plan.floor { @floor = Cost { handovers: plan.floor } }

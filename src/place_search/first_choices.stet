@@ -1,6 +1,7 @@
 // Finds some way to play a show that times its switches, or the first scene that none reaches.
-import ../answer { cannot_get_through }
-import ../booth { Place, can_be_played }
+import ../answer { Cause, DeadEnd, Outcome, cannot_get_through }
+import ../booth { Place }
+import ../checks { checked_lineups }
 import ../cost { out_of_reach }
 import ../glove_search/first_hands
 import ../glove_search/sweep
@@ -11,36 +12,24 @@ import ../steady
 import ../time_left { TimeLeft }
 import ./course { Course }
 import ./position { Choice }
-import ./replay { Staging }
+import ./replay { Replay }
 import ./solver { Solver }
 
-pub type Outcome = found(List<Choice>) | impossible(Impasse) | undecided
-
-// The lead-up has a lineup for every earlier scene, which shows that this one is the first.
-pub data Impasse { scene: Size, cause: Cause, lead_up: List<List<Place>> }
-
-pub type Cause = places | changes(from_scene: Size)
-
-pub spec fn Impasse.is_first(self, show: Show) -> Bool {
-  @scene < show.scenes.size
-    and cannot_get_through(show, @scene)
-    and @lead_up.size == @scene
-    and can_be_played(show, @lead_up)
-}
-
-pub fn find(show: Show, timeline: Timeline, time_left: fn() -> TimeLeft) -> Outcome {
+pub fn find(show: Show, timeline: Timeline, time_left: fn() -> TimeLeft) -> Outcome<List<Choice>> {
   proved require timeline.is_of(show)
-  claim if result is :impossible(impasse) { impasse.is_first(show) }
+  claim if result is :impossible(dead_end) { dead_end.is_first(show) }
 
-  var progress = Progress { blocked: show.scenes.size }, gloves: first_hands.Outcome = :undecided
-  progress.adopt(show, timeline, steady.hands(timeline))
+  var progress = Progress { blocked: show.scenes.size }, gloves: Outcome<List<Hand>> = :undecided
+  progress.adopt_hands(show, timeline, steady.hands(timeline))
 
   // Either search may be quick where the other would never end, so they take longer and longer
   // turns. If places can't matter, the gloves alone decide, so they get the last of the time.
   gloves_decide = course.allows_any_order(show)
+  untimed = show.without_switch_line()
   for width in sweep.widths {
     if gloves is :undecided {
-      gloves = first_hands.find_at_width(timeline, width, () => time_left() is :nothing) else break
+      gloves = first_hands.find_at_width(untimed, timeline, width, () => time_left() is :nothing)
+        else break
     }
 
     if gloves is :impossible(dead_end) {
@@ -50,8 +39,8 @@ pub fn find(show: Show, timeline: Timeline, time_left: fn() -> TimeLeft) -> Outc
 
     if gloves_decide {
       match gloves {
-        :found(hands) => progress.adopt(show, timeline, hands)
-        :impossible(dead_end) => progress.adopt(show, timeline, dead_end.lead_up)
+        :found(hands) => progress.adopt_hands(show, timeline, hands)
+        :impossible(dead_end) => progress.adopt(dead_end.lead_up)
         :undecided => {}
       }
     }
@@ -74,11 +63,9 @@ pub fn find(show: Show, timeline: Timeline, time_left: fn() -> TimeLeft) -> Outc
   if scene != progress.blocked { return :undecided }
   if scene == show.scenes.size { return :found(progress.choices) }
 
-  opening = show.opening(scene)
-  lead_up = Staging(opening, opening.timeline(), progress.choices).lineups
-  proof agreement.opening_plays_alike(show, opening, lead_up)
+  lead_up = Replay(show, progress.choices)
   cause = cause_of(show, scene, gloves, () => time_left() is :nothing)
-  :impossible(Impasse { scene, cause, lead_up })
+  :impossible(DeadEnd(show, scene, cause, lead_up.hands, lead_up.orders))
 }
 
 // The choices play the scenes before `reached`, and nothing gets through scene `blocked`.
@@ -88,14 +75,23 @@ spec fn Progress.is_sound(self, show: Show) -> Bool {
   @blocked <= show.scenes.size and cannot_get_through(show, @blocked)
 }
 
-// Takes over a plan for the first scenes, if it gets further. Its moves have to fit their breaks.
-fn Progress.adopt(edit self, show: Show, timeline: Timeline, hands: [Hand]) {
+// Takes over lineups for the first scenes, if they get further. Their moves have to fit the breaks.
+fn Progress.adopt(edit self, lineups: [List<Place>]) {
+  claim @blocked == old @blocked
+
+  if lineups.size > @reached {
+    (@reached, @choices) = (lineups.size, replay.choices_for(lineups))
+  }
+}
+
+// The same, for a plan that was made without a thought for places.
+fn Progress.adopt_hands(edit self, show: Show, timeline: Timeline, hands: [Hand]) {
   claim @blocked == old @blocked
 
   count = timeline.appearances.get(hands.size)?.scene else show.scenes.size
-  if count > @reached {
-    (@reached, @choices) = (count, replay.choices_for(show.opening(count), hands))
-  }
+  if count <= @reached { return }
+  opening = show.without_switch_line().opening(count)
+  @adopt(checked_lineups(opening, opening.timeline(), hands))
 }
 
 // Tries all the scenes that might be playable, and then halves the gap until there's none.
@@ -110,7 +106,7 @@ fn Progress.narrow(edit self, show: Show, should_stop: fn() -> Bool) {
     match take search.plan_below(out_of_reach, should_stop) {
       :found(choices) => (@reached, @choices) = (count, choices)
       :needs(floor) => {
-        proof agreement.impasse_holds(show, opening, search.course.timeline, floor)
+        proof agreement.opening_is_a_dead_end(show, opening, search.course.timeline, floor)
         @blocked = count - 1
       }
       :stopped => return
@@ -124,15 +120,16 @@ fn Progress.narrow(edit self, show: Show, should_stop: fn() -> Bool) {
 fn cause_of(
   show: Show,
   scene: Size,
-  take gloves: first_hands.Outcome,
+  take gloves: Outcome<List<Hand>>,
   should_stop: fn() -> Bool,
 ) -> Cause {
   if gloves is :undecided {
-    gloves = first_hands.find(show.opening(scene + 1).timeline(), should_stop)
+    opening = show.without_switch_line().opening(scene + 1)
+    gloves = first_hands.find(opening, opening.timeline(), should_stop)
   }
 
   match gloves {
-    :impossible(dead_end) if dead_end.scene == scene => :changes(dead_end.from_scene)
+    :impossible(dead_end) if dead_end.scene == scene => dead_end.cause
     :impossible(_) | :found(_) => :places
     :undecided => :changes(0)
   }

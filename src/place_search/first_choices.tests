@@ -1,7 +1,7 @@
 import ../model
 import ../time_left { take_step }
 
-fn outcome_within(show: Show, allowed_steps: Int) -> Outcome {
+fn outcome_within(show: Show, allowed_steps: Int) -> Outcome<List<Choice>> {
   var steps = 0
   find(show, show.timeline(), () => take_step(edit steps, allowed_steps))
 }
@@ -21,19 +21,21 @@ test "agrees with the model on where a show ends, and on whether places are to b
     outcome = outcome_within(show, 1_000_000)
     :first_unreachable(scene) = model.timed_answer(show) else {
       :found(choices) = outcome else panic("seed {seed} has a plan")
-      _ = Staging(show, show.timeline(), choices)
+      _ = replay.Staging(show, show.timeline(), choices)
       plans += 1
       continue
     }
 
-    :impossible(impasse) = outcome else panic("seed {seed} has no plan")
-    expect impasse.scene == scene
+    :impossible(dead_end) = outcome else panic("seed {seed} has no plan")
+    expect dead_end.scene == scene
     if model.timed_answer(Show { ..show, switch_time: 0 }) == :first_unreachable(scene) {
-      expect first_hands.find(show.timeline(), () => false) is :impossible(as_before)
-        and impasse.cause == :changes(as_before.from_scene)
+      gloves = first_hands.find(show.without_switch_line(), show.timeline(), () => false)
+      expect gloves is :impossible(untimed)
+        and dead_end.cause is :changes(_)
+        and dead_end.cause == untimed.cause
       for_gloves += 1
     } else {
-      expect impasse.cause is :places
+      expect dead_end.cause is :places
       for_places += 1
     }
   }
@@ -47,9 +49,9 @@ test "wherever it's stopped, it names the right scene or none, and never blames 
     settled = outcome_within(show, 1_000_000)
     for allowed in 0..200 by 7 {
       :impossible(early) = outcome_within(show, allowed) else continue
-      expect settled is :impossible(impasse)
-        and early.scene == impasse.scene
-        and (early.cause == impasse.cause or early.cause == :changes(0))
+      expect settled is :impossible(dead_end)
+        and early.scene == dead_end.scene
+        and (early.cause == dead_end.cause or early.cause == :changes(0))
     }
   }
 }

@@ -1,6 +1,6 @@
 // Turns the search's choices into lineups, and checks and counts those without trusting the search.
 import ../booth { Place, has_everyone_once }
-import ../checks { check_hands, checked_lineups }
+import ../checks { checked_lineups }
 import ../cost { Cost }
 import ../lineup
 import ../pair_rules { Hand, handovers_in }
@@ -18,12 +18,9 @@ pub spec fn Staging.is_whole_and_counted(self, show: Show, timeline: Timeline) -
     and @cost.switches == switching.all_switches(@lineups)
 }
 
-// Returns the choices for a plan that was made without a thought for places. The performers are
-// taken to be listed as they stand in scene 1.
-pub fn choices_for(show: Show, hands: [Hand]) -> List<Choice> {
-  timeline = show.timeline()
-  check_hands(timeline, hands, timeline.appearances.size)
-  lineups = lineup.lineups(show, timeline, hands)
+// Returns the choices that make these lineups. The performers are taken to be listed as they stand
+// in the first, whoever they are.
+pub fn choices_for(lineups: [List<Place>]) -> List<Choice> {
   var choices = List<Choice>()
   for scene, places in lineups {
     var line = copy lineups[max(scene - 1, 0)]

@@ -48,10 +48,10 @@ pub fn steps_for_turn(show: Show, width: Size) -> Int {
   16 * width * show.scenes.size * show.performers.size
 }
 
-pub type Outcome = found(List<Choice>) | needs(floor: Cost) | stopped
+pub type Reply = found(List<Choice>) | needs(floor: Cost) | stopped
 
 // Looks for a plan for the whole course that costs less than the limit.
-pub fn Solver.plan_below(edit self, limit: Cost, should_stop: fn() -> Bool) -> Outcome {
+pub fn Solver.plan_below(edit self, limit: Cost, should_stop: fn() -> Bool) -> Reply {
   claim @course == old @course
   claim if result is :needs(floor) {
     not floor.is_below(limit) and nothing_beats(@course.show, @course.timeline, floor)

@@ -87,7 +87,7 @@ pub proof fn dead_end_holds(show: Show, timeline: Timeline, scene: Int) {
   }
 }
 
-pub proof fn impasse_holds(show: Show, opening: Show, timeline: Timeline, floor: Cost) {
+pub proof fn opening_is_a_dead_end(show: Show, opening: Show, timeline: Timeline, floor: Cost) {
   require opening.is_opening_of(show), nothing_beats(opening, timeline, floor)
   require floor.handovers > timeline.appearances.size
   claim cannot_get_through(show, opening.scenes.size - 1)
