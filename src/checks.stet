@@ -30,6 +30,7 @@ pub fn checked_lineups(
   proved require timeline.is_of(show)
   proved require every order in orders { has_everyone_once(order, show.performers.size) }
   claim works(timeline, hands) and lineup.play_the_plan(show, timeline, hands, result)
+  claim if orders.is_empty() { lineup.resting_never_move(result) }
 
   check_hands(timeline, hands)
   lineups = lineup.lineups(show, timeline, hands, orders)

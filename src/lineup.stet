@@ -27,9 +27,7 @@ pub fn lineups(
   claim booth.hands_can_play(show, result)
 
   // Without orders, someone with nothing on stage keeps their place.
-  claim if orders.is_empty() {
-    every number in 1..result.size { idle_stay_put(result[number - 1], result[number]) }
-  }
+  claim if orders.is_empty() { resting_never_move(result) }
 
   var all = List<List<Place>>(), done = 0
   var places = List.filled_by(timeline.performer_count, performer => Place { performer })
@@ -96,6 +94,10 @@ pub spec fn raised_hands(places: [Place]) -> [Hand] {
 
 pub spec fn if_raised(place: Place, side: Side) -> [Hand] {
   if place.on(side) is none { [] } else { [Hand { performer: place.performer, side }] }
+}
+
+pub spec fn resting_never_move(lineups: [List<Place>]) -> Bool {
+  every number in 1..lineups.size { idle_stay_put(lineups[number - 1], lineups[number]) }
 }
 
 spec fn idle_stay_put(before: [Place], after: [Place]) -> Bool {

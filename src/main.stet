@@ -4,13 +4,11 @@
 import cli
 import io
 import system
-import ./glove_search/best_hands
-import ./glove_search/first_hands
-import ./place_search/best_choices
-import ./place_search/first_choices
-import ./proofs/agreement
+import ./answer { Answer, is_true_of }
+import ./glove_search/glove_search
+import ./place_search/place_search
 import ./report
-import ./show { Show }
+import ./show { Show, Timeline }
 import ./show_file
 import ./time_left { TimeLeft }
 
@@ -35,31 +33,22 @@ fn report_mistake(file: cli.File, mistake: show_file.Mistake) -> u8 {
   io.report(exit_bad_input, "hands: {system.unquoted_line("{place}: {mistake.message}")}")
 }
 
-// Returns what to print, and the exit code.
-fn answer(show: Show, time_left: fn() -> TimeLeft, with_cards: Bool = false) -> (Text, u8) {
-  if show.switch_time is not none { return answer_with_switches(show, time_left, with_cards) }
+fn search(show: Show, timeline: Timeline, time_left: fn() -> TimeLeft) -> Answer {
+  proved require timeline.is_of(show), timeline == show.timeline()
+  claim is_true_of(result, show, timeline)
 
-  timeline = show.timeline()
-  match first_hands.find(show, timeline, () => time_left() is :nothing) {
-    :found(hands) => {
-      plan = best_hands.improve(timeline, hands, () => time_left() is :nothing)
-      proof agreement.floor_holds(show, timeline, plan.floor)
-      (report.plan_text(show, timeline, plan, with_cards), 0)
-    }
-    :impossible(dead_end) => (report.dead_end_text(show, dead_end), exit_no_plan)
-    :undecided => (report.undecided_text, exit_undecided)
+  if show.switch_time is none {
+    glove_search.run(show, timeline, () => time_left() is :nothing)
+  } else {
+    place_search.run(show, timeline, time_left)
   }
 }
 
-fn answer_with_switches(show: Show, time_left: fn() -> TimeLeft, with_cards: Bool) -> (Text, u8) {
-  timeline = show.timeline()
-  match first_choices.find(show, timeline, time_left) {
-    :found(choices) => {
-      (staging, floor) = best_choices.improve(show, timeline, choices, time_left)
-      (report.staging_text(show, timeline, staging, floor, with_cards), 0)
-    }
-    :impossible(dead_end) => (report.dead_end_text(show, dead_end), exit_no_plan)
-    :undecided => (report.undecided_text, exit_undecided)
+fn exit_code_for(answer: Answer) -> u8 {
+  match answer {
+    :found(_) => 0
+    :impossible(_) => exit_no_plan
+    :undecided => exit_undecided
   }
 }
 
@@ -72,10 +61,12 @@ fn main() -> u8 {
   show = show_file.parse(text) catch mistake { return report_mistake(options.file, mistake) }
 
   started = Clock.monotonic()
-  (output, exit_code) = answer(show, () => {
+  timeline = show.timeline()
+  answer = search(show, timeline, () => {
     TimeLeft.after((Clock.monotonic() - started).micros(), options.time_limit.micros())
-  }, options.cards)
+  })
 
+  output = report.answer_text(show, timeline, answer, options.cards)
   io.write_stdout(output) catch e { return io.report(exit_output_lost, "hands: {e}") }
-  exit_code
+  exit_code_for(answer)
 }

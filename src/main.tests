@@ -15,15 +15,22 @@ pub fn run_on(text: Str, times: Str = "on 4s, off 2s") -> CommandResult {
   run_command("a.show")
 }
 
-// Returns what the command prints for a show, and its exit code, if the search has no limit.
+// Returns what the command prints for a show, and its exit code.
+fn output_of(show: Show, time_left: fn() -> TimeLeft, with_cards: Bool) -> (Text, u8) {
+  timeline = show.timeline()
+  answer = search(show, timeline, time_left)
+  (report.answer_text(show, timeline, answer, with_cards), exit_code_for(answer))
+}
+
+// The same, if the search has no limit.
 pub fn output_for(show: Show, with_cards: Bool = false) -> (Text, u8) {
-  answer(show, () => :plenty, with_cards)
+  output_of(show, () => :plenty, with_cards)
 }
 
 // The same, if the search may only look at its clock so many times.
 pub fn output_within(show: Show, allowed_steps: Int, with_cards: Bool = false) -> (Text, u8) {
   var steps = 0
-  answer(show, () => take_step(edit steps, allowed_steps), with_cards)
+  output_of(show, () => take_step(edit steps, allowed_steps), with_cards)
 }
 
 test "a file that can't be used is reported, and exits with 2" with scenarios {

@@ -1,50 +1,26 @@
 // Puts the search's answer into words for the director.
 import printf
 import unicode
-import ./answer { DeadEnd, needs_handovers, nothing_beats }
+import ./answer { Answer, DeadEnd, is_true_of }
 import ./card { Entry }
 import ./cost { Cost }
 import ./cue_sheet { Handover, Hint, Move, Page, Row }
-import ./glove_search/best_hands { Plan }
-import ./lineup
-import ./place_search/replay { Staging }
 import ./show { Show, Timeline }
 
-pub const undecided_text = "The search stopped before it could tell whether any plan works.\n"
+pub fn answer_text(show: Show, timeline: Timeline, answer: Answer, with_cards: Bool) -> Text {
+  proved require timeline.is_of(show), is_true_of(answer, show, timeline)
 
-pub fn plan_text(show: Show, timeline: Timeline, plan: Plan, with_cards: Bool = false) -> Text {
-  proved require timeline.is_of(show), plan.is_whole_and_counted(timeline)
-  proved require needs_handovers(show, timeline, plan.floor), show.switch_time is none
-
-  pages = cue_sheet.pages(show, timeline, plan.hands, lineup.lineups(show, timeline, plan.hands))
-  whole_text(show, pages, verdict(plan), with_cards)
-}
-
-pub fn staging_text(
-  show: Show,
-  timeline: Timeline,
-  staging: Staging,
-  floor: Cost,
-  with_cards: Bool = false,
-) -> Text {
-  proved require timeline.is_of(show), staging.is_whole_and_counted(show, timeline)
-  proved require nothing_beats(show, timeline, floor)
-
-  pages = cue_sheet.pages(show, timeline, staging.hands, staging.lineups)
-  whole_text(show, pages, verdict_on_both(staging.cost, floor), with_cards)
-}
-
-fn whole_text(show: Show, pages: [Page], last_line: Str, with_cards: Bool) -> Text {
-  proved require every page in pages { page.has_one_row_each() }
-
-  var text = pages_text(show, pages) + last_line
-  if with_cards {
-    for performer, name in show.performers {
-      text += "\nCard for {name}\n{entries_text(show, card.entries(show, pages, performer))}"
+  match answer {
+    :found(plan) => {
+      pages = cue_sheet.pages(show, timeline, plan.hands, plan.lineups)
+      last_line = verdict(plan.cost, plan.floor, counts_switches: show.switch_time is not none)
+      var text = pages_text(show, pages) + last_line
+      if with_cards { text += cards_text(show, pages) }
+      printable(text)
     }
+    :impossible(dead_end) => printable(dead_end_text(show, dead_end))
+    :undecided => "The search stopped before it could tell whether any plan works.\n"
   }
-
-  printable(text)
 }
 
 fn pages_text(show: Show, pages: [Page]) -> Text {
@@ -55,6 +31,17 @@ fn pages_text(show: Show, pages: [Page]) -> Text {
     for move in page.moves { text += "  {move_line(show, move)}\n" }
     for line in lineup_table(show, page.rows).lines() { text += "  {line}\n" }
     text += "\n"
+  }
+
+  text
+}
+
+fn cards_text(show: Show, pages: [Page]) -> Text {
+  proved require every page in pages { page.has_one_row_each() }
+
+  var text = ""
+  for performer, name in show.performers {
+    text += "\nCard for {name}\n{entries_text(show, card.entries(show, pages, performer))}"
   }
 
   text
@@ -75,40 +62,39 @@ fn entries_text(show: Show, entries: [Entry]) -> Text {
   text
 }
 
-fn verdict(plan: Plan) -> Text {
-  // A plan is only called the best if it has come down to its floor.
-  claim plan.handovers <= plan.floor
-    or result.ends_with("so there may be a plan with as few as {plan.floor}.\n")
-
-  count = plan.handovers.with_noun("handover", "handovers")
-  if plan.is_best() {
-    return "{count}. This plan is proved the best: none has fewer.\n"
+fn verdict(cost: Cost, floor: Cost, counts_switches: Bool) -> Text {
+  // A count is only said to be the fewest if it has come down to its floor.
+  claim if cost.handovers > floor.handovers {
+    result.ends_with(doubt_about(floor.handovers, counts_switches))
   }
 
-  "{count}. The search stopped early, so there may be a plan with as few as {plan.floor}.\n"
-}
-
-fn verdict_on_both(cost: Cost, floor: Cost) -> Text {
-  // A count is only said to be the fewest if it has come down to its floor.
-  claim cost.handovers <= floor.handovers or result.ends_with(doubt_about(floor.handovers))
-  claim cost.handovers > floor.handovers
-    or cost.switches <= floor.switches
-    or result.ends_with("so one may have fewer switches.\n")
+  claim if cost.handovers <= floor.handovers and cost.switches > floor.switches {
+    result.ends_with("so one may have fewer switches.\n")
+  }
 
   assurance: Text = if floor.handovers < cost.handovers {
-    doubt_about(floor.handovers)
+    doubt_about(floor.handovers, counts_switches)
   } else if floor.switches < cost.switches {
     "No plan has fewer handovers, but the search stopped early, so one may have fewer switches.\n"
-  } else {
+  } else if counts_switches {
     "This plan is proved the best: none has fewer handovers, or as many with fewer switches.\n"
+  } else {
+    "This plan is proved the best: none has fewer.\n"
   }
 
-  handovers = cost.handovers.with_noun("handover", "handovers")
-  "{handovers}, {cost.switches.with_noun("switch", "switches")}. {assurance}"
+  var counts = cost.handovers.with_noun("handover", "handovers")
+  if counts_switches {
+    counts += ", {cost.switches.with_noun("switch", "switches")}"
+  }
+
+  "{counts}. {assurance}"
 }
 
-fn doubt_about(fewest_handovers: Int) -> Text {
-  count = fewest_handovers.with_noun("handover", "handovers")
+// On a line that has two counts, this has to say which of them it means.
+fn doubt_about(fewest: Int, counts_switches: Bool) -> Text {
+  claim counts_switches or result.ends_with("so there may be a plan with as few as {fewest}.\n")
+
+  count = if counts_switches { fewest.with_noun("handover", "handovers") } else { "{fewest}" }
   "The search stopped early, so there may be a plan with as few as {count}.\n"
 }
 
@@ -156,7 +142,7 @@ fn hand_cell(show: Show, on_stage: Size?, hint: Hint) -> Text {
   if parts.is_empty() { "-" } else { "- ({parts.join(", ")})" }
 }
 
-pub fn dead_end_text(show: Show, dead_end: DeadEnd) -> Text {
+fn dead_end_text(show: Show, dead_end: DeadEnd) -> Text {
   proved require dead_end.is_first(show)
 
   (scene, last) = (show.scenes[dead_end.scene], dead_end.scene + 1)
@@ -172,7 +158,7 @@ pub fn dead_end_text(show: Show, dead_end: DeadEnd) -> Text {
   }
 
   heading = "No plan works. The first scene that can't be reached is scene {last}: {scene.title}"
-  printable("{heading}\n{reason}\n")
+  "{heading}\n{reason}\n"
 }
 
 // Names come from the file, and mustn't be able to send commands to the terminal.

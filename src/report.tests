@@ -1,6 +1,12 @@
+import ./answer { Plan }
 import ./pair_rules { Hand }
 import ./place_search/position
+import ./place_search/replay
 import ./show_file
+
+fn plan_text(show: Show, plan: Plan) -> Text {
+  answer_text(show, show.timeline(), :found(plan), with_cards: false)
+}
 
 test "says who gives a character to whom, and what a resting hand needs next" {
   show = show_file.parse("""
@@ -19,7 +25,7 @@ test "says who gives a character to whom, and what a resting hand needs next" {
     Hand { performer: 0, side: :left },
   ]
 
-  expect plan_text(show, show.timeline(), Plan { hands, handovers: 1, floor: 0 }) == """
+  expect plan_text(show, Plan(show, show.timeline(), hands, Cost {})) == """
     Scene 1: Home
       Place  Performer  Left hand  Right hand
       1      Ann        Punch      Judy
@@ -56,7 +62,7 @@ test "a resting hand is told to take off a puppet that another needs, and to wai
     """)
   (left, right) = (Hand { performer: 0, side: :left }, Hand { performer: 0, side: :right })
   hands = [left, right, right, left]
-  text = plan_text(show, show.timeline(), Plan { hands, handovers: 0, floor: 0 })
+  text = plan_text(show, Plan(show, show.timeline(), hands, Cost {}))
   expect text.split_text("\n\n")[1] == """
     Scene 2: Music
       Place  Performer  Left hand                                 Right hand
@@ -64,7 +70,9 @@ test "a resting hand is told to take off a puppet that another needs, and to wai
     """
 }
 
-fn verdict_on(handovers: Int, floor: Int) -> Text { verdict(Plan { hands: [], handovers, floor }) }
+fn verdict_on(handovers: Int, floor: Int) -> Text {
+  verdict(Cost { handovers }, Cost { handovers: floor }, counts_switches: false)
+}
 
 test verdict_on {
   1, 1 => "1 handover. This plan is proved the best: none has fewer.\n"
@@ -73,9 +81,10 @@ test verdict_on {
 }
 
 fn last_line(cost: (Int, Int), floor: (Int, Int)) -> Text {
-  verdict_on_both(
+  verdict(
     Cost { handovers: cost.0, switches: cost.1 },
     Cost { handovers: floor.0, switches: floor.1 },
+    counts_switches: true,
   )
 }
 
@@ -103,8 +112,8 @@ test "the moves come after the handovers, in order of new place, and leave out w
   choices = [(0, true), (1, false), (2, false), (2, true), (2, false), (2, false)].map(
     ((from, left)) => position.Choice { from, left, right: false }
   )
-  staging = Staging(show, show.timeline(), choices)
-  expect staging_text(show, show.timeline(), staging, Cost {}).split_text("\n\n")[1] == """
+  plan = replay.plan_for(show, show.timeline(), choices, Cost {})
+  expect plan_text(show, plan).split_text("\n\n")[1] == """
     Scene 2: Away
       Handover: Punch passes from Ann to Cal.
       Move: Cal goes from place 3 to place 1.

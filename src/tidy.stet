@@ -1,4 +1,4 @@
-// Moving a puppet to its performer's other hand isn't a handover, so the search does it freely.
+// Moving a puppet to its performer's other hand isn't a handover, so the searches do it freely.
 // Nobody wants to do it for no reason, though, and this takes out those that are easy to avoid.
 import ./pair_rules { Hand, Side }
 import ./show { Appearance }

@@ -1,66 +1,72 @@
 // Improves a plan until it's shown to be the best, or the search has to stop.
+import ../answer { Plan, nothing_beats }
 import ../checks { check_hands }
+import ../cost { Cost }
 import ../pair_rules { Hand, handovers_in, is_floor, works }
-import ../show { Timeline }
+import ../proofs/agreement
+import ../show { Show, Timeline }
 import ../tidy
 import ./agenda { Agenda }
 import ./step { Reach }
 import ./sweep { Sweep }
 
-pub data Plan {
-  hands: List<Hand>,
-  handovers: Int,
-  floor: Int,  // No plan that works has fewer handovers than this.
-}
-
-pub fn Plan.is_best(self) -> Bool { @handovers <= @floor }
-
-pub spec fn Plan.is_whole_and_counted(self, timeline: Timeline) -> Bool {
-  @hands.size == timeline.appearances.size
-    and works(timeline, @hands)
-    and @handovers == handovers_in(timeline.appearances, @hands, 0, @hands.size)
-}
-
-pub fn improve(timeline: Timeline, take first: List<Hand>, should_stop: fn() -> Bool) -> Plan {
-  claim result.is_whole_and_counted(timeline)
-  claim is_floor(timeline, 0, timeline.appearances.size, result.floor)
+pub fn improve(
+  show: Show,
+  timeline: Timeline,
+  take first: List<Hand>,
+  should_stop: fn() -> Bool,
+) -> Plan {
+  proved require timeline.is_of(show), show.switch_time is none
+  claim result.is_whole_and_counted(show, timeline) and nothing_beats(show, timeline, result.floor)
+  claim is_floor(timeline, 0, timeline.appearances.size, result.floor.handovers)
 
   // A plan that's called the best can't be beaten.
   claim every rival: List<Hand> {
-    if result.is_best() and works(timeline, rival) and rival.size == timeline.appearances.size {
-      result.handovers <= handovers_in(timeline.appearances, rival, 0, rival.size)
+    if result.cost.handovers <= result.floor.handovers
+        and works(timeline, rival)
+        and rival.size == timeline.appearances.size {
+      result.cost.handovers <= handovers_in(timeline.appearances, rival, 0, rival.size)
     }
   }
 
   end = timeline.appearances.size
   reordered = Agenda(timeline, 0, end)
   reaches = step.reaches_of(reordered.timeline.appearances)
-  var plan = checked_plan(timeline, first, 0)
+  var best = Candidate(timeline, first), floor = 0
   var endings = Endings { floors: List.filled(end + 1, 0), solved_from: end }
   for width in sweep.widths {
-    if plan.is_best() { break }
+    if best.handovers <= floor { break }
     whole_show = Sweep {
       start: 0,
       end,
       width,
-      aim: :fewer_handovers(plan.handovers, endings.floors),
+      aim: :fewer_handovers(best.handovers, endings.floors),
     }
 
     found = whole_show.run(reordered.timeline, reaches, should_stop) else break
-    plan.floor = max(plan.floor, found.floor)
-    if found.handovers < plan.handovers {
-      plan = checked_plan(timeline, reordered.in_show_order(found.hands), plan.floor)
+    floor = max(floor, found.floor)
+    if found.handovers < best.handovers {
+      best = Candidate(timeline, reordered.in_show_order(found.hands))
     }
 
-    if plan.is_best() { break }
+    if best.handovers <= floor { break }
 
-    endings.solve_more(reordered.timeline, reaches, width, plan.handovers, should_stop)
-    plan.floor = max(plan.floor, endings.floors[0])
+    endings.solve_more(reordered.timeline, reaches, width, best.handovers, should_stop)
+    floor = max(floor, endings.floors[0])
   }
 
-  proof agenda.floor_carries_over(reordered, timeline, end, plan.floor)
-  tidy.keep_puppets_on_one_hand(timeline.appearances, edit plan.hands)
-  checked_plan(timeline, plan.hands, plan.floor)
+  proof agenda.floor_carries_over(reordered, timeline, end, floor)
+  proof agreement.floor_holds(show, timeline, floor)
+  tidy.keep_puppets_on_one_hand(timeline.appearances, edit best.hands)
+  Plan(show, timeline, best.hands, Cost { handovers: floor })
+}
+
+// The hands to beat.
+type Candidate { hands: List<Hand>, handovers: Int }
+
+fn Candidate.new(timeline: Timeline, take hands: List<Hand>) -> Candidate {
+  check_hands(timeline, hands)
+  Candidate { handovers: pair_rules.count_handovers(timeline.appearances, hands), hands }
 }
 
 // What's known about the show's endings, each taken as a show of its own. A sweep uses their floors
@@ -117,11 +123,4 @@ fn Endings.solve_more(
     if @floors[start] < found.handovers { return }
     @solved_from = start
   }
-}
-
-fn checked_plan(timeline: Timeline, take hands: List<Hand>, floor: Int) -> Plan {
-  claim result.is_whole_and_counted(timeline) and result.floor == floor
-
-  check_hands(timeline, hands)
-  Plan { handovers: pair_rules.count_handovers(timeline.appearances, hands), hands, floor }
 }

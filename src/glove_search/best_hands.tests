@@ -3,20 +3,20 @@ import ../time_left { take_step }
 import ./first_hands
 
 // Returns the fewest handovers, or none if there's no plan.
-fn check_against_model(made: show.Show) -> Int? {
+fn check_against_model(made: Show) -> Int? {
   :fewest_handovers(fewest) = model.answer(made) else return none
   timeline = made.timeline()
   :found(first) = first_hands.find(made, timeline, () => false) else panic("the model has a plan")
-  plan = improve(timeline, first, () => false)
-  expect (plan.handovers, plan.floor) == (fewest, fewest)
+  plan = improve(made, timeline, first, () => false)
+  expect (plan.cost.handovers, plan.floor.handovers) == (fewest, fewest)
 
   // Wherever the search is stopped, the true answer lies between what it says.
   for allowed in 0..200 by 13 {
     var steps = 0
-    stopped = improve(timeline, copy first, () => take_step(edit steps, allowed) is :nothing)
+    stopped = improve(made, timeline, copy first, () => take_step(edit steps, allowed) is :nothing)
 
-    expect stopped.floor <= fewest <= stopped.handovers
-    expect not stopped.is_best() or stopped.handovers == fewest
+    expect stopped.floor.handovers <= fewest <= stopped.cost.handovers
+    expect stopped.floor.is_below(stopped.cost) or stopped.cost.handovers == fewest
   }
 
   fewest
@@ -60,7 +60,7 @@ test "each ending's floor is what the model finds for those scenes alone" {
     endings.solve_more(timeline, step.reaches_of(timeline.appearances), 1000, 99, () => false)
     for scene in 1..6 {
       start = timeline.first_appearance(scene)
-      ending = show.Show { ..made, scenes: copy made.scenes[scene..] }
+      ending = Show { ..made, scenes: copy made.scenes[scene..] }
       expect start == 0 or model.answer(ending) == :fewest_handovers(endings.floors[start])
     }
   }
@@ -91,7 +91,7 @@ test "a puppet only moves to its performer's other hand if it can't simply stay 
     made = model.random_show(u64(seed), performers: 2, puppets: 4, scenes: 8)
     timeline = made.timeline()
     :found(first) = first_hands.find(made, timeline, () => false) else continue
-    hands = improve(timeline, first, () => false).hands
+    hands = improve(made, timeline, first, () => false).hands
     for later, hand in hands {
       earlier = pair_rules.previous_appearance(timeline.appearances, later) else continue
       if hands[earlier].performer != hand.performer or hands[earlier] == hand { continue }

@@ -1,32 +1,28 @@
 // Improves a way to play a show that times its switches, until it's shown to be the best or the
 // search has to stop.
-import ../answer { nothing_beats }
-import ../checks { checked_lineups }
+import ../answer { Plan, nothing_beats }
 import ../cost { Cost }
-import ../glove_search/best_hands
-import ../glove_search/first_hands
+import ../glove_search/glove_search
 import ../proofs/agreement
 import ../show { Show, Timeline }
 import ../time_left { TimeLeft }
 import ./course { Course }
 import ./position { Choice, cost_of }
-import ./replay { Staging }
+import ./replay
 import ./scout
 import ./solver { Solver }
 
 // A wider scout seldom finds a better plan, and takes time from the solver.
 const widest_scout = 4096
 
-// Returns the best that it found, and a floor.
 pub fn improve(
   show: Show,
   timeline: Timeline,
   take choices: List<Choice>,
   time_left: fn() -> TimeLeft,
-) -> (Staging, Cost) {
-  proved require timeline == show.timeline()
-  claim result.0.is_whole_and_counted(show, timeline)
-  claim nothing_beats(show, timeline, result.1)
+) -> Plan {
+  proved require timeline == show.timeline(), show.switch_time is not none
+  claim result.is_whole_and_counted(show, timeline) and nothing_beats(show, timeline, result.floor)
 
   var search = Solver(Course(show, counts_handovers: true))
   var progress = Progress { best: cost_of(search.course, choices), choices }
@@ -41,7 +37,7 @@ pub fn improve(
   }
 
   progress.go_on(edit search, () => time_left() is :nothing)
-  (Staging(show, timeline, progress.choices), progress.floor)
+  replay.plan_for(show, timeline, progress.choices, progress.floor)
 }
 
 // The choices cost `best`, and nothing costs less than the floor. The width is the next turn's.
@@ -93,12 +89,12 @@ fn Progress.try_gloves_alone(edit self, course: Course, should_stop: fn() -> Boo
   claim @is_sound(course)
 
   untimed = course.show.without_switch_line()
-  :found(first) = first_hands.find(untimed, course.timeline, should_stop) else return
-  plan = best_hands.improve(course.timeline, first, should_stop)
-  @offer(course, replay.choices_for(checked_lineups(untimed, course.timeline, plan.hands)))
+  :found(plan) = glove_search.run(untimed, course.timeline, should_stop) else return
+  @offer(course, replay.choices_for(plan.lineups))
 
-  proof agreement.floor_holds(course.show, course.timeline, plan.floor)
-  if @floor.handovers < plan.floor { @floor = Cost { handovers: plan.floor } }
+  fewest = plan.floor.handovers
+  proof agreement.floor_holds(course.show, course.timeline, fewest)
+  if @floor.handovers < fewest { @floor = Cost { handovers: fewest } }
 }
 
 // The handovers are settled first, and from below, since a loose limit leaves far more to try.

@@ -9,15 +9,15 @@ fn check_against_model(show: Show) -> Cost? {
   timeline = show.timeline()
   :found(first) =
     first_choices.find(show, timeline, () => :plenty) else panic("the model has a plan")
-  (settled, last_floor) = improve(show, timeline, first, () => :plenty)
-  expect (settled.cost, last_floor) == (best, best)
+  settled = improve(show, timeline, first, () => :plenty)
+  expect (settled.cost, settled.floor) == (best, best)
 
   // Wherever the search is stopped, the true answer lies between what it says.
   for allowed in [0, 20, 50, 100, 200] {
     var steps = 0
-    (stopped, floor) = improve(show, timeline, copy first, () => take_step(edit steps, allowed))
+    stopped = improve(show, timeline, copy first, () => take_step(edit steps, allowed))
 
-    expect not best.is_below(floor) and not stopped.cost.is_below(best)
+    expect not best.is_below(stopped.floor) and not stopped.cost.is_below(best)
   }
 
   best
@@ -71,7 +71,7 @@ test "however slow its puppets are, a small show is settled quickly" (seed: u64)
 
   expect outcome is not :undecided
   :found(first) = outcome else return
-  (staging, floor) = improve(show, show.timeline(), first, () => take_step(edit steps, 500_000))
+  plan = improve(show, show.timeline(), first, () => take_step(edit steps, 500_000))
 
-  expect staging.cost == floor
+  expect plan.cost == plan.floor
 }

@@ -1,3 +1,4 @@
+import ../cost { Cost }
 import ../model
 import ../time_left { take_step }
 
@@ -21,7 +22,7 @@ test "agrees with the model on where a show ends, and on whether places are to b
     outcome = outcome_within(show, 1_000_000)
     :first_unreachable(scene) = model.timed_answer(show) else {
       :found(choices) = outcome else panic("seed {seed} has a plan")
-      _ = replay.Staging(show, show.timeline(), choices)
+      _ = replay.plan_for(show, show.timeline(), choices, Cost {})
       plans += 1
       continue
     }

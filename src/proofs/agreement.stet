@@ -2,7 +2,7 @@
 // So a plan that keeps them can be played, and a floor or a dead end holds for every way to play.
 part reading
 
-import ../answer { cannot_get_through, needs_handovers, nothing_beats }
+import ../answer { cannot_get_through, costs_at_least, nothing_beats }
 import ../booth {
   Place, can_be_played, changes_fit, hands_can_play, has_everyone_once, raised_puppets,
   time_between,
@@ -60,16 +60,11 @@ pub proof fn whatever_can_be_played_works(show: Show, timeline: Timeline, lineup
 
 pub proof fn floor_holds(show: Show, timeline: Timeline, floor: Int) {
   require timeline.is_of(show), pair_rules.is_floor(timeline, 0, timeline.appearances.size, floor)
-  claim needs_handovers(show, timeline, floor)
+  claim nothing_beats(show, timeline, Cost { handovers: floor })
 
   prove every rival: List<List<Place>> {
     if can_be_played(show, rival) and rival.size == show.scenes.size {
-      floor <= pair_rules.handovers_in(
-        timeline.appearances,
-        plan_of(rival),
-        0,
-        timeline.appearances.size,
-      )
+      costs_at_least(timeline, rival, Cost { handovers: floor })
     }
   } by {
     whatever_can_be_played_works(show, timeline, rival)
