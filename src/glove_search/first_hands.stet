@@ -108,6 +108,11 @@ pub spec fn stops_every_plan(timeline: Timeline, scene: Int) -> Bool {
   }
 }
 
+// Each run is one scene longer than the last, and one more for every so many scenes that it has
+// gone back. So every short run is tried, while a cause that's far back takes few sweeps to reach,
+// and is overshot by no more than a quarter.
+const run_growth = 4
+
 // Looks for a run of scenes that ends with this one and has no plan, and returns its first scene.
 // Short runs go first, since they're quicker to rule out and tell the director more.
 fn start_of_trouble(
@@ -130,6 +135,6 @@ fn start_of_trouble(
     }
 
     if from_scene == 0 { return none }
-    from_scene = max(from_scene - 1 - (scene - from_scene) / 4, 0)
+    from_scene = max(from_scene - 1 - (scene - from_scene) / run_growth, 0)
   }
 }

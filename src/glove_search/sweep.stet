@@ -7,9 +7,12 @@ import ../pair_rules { Hand, is_floor, works }
 import ../show { Timeline }
 import ./step { Draft, Branch, Reach, Step }
 
+// Each pass is this many times as wide as the last, so all the earlier ones add only a third to it.
+pub const widening = 4
+
 // A search tries these in turn. It goes no wider, so that it ends with what it has found and
 // doesn't run out of memory.
-pub const widths: List<Size> = List.filled_by(11, power => 1 << (2 * power))
+pub const widths: List<Size> = List.filled_by(11, power => widening.pow(power))
 
 pub data Sweep {
   start: Size,

@@ -1,8 +1,8 @@
-// Improves a way to play a show that times its switches, until it's shown to be the best or the
-// search has to stop.
+// Improves the place search's choices until they're shown to be the best, or the time is up.
 import ../answer { Plan, nothing_beats }
 import ../cost { Cost }
 import ../glove_search/glove_search
+import ../glove_search/sweep
 import ../proofs/agreement
 import ../show { Show, Timeline }
 import ../time_left { TimeLeft }
@@ -11,10 +11,12 @@ import ./position { Choice, cost_of }
 import ./replay
 import ./scout
 import ./solver { Solver }
+import ./turns { Turn }
 
 // A wider scout seldom finds a better plan, and takes time from the solver.
 const widest_scout = 4096
 
+// This goes through the three phases that turns.stet describes.
 pub fn improve(
   show: Show,
   timeline: Timeline,
@@ -24,19 +26,16 @@ pub fn improve(
   proved require timeline == show.timeline(), show.switch_time is not none
   claim result.is_whole_and_counted(show, timeline) and nothing_beats(show, timeline, result.floor)
 
-  var search = Solver(Course(show, counts_handovers: true))
-  var progress = Progress { best: cost_of(search.course, choices), choices }
+  var solver = Solver(Course(show, counts_handovers: true))
+  var progress = Progress { best: cost_of(solver.course, choices), choices }
 
-  // If places can't matter, the search for gloves alone may settle handovers that this one can't.
-  // It goes last, so that it doesn't hold up a show that this one would settle sooner.
-  if course.allows_any_order(show) {
-    progress.go_on(edit search, () => time_left() is not :plenty)
-    if progress.floor.handovers < progress.best.handovers {
-      progress.try_gloves_alone(search.course, () => time_left() is :nothing)
-    }
+  places = turns.places_in(show)
+  progress.take_turns(edit solver, () => turns.must_give_way(places, time_left()))
+  if places is :cannot_matter and progress.floor.handovers < progress.best.handovers {
+    progress.try_gloves_alone(solver.course, () => time_left() is :nothing)
   }
 
-  progress.go_on(edit search, () => time_left() is :nothing)
+  progress.take_turns(edit solver, () => time_left() is :nothing)
   replay.plan_for(show, timeline, progress.choices, progress.floor)
 }
 
@@ -55,31 +54,27 @@ fn Progress.offer(edit self, course: Course, take choices: List<Choice>) {
 }
 
 // The scout and the solver take longer and longer turns.
-fn Progress.go_on(edit self, edit search: Solver, should_stop: fn() -> Bool) {
-  proved require @is_sound(search.course)
-  claim search.course == old search.course and @is_sound(search.course)
+fn Progress.take_turns(edit self, edit solver: Solver, should_stop: fn() -> Bool) {
+  proved require @is_sound(solver.course)
+  claim solver.course == old solver.course and @is_sound(solver.course)
 
   while @floor.is_below(@best) and not should_stop() {
     if @width <= widest_scout
-        and scout.plan_below(search.course, @best, @width, should_stop) is some(cheaper) {
-      @offer(search.course, cheaper)
+        and scout.plan_below(solver.course, @best, @width, should_stop) is some(cheaper) {
+      @offer(solver.course, cheaper)
     }
 
-    var steps_left = solver.steps_for_turn(search.course.show, @width)
+    var turn = Turn(solver.course.show, @width)
     while @floor.is_below(@best) {
-      reply = search.plan_below(next_limit(@floor, @best), () => {
-        steps_left -= 1
-        steps_left < 0 or should_stop()
-      })
-
+      reply = solver.plan_below(next_limit(@floor, @best), () => turn.is_over() or should_stop())
       match reply {
-        :found(cheaper) => @offer(search.course, cheaper)
+        :found(cheaper) => @offer(solver.course, cheaper)
         :needs(higher) => @floor = higher
         :stopped => break
       }
     }
 
-    @width *= 4
+    @width *= sweep.widening
   }
 }
 

@@ -130,11 +130,5 @@ pub spec fn Course.has_time_for(self, scene: Int, switches: Int) -> Bool {
     and switches * (@show.switch_time else 0) <= before.break_after
 }
 
-// Whether the performers have time to get into any order in every break, as with `switch 0s`.
-pub fn allows_any_order(show: Show) -> Bool {
-  needed = i128(most_switches(show.performers.size)) * (show.switch_time else 0)
-  show.scenes.first_items(max(show.scenes.size - 1, 0)).all(scene => needed <= scene.break_after)
-}
-
 // Even reversing a line takes only one switch for each pair.
 pub fn most_switches(performers: Int) -> Int { performers * (performers - 1) / 2 }

@@ -14,58 +14,33 @@ import ./course { Course }
 import ./position { Choice }
 import ./replay { Replay }
 import ./solver { Solver }
+import ./turns { Turn }
 
+// This goes through the three phases that turns.stet describes, starting from the scenes that need
+// no search.
 pub fn find(show: Show, timeline: Timeline, time_left: fn() -> TimeLeft) -> Outcome<List<Choice>> {
   proved require timeline.is_of(show)
   claim if result is :impossible(dead_end) { dead_end.is_first(show) }
 
-  var progress = Progress { blocked: show.scenes.size }, gloves: Outcome<List<Hand>> = :undecided
+  var progress = Progress { blocked: show.scenes.size }
   progress.adopt_hands(show, timeline, steady.hands(timeline))
 
-  // Either search may be quick where the other would never end, so they take longer and longer
-  // turns. If places can't matter, the gloves alone decide, so they get the last of the time.
-  gloves_decide = course.allows_any_order(show)
-  untimed = show.without_switch_line()
-  for width in sweep.widths {
-    if gloves is :undecided {
-      gloves = first_hands.find_at_width(untimed, timeline, width, () => time_left() is :nothing)
-        else break
-    }
+  gloves = progress.take_turns(show, timeline, time_left)
+  progress.learn_from(show, timeline, gloves)
+  if time_left() is not :nothing { progress.narrow(show, () => time_left() is :nothing) }
 
-    if gloves is :impossible(dead_end) {
-      proof agreement.dead_end_holds(show, timeline, dead_end.scene)
-      progress.blocked = min(progress.blocked, dead_end.scene)
-    }
+  progress.outcome(show, gloves, () => time_left() is :nothing)
+}
 
-    if gloves_decide {
-      match gloves {
-        :found(hands) => progress.adopt_hands(show, timeline, hands)
-        :impossible(dead_end) => progress.adopt(dead_end.lead_up)
-        :undecided => {}
-      }
-    }
+// What the glove search has found out about the show, as if it had no switch line.
+type Gloves = Outcome<List<Hand>>
 
-    must_share = gloves is :undecided and width != sweep.widths.last()
-    var steps_left = solver.steps_for_turn(show, width)
-    progress.narrow(show, () => {
-      steps_left -= 1
-      match time_left() {
-        :plenty => must_share and steps_left < 0
-        :little => must_share and (steps_left < 0 or gloves_decide)
-        :nothing => true
-      }
-    })
-
-    if progress.reached == progress.blocked or time_left() is :nothing { break }
+spec fn holds_for(gloves: Gloves, timeline: Timeline) -> Bool {
+  if gloves is :impossible(dead_end) {
+    first_hands.stops_every_plan(timeline, dead_end.scene)
+  } else {
+    true
   }
-
-  scene = progress.reached
-  if scene != progress.blocked { return :undecided }
-  if scene == show.scenes.size { return :found(progress.choices) }
-
-  lead_up = Replay(show, progress.choices)
-  cause = cause_of(show, scene, gloves, () => time_left() is :nothing)
-  :impossible(DeadEnd(show, scene, cause, lead_up.hands, lead_up.orders))
 }
 
 // The choices play the scenes before `reached`, and nothing gets through scene `blocked`.
@@ -73,6 +48,51 @@ type Progress { reached: Size = 0, choices: List<Choice> = [], blocked: Size }
 
 spec fn Progress.is_sound(self, show: Show) -> Bool {
   @blocked <= show.scenes.size and cannot_get_through(show, @blocked)
+}
+
+fn Progress.is_settled(self) -> Bool { @reached == @blocked }
+
+// The glove search and the solver take turns, until either has its answer, the glove search has no
+// wider sweep to try, or the time is up.
+fn Progress.take_turns(
+  edit self,
+  show: Show,
+  timeline: Timeline,
+  time_left: fn() -> TimeLeft,
+) -> Gloves {
+  proved require timeline.is_of(show), @is_sound(show)
+  claim @is_sound(show) and holds_for(result, timeline)
+
+  (untimed, places) = (show.without_switch_line(), turns.places_in(show))
+  for width in sweep.widths {
+    gloves =
+      first_hands.find_at_width(untimed, timeline, width, () => time_left() is :nothing) else break
+    if gloves is not :undecided or width == sweep.widths.last() { return gloves }
+
+    var turn = Turn(show, width)
+    @narrow(show, () => turns.must_give_way(places, time_left()) or turn.is_over())
+    if @is_settled() or time_left() is :nothing { break }
+  }
+
+  :undecided
+}
+
+// A scene that the gloves can't get through is always blocked, but their plan can only be played
+// as it is if places can't matter.
+fn Progress.learn_from(edit self, show: Show, timeline: Timeline, gloves: Gloves) {
+  proved require timeline.is_of(show), @is_sound(show), holds_for(gloves, timeline)
+  claim @is_sound(show)
+
+  can_adopt = turns.places_in(show) is :cannot_matter
+  match gloves {
+    :found(hands) => if can_adopt { @adopt_hands(show, timeline, hands) }
+    :impossible(dead_end) => {
+      proof agreement.dead_end_holds(show, timeline, dead_end.scene)
+      @blocked = min(@blocked, dead_end.scene)
+      if can_adopt { @adopt(dead_end.lead_up) }
+    }
+    :undecided => {}
+  }
 }
 
 // Takes over lineups for the first scenes, if they get further. Their moves have to fit the breaks.
@@ -94,7 +114,8 @@ fn Progress.adopt_hands(edit self, show: Show, timeline: Timeline, hands: [Hand]
   @adopt(checked_lineups(opening, opening.timeline(), hands))
 }
 
-// Tries all the scenes that might be playable, and then halves the gap until there's none.
+// The solver tries all the scenes that might be playable, and then halves the gap until there's
+// none.
 fn Progress.narrow(edit self, show: Show, should_stop: fn() -> Bool) {
   proved require @is_sound(show)
   claim @is_sound(show)
@@ -102,11 +123,11 @@ fn Progress.narrow(edit self, show: Show, should_stop: fn() -> Bool) {
   var count = @blocked
   while @reached < @blocked {
     opening = show.opening(count)
-    var search = Solver(Course(opening, counts_handovers: false))
-    match take search.plan_below(out_of_reach, should_stop) {
+    var solver = Solver(Course(opening, counts_handovers: false))
+    match take solver.plan_below(out_of_reach, should_stop) {
       :found(choices) => (@reached, @choices) = (count, choices)
       :needs(floor) => {
-        proof agreement.opening_is_a_dead_end(show, opening, search.course.timeline, floor)
+        proof agreement.opening_is_a_dead_end(show, opening, solver.course.timeline, floor)
         @blocked = count - 1
       }
       :stopped => return
@@ -116,13 +137,25 @@ fn Progress.narrow(edit self, show: Show, should_stop: fn() -> Bool) {
   }
 }
 
-// `gloves` is what's known about the whole show, if changing places took no time.
-fn cause_of(
+fn Progress.outcome(
+  self,
   show: Show,
-  scene: Size,
-  take gloves: Outcome<List<Hand>>,
+  take gloves: Gloves,
   should_stop: fn() -> Bool,
-) -> Cause {
+) -> Outcome<List<Choice>> {
+  proved require @is_sound(show)
+  claim if result is :impossible(dead_end) { dead_end.is_first(show) }
+
+  if not @is_settled() { return :undecided }
+  if @reached == show.scenes.size { return :found(@choices) }
+
+  lead_up = Replay(show, @choices)
+  cause = cause_of(show, @reached, gloves, should_stop)
+  :impossible(DeadEnd(show, @reached, cause, lead_up.hands, lead_up.orders))
+}
+
+// Places are only blamed once it's known that the gloves could get through the scene.
+fn cause_of(show: Show, scene: Size, take gloves: Gloves, should_stop: fn() -> Bool) -> Cause {
   if gloves is :undecided {
     opening = show.without_switch_line().opening(scene + 1)
     gloves = first_hands.find(opening, opening.timeline(), should_stop)

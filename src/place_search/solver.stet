@@ -7,7 +7,6 @@
 import ../answer { nothing_beats }
 import ../booth { Place }
 import ../cost { Cost, out_of_reach }
-import ../show { Show }
 import ./course { Course }
 import ./position {
   Choice, Position, Tie, fewer_ties_ask_less, rival_has_a_choice, start_has_floor,
@@ -41,11 +40,6 @@ pub fn Solver.new(take course: Course, max_bytes: Int = 1_000_000_000) -> Solver
   claim result.course == course
 
   Solver { course, max_bytes }
-}
-
-// How many steps the solver gets, when it takes turns with a search that keeps this many drafts.
-pub fn steps_for_turn(show: Show, width: Size) -> Int {
-  16 * width * show.scenes.size * show.performers.size
 }
 
 pub type Reply = found(List<Choice>) | needs(floor: Cost) | stopped

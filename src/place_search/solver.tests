@@ -1,4 +1,5 @@
 import ../model
+import ../show { Show }
 import ../time_left { take_step }
 import ./position { cost_of }
 
