@@ -27,6 +27,8 @@ pub fn find(show: Show, timeline: Timeline, time_left: fn() -> TimeLeft) -> Outc
 
   gloves = progress.take_turns(show, timeline, time_left)
   progress.learn_from(show, timeline, gloves)
+
+  // The solver takes a while to set up, so it isn't started once the time is gone.
   if time_left() is not :nothing { progress.narrow(show, () => time_left() is :nothing) }
 
   progress.outcome(show, gloves, () => time_left() is :nothing)
