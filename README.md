@@ -1,16 +1,18 @@
 # hands
 
-Plans a glove puppet show: who stands where in the booth, and which puppet is on which hand, in
-each scene. It looks for the plan with the fewest *handovers*, where a character passes from one
-performer to another. If you say how long it takes to change places, it allows for that too, and
-keeps those moves few.
+`hands` plans a glove puppet show. You list the performers, the puppets and the scenes, and it tells
+you who stands where in the booth, and which puppet is on which hand, in each scene. Nobody has to
+cross their arms, reach past a neighbor or change a glove faster than they can. It looks for the plan
+with the fewest *handovers*, where a character passes from one performer to another.
+
+## Planning a show
+
+Build the command, and run it on the sample show:
 
     stet build
     tmp/main examples/punch.show
-    tmp/main --time-limit 5m examples/punch.show
-    tmp/main --cards examples/punch.show
 
-## The show file
+That file holds this:
 
     # Characters are listed from left to right, as the performers see them.
     performers Ann, Ben
@@ -29,6 +31,48 @@ keeps those moves few.
     break 30s
     scene Finale, 1m: Judy, Punch, Constable, Crocodile
 
+The plan that's printed ends like this:
+
+    Scene 3: Sausages
+      Place  Performer  Left hand  Right hand
+      1      Ann        Punch      Constable
+      2      Ben        Crocodile  - (Judy off for 4, Crocodile in 4, after 3)
+
+    Scene 4: Finale
+      Handover: Judy passes from Ben to Ann.
+      Handover: Constable passes from Ann to Ben.
+      Place  Performer  Left hand  Right hand
+      1      Ann        Judy       Punch
+      2      Ben        Constable  Crocodile
+
+    2 handovers. This plan is proved the best: none has fewer.
+
+Places are numbered from the left. There's one puppet for each character, so it has to come off one
+hand before it can go onto another. A `-` is a hand that sits the scene out. It may need all of that
+time to change, so it should start on its hint as soon as the scene before is over.
+
+| Hint | Meaning |
+|-|-|
+| `Punch off for 4` | Take Punch off, since another hand needs it for scene 4. |
+| `Judy in 5` | Change to Judy, for scene 5. |
+| `Judy in 5, after 4` | Do the same, but leave Judy to other hands until scene 4 is over. |
+
+"After" names the last scene before the cue in which any other hand plays that puppet, which may be
+the very scene that the hint is in.
+
+If no plan works, the command names the first scene that can't be reached, and says why.
+
+| Exit code | Meaning |
+|-|-|
+| 0 | A plan was printed, whether or not it's proved the best. |
+| 1 | No plan works. |
+| 2 | The file or the command line is wrong. |
+| 3 | The search stopped before it could tell whether any plan works. |
+| 4 | The output couldn't be written. |
+
+## The show file
+
+- A `performers` line names the performers, with commas between them.
 - A `puppet` line gives the time to put it on and to take it off. It comes before the puppet's scenes.
 - A `scene` line gives a title, a length and the characters from left to right. Left is the
   performers' left as they face the audience. A scene may have no characters.
@@ -56,59 +100,11 @@ catch every slip: `scene Song, two min, 30s: Punch` is 30 seconds long, `perform
 is two people, and a scene on a comment's line is part of the comment. So check that the plan has the
 titles and names that you meant.
 
-## The plan
-
-The plan for that show ends like this:
-
-    Scene 3: Sausages
-      Place  Performer  Left hand  Right hand
-      1      Ann        Punch      Constable
-      2      Ben        Crocodile  - (Judy off for 4, Crocodile in 4, after 3)
-
-    Scene 4: Finale
-      Handover: Judy passes from Ben to Ann.
-      Handover: Constable passes from Ann to Ben.
-      Place  Performer  Left hand  Right hand
-      1      Ann        Judy       Punch
-      2      Ben        Constable  Crocodile
-
-    2 handovers. This plan is proved the best: none has fewer.
-
-Places are numbered from the left. There's one puppet for each character, so it has to come off one
-hand before it can go onto another. A `-` is a hand that sits the scene out. It may need all of that
-time to change, so it should start on its hint as soon as the scene before is over:
-
-| Hint | Meaning |
-|-|-|
-| `Punch off for 4` | Take Punch off, since another hand needs it for scene 4 |
-| `Judy in 5` | Change to Judy, for scene 5 |
-| `Judy in 5, after 4` | The same, but leave Judy to other hands until scene 4 is over |
-
-"After" names the last scene before the cue in which any other hand plays that puppet, which may be
-the very scene that the hint is in.
-
-If no plan works, the command names the first scene that can't be reached, and says why.
-
-The search stops after about 30 seconds, or the `--time-limit` that you give, or when a million
-partial plans at a time weren't enough. It then prints the plan that it has, doesn't call it the
-best, and says how few handovers might still be possible. With shuffled casts, 4 performers, 12
-characters and 20 scenes took from 1 to 15 seconds to settle. With 16 characters and 30 scenes it
-found plans but ran out of time to prove them the best, and used up to 1 GB of memory. Checking and
-tidying the plan come on top of the limit, which only shows if there are thousands of scenes.
-
-| Exit code | Meaning |
-|-|-|
-| 0 | A plan was printed, whether or not it's proved the best |
-| 1 | No plan works |
-| 2 | The file or the command line is wrong |
-| 3 | The search stopped before it could tell whether any plan works |
-| 4 | The output couldn't be written |
-
 ## Changing places
 
 Without a `switch` line, changing places takes no time and isn't counted. `switch 5s` says that two
 neighbors need five seconds to switch places, and `switch 0s` counts the switches without timing
-them. With either:
+them. Either line adds these rules:
 
 - In scene 1 the performers stand as they're listed.
 - From one scene to the next there's one switch for each pair whose order is reversed, whether or
@@ -117,93 +113,83 @@ them. With either:
   changed meanwhile.
 - The best plan has the fewest handovers, and among those the fewest switches.
 
-Each performer whose place has changed gets a line above the scene's table:
+Each performer whose place has changed gets a Move line. `tmp/main examples/bedtime.show` ends so:
 
-    Move: Ben goes from place 2 to place 1.
+    Scene 3: Bedtime
+      Handover: Baby passes from Ann to Ben.
+      Move: Ben goes from place 2 to place 1.
+      Move: Ann goes from place 1 to place 2.
+      Place  Performer  Left hand  Right hand
+      1      Ben        Baby       -
+      2      Ann        Clown      -
 
-The last line says whether both counts are proved, only the handovers are, or those aren't:
+    1 handover, 1 switch. This plan is proved the best: none has fewer handovers, or as many with fewer switches.
 
-    2 handovers, 1 switch. This plan is proved the best: none has fewer handovers, or as many with fewer switches.
-    2 handovers, 3 switches. No plan has fewer handovers, but the search stopped early, so one may have fewer switches.
-    2 handovers, 3 switches. The search stopped early, so there may be a plan with as few as 1 handover.
-
-If a scene can't be reached, but could be with `switch 0s`, the reason is that the performers can't
-get to their places.
-
-The one time limit covers all of the searching. Of 48 generated shows with 4 performers, 14 puppets
-and 24 scenes of two to five characters, most were settled in under 5 seconds, and the slowest in 22.
-Even one puppet that takes minutes to put on can make that longer than the limit, but a show in which
-nobody need change a glove or move is settled at once. This search forgets some of what it has learned
-to stay near 1 GB of memory, so it only stops early at the time limit.
-
-`switch 0s` rules out no plan, and nor does a line whose breaks all have time for any order. If such a
-show's handovers aren't settled with a fifth of the limit left, it's then planned as it would be
-without the line, which takes that search's memory too. So a large company gets as few handovers as
-that much time would give it without the line, though its switches may be far from the fewest. A show
-whose handovers take more than four fifths of the limit to settle may need a longer `--time-limit`.
+The last line says whether both counts are proved the fewest, only the handovers are, or neither is.
+A dead end is blamed on places only if the show could be played through that scene with `switch 0s`.
 
 ## Cards
 
 With `--cards`, any plan that's printed is followed by a card for each performer, to pin up in the
 booth. Each scene has the handovers that they give or take, their Move line, and their row of the
-table:
+table. `tmp/main --cards examples/bedtime.show` prints this one for Ann:
 
-    Card for Ben
-      Scene 1: The quarrel
-        Place 2. Left: Baby. Right: Judy.
-      Scene 2: The arrest
-        Handover: Judy passes from Ben to Ann.
-        Move: Ben goes from place 2 to place 1.
-        Place 1. Left: Baby. Right: - (Ghost in 3).
+    Card for Ann
+      Scene 1: Opening
+        Place 1. Left: Clown. Right: Baby.
+      Scene 2: The quarrel
+        Place 1. Left: Clown. Right: - (Baby off for 3).
+      Scene 3: Bedtime
+        Handover: Baby passes from Ann to Ben.
+        Move: Ann goes from place 1 to place 2.
+        Place 2. Left: Clown. Right: -.
 
 As with the plan, start on a scene's lines as soon as the show's previous scene is over.
 
 A card leaves out the scenes in which its performer just rests, and says `Nothing to do.` if that's
-all of them. Someone with nothing on stage isn't just resting if they:
+all of them. Someone who hands a puppet over or changes places isn't just resting. Nor is someone who
+starts on a glove change that wouldn't fit in the break just before the scene that it's for. So the
+card keeps the scene after that hand was last on stage, if it has a puppet to take off. If putting
+the new puppet on is too slow by itself, it also keeps the first scene in which both the hand and
+that puppet are free, which may be scene 1.
 
-- hand a puppet over, or change places, or
-- start on a glove change that wouldn't fit in the break just before the scene that it's for. That
-  keeps the scene after the hand was last on stage, if it has a puppet to take off. If putting the new
-  puppet on is too slow by itself, it also keeps the first scene in which both the hand and that
-  puppet are free, which may be scene 1.
+## Limits
 
-## How it searches
+The search stops after about 30 seconds, unless you give another limit, as in `--time-limit 5m`. It
+then prints the plan that it has, doesn't call it the best, and says how few handovers might still be
+possible. Checking and tidying the plan come on top of the limit, which only shows if there are
+thousands of scenes.
 
-It gives hands to the characters one at a time, taking a slow puppet along with the scene in which
-it has to start going on (src/glove_search/agenda.stet), and merges partial plans that have the same future
-(src/glove_search/step.stet). When there are too many it drops the costliest, and remembers how good they might
-have been (src/glove_search/sweep.stet). It keeps more on each pass, first until it has any plan
-(src/glove_search/first_hands.stet), and then until nothing that was dropped could beat the plan that it has
-(src/glove_search/best_hands.stet). The rules that it uses are in src/pair_rules.stet. The plan then becomes lineups
-(src/lineup.stet), handovers and hints (src/cue_sheet.stet), any cards (src/card.stet), and then words
-(src/report.stet).
+- A show for four performers, with a dozen characters and twenty scenes, is usually settled in time.
+  A larger one may get a plan that isn't proved the best, and so may one in which a puppet takes
+  minutes to put on. A show in which nobody need change a glove or move is settled at once.
+- A hard show can take about 1 GB of memory. Without a `switch` line, the search also stops early if
+  a million partial plans at a time weren't enough. With one, it only stops at the time limit.
+- `switch 0s` rules out no plan, and nor does a line whose breaks all have time for any order. If
+  such a show's handovers aren't settled with a fifth of the limit left, it's then planned as it
+  would be without the line, which takes more memory. It gets as few handovers as that much time
+  would give it without the line, though its switches may be far from the fewest. So a show whose
+  handovers take more than four fifths of the limit to settle may need a longer `--time-limit`.
 
-With a `switch` line, each partial plan would come in every order of the performers, which is too
-many to sweep. So a second search fills one place at a time (src/place_search/position.stet), depth first, and
-remembers how much the rest of the show must cost from each position (src/place_search/solver.stet). It finds any
-plan or the first dead end (src/place_search/first_choices.stet), where the first search tells whether gloves
-alone are to blame. Then it settles the handovers and the switches (src/place_search/best_choices.stet), taking
-turns with a quick search for good plans (src/place_search/scout.stet). It starts from as many scenes as can be
-played with no change of glove or place (src/steady.stet), which the first search also falls back on.
-If places can't matter, it takes plans and floors from the first search.
-
-## How sure you can be
+## What's proved, and what's only tested
 
 The proofs start at the show as it was read, and stop at the contents of each scene's page, just
 before those are put into words. By *a way to play* a show they mean a lineup for each scene, in
 which every performer has one place, the raised hands show the cast from left to right, and there's
 time for every change of glove. With a `switch` line, the performers also start as they're listed,
-and each break holds its switches, while those who rest may stand anywhere. That's `can_be_played` in
+and each break holds its switches, while those who rest may stand anywhere. Those rules are all in
 src/booth.stet, which is short enough to read.
 
-**Checked on every run,** by checks that are themselves proved. If one failed, the command would
-stop with a panic and print no answer.
+**These are checked on every run,** by checks that are themselves proved. If one failed, the command
+would stop with a panic and print no answer.
 - A plan that's printed is a way to play the show. So nobody crosses their arms or reaches past a
   neighbor, and there's time for every change of glove and, with a `switch` line, of place.
-- A scene that's named as unreachable is the first such scene: there's a way to play all the earlier
-  ones.
+- If a scene is named as the first that can't be reached, there's a way to play all the earlier ones.
 
-**Proved, of any plan that's been checked and printed:**
+**These are proved of any plan that's been checked and printed:**
+- If it's called the best, no way to play the show has fewer handovers or, with a `switch` line, as
+  many with fewer switches. If the search stopped early, none has fewer handovers than are said to
+  be possible.
 - Each puppet is on the performer and the hand that the checked plan gave it, and nothing else is
   raised. Without a `switch` line, someone with nothing on stage keeps their place.
 - A scene lists a handover for just those of its characters that somebody else played last, with
@@ -215,11 +201,8 @@ stop with a panic and print no answer.
   stage, counting the current scene, and is left out only if there's none.
 - A hint says to take a puppet off just if the last one that the hand raised goes to another hand
   next, in a scene that's still to come.
-- If it's called the best, no way to play the show has fewer handovers or, with a `switch` line, as
-  many with fewer switches. If the search stopped early, none has fewer handovers than are said to
-  be possible.
 
-**Proved, of what goes on a card:**
+**These are proved of a card:**
 - Its scenes are in order. Each has that performer's place, hands and hints from the plan's page, and
   just their own handovers and move, in the page's order.
 - It has every scene in which they have a puppet on stage, a handover or a move. It has any other
@@ -228,25 +211,28 @@ stop with a panic and print no answer.
   off has the scene after they last played it. If putting on alone is too slow, the card of whoever
   does that has the first scene in which they can start.
 
-**Also proved:**
+**These are proved too:**
 - When a scene is found to be unreachable, there's no way to play the show through that scene.
 - The check on plans is no stricter than the rules: it refuses no way to play the show.
 - A file that's accepted has no character in a scene twice, and no two performers with exactly the
   same name.
 
-**Only tested:**
-- That the show that's read is the one in the file. Generated shows are written out and read back,
-  also with odd times, comments, line and page breaks, names and lines that have run together.
-- The words, names and numbers on the page, and the exit codes. The tests read printed plans back,
-  work out each handover, move and hint from the tables alone, and act the plan out with a clock.
-- That the hints are enough: nobody is late in a company that only does what each page says.
-- That each performer gets their own card, in the listed order and in the right words, and that
-  `--cards` changes nothing else.
-- That nobody who works from their card alone is late, or takes a puppet that another needs first.
-- That the search reaches an answer at all, and stops at its time limit. On small shows, what's
-  printed is compared with a separate planner that tries everything, also when the search is cut
-  short or a puppet takes the whole show to put on.
-- That a show which needs no change of glove or place is settled at once, and that a `switch` line
-  which rules out no plan gives as few handovers, or the same dead end, as having none.
-- The reason that's given for a dead end, including whether places are to blame, and avoiding
-  needless swaps between a performer's own hands.
+**These are only tested:**
+- The show that's read is the one in the file. Generated shows are written out and read back, also
+  with odd times, comments, line and page breaks, names and lines that have run together.
+- The words, names and numbers on the page are right, and so are the exit codes. The tests read
+  printed plans back, and work out each handover, move and hint from the tables alone.
+- Nobody is late, or takes a puppet that another needs first, by doing only what each page says, or
+  only what their own card says. The tests act the show out with a clock.
+- Each performer gets their own card, in the listed order and in the right words, and `--cards`
+  changes nothing else.
+- The search reaches an answer, and stops at its time limit. On small shows, what's printed is
+  compared with a separate planner that tries everything, also when the search is cut short or a
+  puppet takes the whole show to put on.
+- A show that needs no change of glove or place is settled at once. A `switch` line that rules out no
+  plan gives as few handovers, or the same dead end, as having none.
+- The reason that's given for a dead end is right, including whether places are to blame.
+- A puppet doesn't swap between a performer's own hands if it could simply stay on one.
+
+To run the proofs and all the tests, use `stet prove --thorough` and `stet test --thorough --scripts`.
+AGENTS.md has a map of the code.

@@ -19,6 +19,7 @@ expect 0 usage --help
 expect 2 'no such file or folder' missing
 sample=$(dirname "$0")/../examples/punch.show
 expect 0 '2 handovers. This plan is proved the best' "$sample"
+expect 0 '1 handover, 1 switch. This plan is proved the best' "$(dirname "$0")/../examples/bedtime.show"
 
 # A plan that couldn't be written mustn't look like a success.
 if [ -w /dev/full ]; then
