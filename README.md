@@ -162,7 +162,8 @@ thousands of scenes.
 
 - A show for four performers, with a dozen characters and twenty scenes, is usually settled in time.
   A larger one may get a plan that isn't proved the best, and so may one in which a puppet takes
-  minutes to put on. A show in which nobody need change a glove or move is settled at once.
+  minutes to put on. With a `switch` line, a show in which nobody need change a glove or move is
+  settled at once, however slow its puppets are.
 - A hard show can take about 1 GB of memory. Without a `switch` line, the search also stops early if
   a million partial plans at a time weren't enough. With one, it only stops at the time limit.
 - `switch 0s` rules out no plan, and nor does a line whose breaks all have time for any order. If
