@@ -111,9 +111,14 @@ pub fn Position.choice_count(self, course: Course) -> Int {
 
 // The choices are numbered so that all of the nearest performer's come first.
 pub fn Position.choice(self, number: Size) -> Choice {
-  raising = Raising.all[number % raising_count]
-  Choice { from: @place + number / raising_count, left: raising.left, right: raising.right }
+  Choice {
+    from: @place + number / raising_count,
+    left: raising_for(number).left,
+    right: raising_for(number).right,
+  }
 }
+
+fn raising_for(number: Size) -> Raising { Raising.all[number % raising_count] }
 
 // Returns what the choice adds to a plan's cost, or none if it breaks a rule.
 pub fn Position.price(self, course: Course, choice: Choice) -> Cost? {
